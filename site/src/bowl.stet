@@ -1,0 +1,89 @@
+// One bowl: how much water it holds, and how that water is moving.
+import ./pitch { Height, Tones, rim }
+import ./sizes { BowlSize }
+import ./spring { Spring }
+import ./vector { Vector }
+
+// How far water leans on a tray that's held at its steepest, and the furthest that it can be
+// thrown. Both are fractions of the wall's height.
+const steady_lean = 0.22
+const furthest_lean = 0.46
+
+const slosh_damping = 0.05
+
+// A place on the tray, in whole millimeters from its middle.
+pub data Spot { x: Int, y: Int }
+
+pub fn Spot.vector(self) -> Vector { Vector { x: F64(@x), y: F64(@y) } }
+
+pub fn Spot.near(point: Vector) -> Spot {
+  Spot {
+    x: point.x.round().to_int_clamped(-999, 999),
+    y: point.y.round().to_int_clamped(-999, 999),
+  }
+}
+
+pub type Bowl {
+  pub readonly size: BowlSize,
+  pub readonly spot: Spot,
+  pub readonly water: Int = 0,             // In whole milliliters.
+  pub readonly mark: Int = 0,              // How much water the player last left in it.
+  pub readonly slosh: Spring = Spring {},  // Its position points to where the water has climbed.
+}
+  claim 0 <= @water <= @size.capacity
+  claim 0 <= @mark <= @size.capacity
+
+pub fn Bowl.new(size: BowlSize, spot: Spot) -> Bowl { Bowl { size, spot } }
+
+pub fn Bowl.lean(self) -> Height { (@slosh.position.length() * F64(rim)).to_int_clamped(0, rim) }
+
+pub fn Bowl.waterline(self) -> pitch.Waterline { pitch.waterline(@size, @water, @lean()) }
+pub fn Bowl.tones(self) -> Tones { pitch.tones(@size, @water, @lean()) }
+
+// The pitch that it will settle on, and the one that the player tuned it to.
+pub fn Bowl.resting_pitch(self) -> Int { pitch.at_rest(@size, @water) }
+pub fn Bowl.marked_pitch(self) -> Int { pitch.at_rest(@size, @mark) }
+
+// How many times a second the water swings to and fro. Narrow bowls and deep water are quicker.
+pub fn Bowl.slosh_rate(self) -> F64 {
+  depth = F64(pitch.level(@size, @water)) / F64(rim)
+  85.0 / F64(@size.radius) * (0.85 + 0.2 * depth)
+}
+
+// Adds as much of `amount` as fits, and returns the rest.
+pub fn Bowl.fill(edit self, amount: Int) -> Int {
+  require amount >= 0
+  claim @water == min(old @water + amount, @size.capacity)
+  claim @water + result == old @water + amount
+  claim @tones().upper <= (old self).tones().upper and @tones().lower <= (old self).tones().lower
+
+  added = min(amount, @size.capacity - @water)
+  proof pitch.more_water_never_raises_a_tone(@size, @water, @water + added, @lean())
+  @water += added
+  amount - added
+}
+
+// Takes out as much of `amount` as there is, and returns what it took.
+pub fn Bowl.drain(edit self, amount: Int) -> Int {
+  require amount >= 0
+  claim result == min(amount, old @water) and @water == old @water - result
+
+  taken = min(amount, @water)
+  @water -= taken
+  taken
+}
+
+pub fn Bowl.set_mark(edit self) { @mark = @water }
+pub fn Bowl.move_to(edit self, spot: Spot) { @spot = spot }
+
+// `tilt` points to the tray's low side, and is 1 long at its steepest.
+pub fn Bowl.advance(edit self, seconds: F64, tilt: Vector) {
+  rate = @slosh_rate()
+  @slosh.advance(seconds, tilt * steady_lean, rate, slosh_damping)
+
+  // A wave that's thrown any higher breaks, and loses its speed.
+  if @slosh.position.length() > furthest_lean {
+    @slosh.position = @slosh.position.limited_to(furthest_lean)
+    @slosh.velocity *= (-12.0 * seconds).exp()
+  }
+}
