@@ -1,0 +1,156 @@
+// The tray, the bowls on it, and the account of all their water.
+import ./bowl { Bowl, Spot }
+import ./sizes { BowlSize }
+
+pub const radius = 285  // In millimeters.
+pub const max_bowls = 7
+
+// A bowl keeps its seat, which gives it a key, a color and a voice, for as long as it's on the
+// tray.
+pub type Seat = Int where 0 <= it < max_bowls
+
+// An amount of water to move, in whole milliliters.
+pub type Amount = Int where it >= 0
+
+pub type Tray {
+  pub readonly bowls: Map<Seat, Bowl> = Map(),
+  pub readonly puddle: Int = 0,
+  pub readonly total: Int = 0,  // All that has been poured, less all that has been mopped up.
+}
+  // Every milliliter is somewhere.
+  claim @total == @bowls.values().sum(bowl => bowl.water) + @puddle
+  claim @puddle >= 0
+  // Water only comes from the jug, and only goes by the mop.
+  claim every method except [pour, fill_to, retune] { @total <= old @total }
+  claim every method except [mop] { @total >= old @total }
+  // The bowls stay on the tray, and never overlap.
+  claim every _, bowl in @bowls { is_on_tray(bowl.size, bowl.spot) }
+  claim every seat, bowl in @bowls {
+    every other_seat, other in @bowls {
+      seat == other_seat or is_apart(bowl.size, bowl.spot, other)
+    }
+  }
+
+pub fn Tray.new() -> Tray { Tray {} }
+
+pub fn Tray.in_bowls(self) -> Int { @bowls.values().sum(bowl => bowl.water) }
+pub fn Tray.seats(self) -> List<Seat> { @bowls.keys().sorted() }
+
+pub fn Tray.free_seat(self) -> Seat? {
+  for seat in 0..max_bowls {
+    if not @bowls.has(seat) { return seat }
+  }
+
+  none
+}
+
+fn is_on_tray(size: BowlSize, spot: Spot) -> Bool {
+  reach = radius - size.radius
+  spot.x * spot.x + spot.y * spot.y <= reach * reach
+}
+
+fn is_apart(size: BowlSize, spot: Spot, other: Bowl) -> Bool {
+  (across, along) = (spot.x - other.spot.x, spot.y - other.spot.y)
+  reach = size.radius + other.size.radius
+  across * across + along * along >= reach * reach
+}
+
+// Whether a bowl for this seat could stand at `spot`. The seat's own bowl is never in the way.
+pub fn Tray.has_room(self, seat: Seat, size: BowlSize, spot: Spot) -> Bool {
+  is_on_tray(size, spot)
+    and @bowls.all((other_seat, other) => other_seat == seat or is_apart(size, spot, other))
+}
+
+// Sets down a dry bowl. Returns false if the seat is taken, or there's no room.
+pub fn Tray.set_down(edit self, seat: Seat, size: BowlSize, spot: Spot) -> Bool {
+  claim result == (not (old @bowls).has(seat) and (old self).has_room(seat, size, spot))
+  claim result == (@bowls.size == (old @bowls).size + 1)
+
+  if @bowls.has(seat) or not @has_room(seat, size, spot) { return false }
+  @bowls[seat] = Bowl(size, spot)
+  true
+}
+
+// The bowl stays where it was if there's no room.
+pub fn Tray.slide(edit self, seat: Seat, spot: Spot) {
+  size = @bowls.get(seat)?.size else return
+  if @has_room(seat, size, spot) { @bowls[seat].move_to(spot) }
+}
+
+// A bowl is emptied onto the tray before it's taken away.
+pub fn Tray.take_away(edit self, seat: Seat) {
+  claim not @bowls.has(seat) and @puddle == old @puddle + (old self).water_in(seat)
+
+  bowl = @bowls.swap_remove(seat) else return
+  @puddle += bowl.water
+}
+
+pub fn Tray.water_in(self, seat: Seat) -> Int { @bowls.get(seat)?.water else 0 }
+
+// Pours from the jug. What doesn't fit runs over onto the tray.
+pub fn Tray.pour(edit self, seat: Seat, amount: Amount) {
+  claim if (old @bowls).has(seat) { @total == old @total + amount }
+  claim every other: Seat {
+    other == seat or @water_in(other) == (old self).water_in(other)
+  }
+
+  claim every any_seat, was in old @bowls { is_no_higher(@bowls[any_seat], was) }
+
+  edit bowl = @bowls.get(seat) else return
+  @puddle += bowl.fill(amount)
+  bowl.set_mark()
+  @total += amount
+}
+
+spec fn is_no_higher(bowl: Bowl, was: Bowl) -> Bool {
+  bowl.tones().upper <= was.tones().upper and bowl.tones().lower <= was.tones().lower
+}
+
+// Ladles water out of a bowl and onto the tray.
+pub fn Tray.ladle(edit self, seat: Seat, amount: Amount) {
+  claim @water_in(seat) == max((old self).water_in(seat) - amount, 0)
+  claim every other: Seat {
+    other == seat or @water_in(other) == (old self).water_in(other)
+  }
+
+  edit bowl = @bowls.get(seat) else return
+  @puddle += bowl.drain(amount)
+  bowl.set_mark()
+}
+
+// Pours or ladles until a bowl holds this much, or is full.
+pub fn Tray.fill_to(edit self, seat: Seat, water: Amount) {
+  claim if (old @bowls).get(seat) is some(was) { @water_in(seat) == min(water, was.size.capacity) }
+  claim every other: Seat {
+    other == seat or identical(@bowls.get(other), (old @bowls).get(other))
+  }
+
+  bowl = @bowls.get(seat) else return
+  missing = min(water, bowl.size.capacity) - bowl.water
+  if missing >= 0 { @pour(seat, missing) } else { @ladle(seat, -missing) }
+}
+
+// Brings every bowl back to the water that the player last left in it.
+pub fn Tray.retune(edit self) {
+  claim every seat, was in old @bowls { @water_in(seat) == was.mark }
+
+  for seat in 0..max_bowls {
+    invariant every other, was in old @bowls {
+      if other < seat {
+        @water_in(other) == was.mark
+      } else {
+        identical(@bowls.get(other), some(was))
+      }
+    }
+
+    mark = @bowls.get(seat)?.mark else continue
+    @fill_to(seat, mark)
+  }
+}
+
+pub fn Tray.mop(edit self) {
+  claim @puddle == 0 and identical(@bowls, old @bowls)
+
+  @total -= @puddle
+  @puddle = 0
+}
