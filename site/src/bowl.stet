@@ -11,6 +11,10 @@ const furthest_lean = 0.46
 
 const slosh_damping = 0.05
 
+// The part of a bowl's capacity that leaves in a second, for each wall's height that its crest
+// stands above the rim.
+const spill_rate = 0.22
+
 // A place on the tray, in whole millimeters from its middle.
 pub data Spot { x: Int, y: Int }
 
@@ -26,9 +30,10 @@ pub fn Spot.near(point: Vector) -> Spot {
 pub type Bowl {
   pub readonly size: BowlSize,
   pub readonly spot: Spot,
-  pub readonly water: Int = 0,             // In whole milliliters.
-  pub readonly mark: Int = 0,              // How much water the player last left in it.
+  pub readonly water: Int = 0,  // In whole milliliters.
+  pub readonly mark: Int = 0,  // How much water the player last left in it.
   pub readonly slosh: Spring = Spring {},  // Its position points to where the water has climbed.
+  gathered: F64 = 0.0,  // How near the rim is to letting go of a drop. This isn't water yet.
 }
   claim 0 <= @water <= @size.capacity
   claim 0 <= @mark <= @size.capacity
@@ -86,4 +91,18 @@ pub fn Bowl.advance(edit self, seconds: F64, tilt: Vector) {
     @slosh.position = @slosh.position.limited_to(furthest_lean)
     @slosh.velocity *= (-12.0 * seconds).exp()
   }
+}
+
+// Takes out whatever goes over the rim in this much time, and returns it. That's usually nothing.
+pub fn Bowl.spill(edit self, seconds: F64) -> Int {
+  claim result >= 0 and @water == old @water - result
+  claim if (old self).waterline().crest <= rim { result == 0 }
+
+  excess = @waterline().crest - rim
+  if excess <= 0 { return 0 }
+
+  @gathered += F64(excess) / F64(rim) * F64(@size.capacity) * spill_rate * seconds
+  amount = @gathered.to_int_clamped(0, @water)
+  @gathered -= F64(amount)
+  @drain(amount)
 }

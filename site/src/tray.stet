@@ -1,6 +1,8 @@
 // The tray, the bowls on it, and the account of all their water.
 import ./bowl { Bowl, Spot }
+import ./drop { Drop }
 import ./sizes { BowlSize }
+import ./vector { Vector }
 
 pub const radius = 285  // In millimeters.
 pub const max_bowls = 7
@@ -12,13 +14,19 @@ pub type Seat = Int where 0 <= it < max_bowls
 // An amount of water to move, in whole milliliters.
 pub type Amount = Int where it >= 0
 
+// A drop has landed, in the bowl of `seat` or else on the tray.
+pub data Splash { place: Vector, amount: Int, seat: Seat? }
+
 pub type Tray {
   pub readonly bowls: Map<Seat, Bowl> = Map(),
+  pub readonly drops: List<Drop> = [],
   pub readonly puddle: Int = 0,
   pub readonly total: Int = 0,  // All that has been poured, less all that has been mopped up.
+  drops_thrown: Int = 0,
 }
   // Every milliliter is somewhere.
-  claim @total == @bowls.values().sum(bowl => bowl.water) + @puddle
+  claim @total
+    == @bowls.values().sum(bowl => bowl.water) + @drops.sum(drop => drop.amount) + @puddle
   claim @puddle >= 0
   // Water only comes from the jug, and only goes by the mop.
   claim every method except [pour, fill_to, retune] { @total <= old @total }
@@ -34,6 +42,7 @@ pub type Tray {
 pub fn Tray.new() -> Tray { Tray {} }
 
 pub fn Tray.in_bowls(self) -> Int { @bowls.values().sum(bowl => bowl.water) }
+pub fn Tray.in_air(self) -> Int { @drops.sum(drop => drop.amount) }
 pub fn Tray.seats(self) -> List<Seat> { @bowls.keys().sorted() }
 
 pub fn Tray.free_seat(self) -> Seat? {
@@ -149,8 +158,53 @@ pub fn Tray.retune(edit self) {
 }
 
 pub fn Tray.mop(edit self) {
-  claim @puddle == 0 and identical(@bowls, old @bowls)
+  claim @puddle == 0 and identical(@bowls, old @bowls) and identical(@drops, old @drops)
 
   @total -= @puddle
   @puddle = 0
+}
+
+// The seat of the bowl whose rim is round this point.
+pub fn Tray.seat_under(self, point: Vector) -> Seat? {
+  claim if result is some(seat) { @bowls.has(seat) }
+
+  for seat, bowl in @bowls {
+    if (point - bowl.spot.vector()).length() < F64(bowl.size.radius) { return seat }
+  }
+
+  none
+}
+
+// Lets a moment pass, in which water sloshes, spills and lands.
+pub fn Tray.advance(edit self, seconds: F64, tilt: Vector) -> List<Splash> {
+  claim @total == old @total
+
+  for seat in 0..max_bowls { @slosh(seat, seconds, tilt) }
+
+  var splashes = List<Splash>()
+  for at in reverse 0..@drops.size {
+    @drops[at].advance(seconds)
+    if @drops[at].has_landed() { splashes.push(@land(at)) }
+  }
+
+  splashes
+}
+
+fn Tray.slosh(edit self, seat: Seat, seconds: F64, tilt: Vector) {
+  edit bowl = @bowls.get(seat) else return
+  bowl.advance(seconds, tilt)
+  spilled = bowl.spill(seconds)
+  if spilled == 0 { return }
+
+  @drops.push(Drop.thrown(bowl, spilled, @drops_thrown, F64(radius - 8)))
+  @drops_thrown += 1
+}
+
+fn Tray.land(edit self, at: Size) -> Splash {
+  require at < @drops.size
+
+  seat = @seat_under(@drops[at].to)
+  drop = @drops.swap_remove(at)
+  @puddle += if seat is some(found) { @bowls[found].fill(drop.amount) } else { drop.amount }
+  Splash { place: drop.to, amount: drop.amount, seat }
 }

@@ -56,3 +56,76 @@ test "nothing is poured for a seat that has no bowl" {
   tray.fill_to(5, 100)
   expect tray.total == 0
 }
+
+fn hold(edit tray: Tray, tilt: Vector, seconds: Int) -> List<Splash> {
+  var splashes = List<Splash>()
+  for _ in 0..seconds * 120 { splashes.append(tray.advance(1.0 / 120.0, tilt)) }
+
+  splashes
+}
+
+test "a full bowl on a level tray keeps its water" {
+  var tray = pair()
+  tray.fill_to(0, 884)
+  expect hold(edit tray, Vector {}, 2).is_empty() and tray.water_in(0) == 884
+}
+
+test "a bowl spills into the neighbor on its low side, which goes flat as it goes sharp" {
+  var tray = pair()
+  tray.fill_to(0, 800)
+  tray.fill_to(1, 100)
+  splashes = hold(edit tray, Vector { x: 1.0 }, 2) + hold(edit tray, Vector {}, 8)
+  lost = 800 - tray.water_in(0)
+  caught = splashes.filter(splash => splash.seat == 1).sum(splash => splash.amount)
+  expect lost == splashes.sum(splash => splash.amount) and tray.in_air() == 0
+  expect 2 * caught > lost > 0
+  expect tray.water_in(1) == 100 + caught and tray.puddle == lost - caught
+  expect tray.bowls[0].resting_pitch() > tray.bowls[0].marked_pitch()
+  expect tray.bowls[1].resting_pitch() < tray.bowls[1].marked_pitch()
+
+  tray.retune()
+  expect (tray.water_in(0), tray.water_in(1), tray.puddle) == (800, 100, lost)
+}
+
+test "a bowl with no neighbor on its low side spills on the tray" {
+  var tray = pair()
+  tray.fill_to(0, 700)
+  splashes = hold(edit tray, Vector { y: 1.0 }, 3)
+  expect splashes.size > 0 and splashes.all(splash => splash.seat is none)
+  expect tray.water_in(1) == 0 and tray.puddle == 700 - tray.water_in(0) - tray.in_air()
+}
+
+test "a drop whose bowl is taken from under it lands on the tray" {
+  var tray = pair()
+  tray.fill_to(0, 884)
+  while tray.in_air() < 3 { _ = tray.advance(1.0 / 120.0, Vector { x: 1.0 }) }
+  tray.take_away(0)
+  tray.take_away(1)
+  _ = hold(edit tray, Vector {}, 1)
+  expect tray.puddle == 884 and tray.drops.is_empty()
+}
+
+type Step = pour(Seat, u8) | ladle(Seat, u8) | take_away(Seat) | mop | tilt(i8, i8)
+
+test "the water matches a count that's kept by hand" (steps: List<Step>) {
+  var tray = pair(), count = 1700
+  tray.pour(0, 850)
+  tray.pour(1, 850)
+  for step in steps {
+    match step {
+      :pour(seat, amount) => {
+        if tray.bowls.has(seat) { count += amount }
+        tray.pour(seat, amount)
+      }
+      :ladle(seat, amount) => tray.ladle(seat, amount)
+      :take_away(seat) => tray.take_away(seat)
+      :mop => {
+        count -= tray.puddle
+        tray.mop()
+      }
+      :tilt(x, y) => _ = hold(edit tray, Vector { x: F64(x), y: F64(y) } / 100.0, 1)
+    }
+
+    expect tray.in_bowls() + tray.in_air() + tray.puddle == count
+  }
+}

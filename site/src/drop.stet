@@ -1,0 +1,32 @@
+// Water on its way from a bowl's rim to wherever it lands.
+import ./bowl { Bowl }
+import ./vector { Vector }
+
+const flight_seconds = 0.34
+
+pub data Drop {
+  amount: Int,  // In whole milliliters.
+  from: Vector,
+  height: F64,  // Of the rim that it left, in millimeters.
+  to: Vector,
+  progress: F64 = 0.0,  // It lands when this reaches 1.
+} where amount > 0
+
+// A drop leaves where the water has climbed, and flies outward and along with any swirl. `number`
+// makes each drop go a little differently. The tray's lip stops it at `lip` from the middle.
+pub fn Drop.thrown(bowl: Bowl, amount: Int, number: Int, lip: F64) -> Drop {
+  require amount > 0
+  claim result.amount == amount
+
+  radius = F64(bowl.size.radius)
+  angle = bowl.slosh.position.angle() + 0.9 * (scatter(number, 0.618034) - 0.5)
+  from = bowl.spot.vector() + Vector.polar(radius, angle)
+  throw = Vector.polar(18.0 + 50.0 * scatter(number, 0.754878), angle) + bowl.slosh.velocity * 9.0
+  Drop { amount, from, height: radius, to: (from + throw).limited_to(lip) }
+}
+
+// Multiples of an irrational step fall evenly between 0 and 1, and never repeat.
+fn scatter(number: Int, step: F64) -> F64 { (F64(number) * step).floor_mod(1.0) }
+
+pub fn Drop.advance(edit self, seconds: F64) { @progress += seconds / flight_seconds }
+pub fn Drop.has_landed(self) -> Bool { @progress >= 1.0 }
