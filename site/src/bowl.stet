@@ -9,11 +9,11 @@ import ./vector { Vector }
 const steady_lean = 0.22
 const furthest_lean = 0.46
 
-const slosh_damping = 0.05
+const slosh_damping = 0.065
 
 // The part of a bowl's capacity that leaves in a second, for each wall's height that its crest
 // stands above the rim.
-const spill_rate = 0.22
+const spill_rate = 0.1
 
 // A place on the tray, in whole millimeters from its middle.
 pub data Spot { x: Int, y: Int }

@@ -21,7 +21,7 @@ pub fn Drop.thrown(bowl: Bowl, amount: Int, number: Int, lip: F64) -> Drop {
   radius = F64(bowl.size.radius)
   angle = bowl.slosh.position.angle() + 0.9 * (scatter(number, 0.618034) - 0.5)
   from = bowl.spot.vector() + Vector.polar(radius, angle)
-  throw = Vector.polar(18.0 + 50.0 * scatter(number, 0.754878), angle) + bowl.slosh.velocity * 9.0
+  throw = Vector.polar(28.0 + 55.0 * scatter(number, 0.754878), angle) + bowl.slosh.velocity * 6.0
   Drop { amount, from, height: radius, to: (from + throw).limited_to(lip) }
 }
 

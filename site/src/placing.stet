@@ -1,0 +1,31 @@
+// Finds room on the tray. This only proposes a spot, and the tray decides whether it will do.
+import math { tau }
+import ./bowl { Spot }
+import ./sizes { BowlSize }
+import ./tray { Seat, Tray }
+import ./vector { Vector }
+
+const ring_spacing = 3
+
+// A free spot that's close to `wish`, found by trying wider and wider rings round it.
+pub fn room_near(on: Tray, seat: Seat, size: BowlSize, wish: Vector) -> Spot? {
+  claim if result is some(spot) { on.has_room(seat, size, spot) }
+
+  middle = wish.limited_to(F64(tray.radius - size.radius))
+  for ring in 0..2 * tray.radius / ring_spacing {
+    tries = 1 + 4 * ring
+    for i in 0..tries {
+      spot = Spot.near(middle + Vector.polar(F64(ring * ring_spacing), tau * F64(i) / F64(tries)))
+      if on.has_room(seat, size, spot) { return spot }
+    }
+  }
+
+  none
+}
+
+// Sets down a dry bowl as close to `wish` as it fits. Returns none if the tray has no room for it.
+pub fn add_bowl(edit on: Tray, size: BowlSize, wish: Vector) -> Seat? {
+  seat = try on.free_seat()
+  spot = try room_near(on, seat, size, wish)
+  if on.set_down(seat, size, spot) { seat } else { none }
+}

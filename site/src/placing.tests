@@ -1,0 +1,27 @@
+test "a bowl goes where it's wished, or else beside whatever is there" {
+  var on = Tray()
+  expect add_bowl(edit on, :cm15, Vector { x: 30.0, y: -20.0 }) == 0
+  expect on.bowls[0].spot == Spot { x: 30, y: -20 }
+  expect add_bowl(edit on, :cm11, Vector { x: 60.0, y: -20.0 }) == 1
+  expect (on.bowls[1].spot.vector() - Vector { x: 160.0, y: -20.0 }).length() <= 4.0
+}
+
+test "a wish that's off the tray ends at its edge" {
+  expect room_near(Tray(), 0, :cm15, Vector { y: 5000.0 }) == Spot { x: 0, y: 210 }
+}
+
+test "the tray takes seven small bowls, and no more" {
+  var on = Tray()
+  for seat in 0..7 { expect add_bowl(edit on, :cm11, Vector {}) == seat }
+
+  expect add_bowl(edit on, :cm11, Vector {}) is none
+}
+
+test "a bowl is refused when the others leave no gap for it" {
+  var on = Tray()
+  for corner in [(95, 95), (95, -95), (-95, 95), (-95, -95)] {
+    expect add_bowl(edit on, :cm19, Spot { x: corner.0, y: corner.1 }.vector()) is not none
+  }
+
+  expect add_bowl(edit on, :cm19, Vector {}) is none and on.bowls.size == 4
+}
