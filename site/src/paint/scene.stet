@@ -1,0 +1,24 @@
+// Draws the whole tray, from back to front.
+import browser
+import ../camera { Camera }
+import ../tray { Tray }
+import ../vector { Vector }
+import ./bowl_picture
+import ./brush { Pen }
+import ./tray_picture
+
+pub fn draw(pen: Pen, width: F64, height: F64, tray: Tray, tilt: Vector) {
+  camera = Camera(width, height, tilt)
+  hook = Vector { x: width / 2.0, y: height / 2.0 - 2600.0 * camera.scale }
+  seats = tray.seats().sorted_by(seat => tray.bowls[seat].spot.y)
+
+  tray_picture.draw_base(pen, camera, tilt)
+  tray_picture.draw_puddle(pen, camera, tray.puddle, tilt)
+  for seat in seats { bowl_picture.draw_mat(pen, camera, seat, tray.bowls[seat]) }
+
+  tray_picture.draw_lip(pen, camera, tilt)
+  tray_picture.draw_cords(pen, camera, tray_picture.back_cords, hook)
+  for seat in seats { bowl_picture.draw(pen, camera, tray.bowls[seat]) }
+
+  tray_picture.draw_cords(pen, camera, tray_picture.front_cords, hook)
+}
