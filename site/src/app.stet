@@ -1,23 +1,9 @@
 // The page.
-import browser
-import ./chords { Chord }
-import ./paint/brush
-import ./paint/scene
-import ./vector { Vector }
-
-var tray = Chord.major.tray()
-
-fn paint(canvas: HTMLCanvasElement) {
-  pen = canvas.get_context("2d") else return
-  loop {
-    _ = await Window.next_frame()
-    (width, height) = brush.start_frame(canvas, pen)
-    scene.draw(pen, width, height, @tray, Vector {})
-  }
-}
+import ./hands
+import ./stage { Stage }
 
 view Page() {
-  <main class="dark">
-    <canvas id="tray" role="img" aria-label="The tray" on.mount={await paint(element)}></canvas>
+  <main class="dark" on.keydown={hands.hold_key(event)} on.keyup={hands.release_key(event)}>
+    <Stage/>
   </main>
 }

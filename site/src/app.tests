@@ -1,11 +1,43 @@
-import test_tabs { css, open_tab, wait }
+import test_tabs { wait }
+import ./page_helpers { canvas, color_at, is_far_wall_wet, is_water, open_page, pixel, point_at }
 
 with test_tabs
 
-test "the page opens on a tray of bowls with water in them" {
-  tab = open_tab("/")
-  wait(100ms)
-  box = tab.bounding_box(css("#tray"))
-  water = tab.color_at(css("#tray"), box.width / 2.0 + 30.0, box.height / 2.0)
-  expect water.b > water.r + 60
+test "the page opens on a tray of bowls whose water lies level" {
+  tab = open_page()
+  expect is_water(color_at(tab, 40.0, 0.0, 50.0)) and not is_far_wall_wet(tab)
+}
+
+test "dragging the tray away sends the water up the far wall, until it's let go" {
+  tab = open_page()
+  point_at(tab, 0.0, 220.0)
+  tab.pointer_down()
+  point_at(tab, 0.0, 0.0)
+  wait(4s)
+  expect is_far_wall_wet(tab)
+  tab.pointer_up()
+  wait(12s)
+  expect not is_far_wall_wet(tab)
+}
+
+test "an arrow key tilts the tray for as long as it's held" {
+  tab = open_page()
+  tab.key_down("up")
+  wait(4s)
+  expect is_far_wall_wet(tab)
+  tab.key_up("up")
+  wait(12s)
+  expect not is_far_wall_wet(tab)
+}
+
+test "a touch that's interrupted lets go of the tray" {
+  tab = open_page()
+  (x, y) = pixel(tab, 0.0, 220.0, 0.0)
+  tab.finger_down(canvas(), x, y)
+  tab.finger_move(canvas(), x, y - 250.0)
+  wait(4s)
+  expect is_far_wall_wet(tab)
+  tab.cancel_touch()
+  wait(12s)
+  expect not is_far_wall_wet(tab)
 }

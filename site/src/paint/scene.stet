@@ -1,13 +1,15 @@
 // Draws the whole tray, from back to front.
 import browser
 import ../camera { Camera }
-import ../tray { Tray }
+import ../instrument { Instrument }
 import ../vector { Vector }
 import ./bowl_picture
 import ./brush { Pen }
 import ./tray_picture
+import ./water_picture
 
-pub fn draw(pen: Pen, width: F64, height: F64, tray: Tray, tilt: Vector) {
+pub fn draw(pen: Pen, width: F64, height: F64, instrument: Instrument) {
+  (tray, tilt) = (instrument.tray, instrument.swing.tilt())
   camera = Camera(width, height, tilt)
   hook = Vector { x: width / 2.0, y: height / 2.0 - 2600.0 * camera.scale }
   seats = tray.seats().sorted_by(seat => tray.bowls[seat].spot.y)
@@ -20,5 +22,6 @@ pub fn draw(pen: Pen, width: F64, height: F64, tray: Tray, tilt: Vector) {
   tray_picture.draw_cords(pen, camera, tray_picture.back_cords, hook)
   for seat in seats { bowl_picture.draw(pen, camera, tray.bowls[seat]) }
 
+  water_picture.draw_drops(pen, camera, tray)
   tray_picture.draw_cords(pen, camera, tray_picture.front_cords, hook)
 }

@@ -59,7 +59,7 @@ pub fn draw_puddle(pen: Pen, camera: Camera, puddle: Int, tilt: Vector) {
   brush.outline(pen, camera.disc(Vector {}, 0.0, radius))
   pen.clip()
   add_shore(pen, camera, dry_middle, radius - width * 0.7)
-  pen.fill_style = "rgb(90 190 225 / 0.42)"
+  pen.fill_style = "rgb(52 160 210 / 0.55)"
   pen.fill(:evenodd)
   pen.begin_path()
   add_shore(pen, camera, dry_middle, radius - width * 0.7)

@@ -1,0 +1,35 @@
+// Helpers for the page tests. They find things on the tray by their own sums, and not the camera's.
+import test_tabs { BrowserTab, TestColor, css, open_blank_tab, wait }
+
+pub fn canvas() -> Text { css("#tray") }
+
+// Every frame has to be painted, so the tests ask for few of them.
+pub fn open_page(address: Str = "/") -> BrowserTab {
+  tab = open_blank_tab()
+  tab.set_frame_rate(4)
+  tab.visit(address)
+  wait(500ms)
+  tab
+}
+
+// Where a place on the level tray is in the picture, at a height above it. All are millimeters.
+pub fn pixel(tab: BrowserTab, x: F64, y: F64, height: F64) -> (F64, F64) {
+  box = tab.bounding_box(canvas())
+  scale = min(box.width / 640.0, box.height / 560.0)
+  (box.width / 2.0 + x * scale, box.height / 2.0 + (10.0 + 0.766 * y - 0.643 * height) * scale)
+}
+
+pub fn point_at(tab: BrowserTab, x: F64, y: F64, height: F64 = 0.0) {
+  (across, down) = pixel(tab, x, y, height)
+  tab.point_at(canvas(), across, down)
+}
+
+pub fn color_at(tab: BrowserTab, x: F64, y: F64, height: F64 = 0.0) -> TestColor {
+  (across, down) = pixel(tab, x, y, height)
+  tab.color_at(canvas(), across, down)
+}
+
+pub fn is_water(color: TestColor) -> Bool { color.b > color.r + 50 }
+
+// In the first chord, the middle bowl's far wall is bare at this height until the water climbs it.
+pub fn is_far_wall_wet(tab: BrowserTab) -> Bool { is_water(color_at(tab, 0.0, -88.0, 66.0)) }
