@@ -1,5 +1,7 @@
 import test_tabs { wait }
-import ./page_helpers { canvas, color_at, is_far_wall_wet, is_water, open_page, pixel, point_at }
+import ./page_helpers {
+  canvas, color_at, is_far_wall_wet, is_middle_ringing, is_water, open_page, pixel, point_at,
+}
 
 with test_tabs
 
@@ -40,4 +42,17 @@ test "a touch that's interrupted lets go of the tray" {
   tab.cancel_touch()
   wait(12s)
   expect not is_far_wall_wet(tab)
+}
+
+test "a bowl rings when it's tapped, and not when its neighbor or the tray is" {
+  tab = open_page()
+  for (x, y, height) in [(0.0, 220.0, 0.0), (150.0, 80.0, 60.0), (0.0, 0.0, 95.0)] {
+    expect not is_middle_ringing(tab)
+    point_at(tab, x, y, height: height)
+    tab.pointer_down()
+    tab.pointer_up()
+    wait(1s)
+  }
+
+  expect is_middle_ringing(tab)
 }

@@ -2,6 +2,7 @@
 import browser
 import ./camera { Camera }
 import ./session
+import ./sound/speaker
 import ./vector { Vector }
 
 // A press only takes hold of the tray once it has moved this many pixels, so that a tap doesn't
@@ -47,6 +48,8 @@ fn point_of(event: PointerEvent) -> Vector { Vector { x: event.x, y: event.y } }
 pub fn press(event: PointerEvent) {
   if event.button != 0 { return }
   @grips[event.id] = :pressed(point_of(event))
+  seat = camera_for(event).seat_at(session.instrument.tray, point_of(event)) else return
+  session.strike(seat)
 }
 
 pub fn move(event: PointerEvent) {
@@ -67,7 +70,12 @@ fn drag_tray(event: PointerEvent, from: Vector, tilt_before: Vector) {
   @grips[event.id] = :tilting(from, tilt_before, tilt_before + dragged)
 }
 
-pub fn lift(event: PointerEvent) { @grips.swap_remove(event.id) }
+pub fn lift(event: PointerEvent) {
+  @grips.swap_remove(event.id)
+
+  // A phone doesn't allow sound until the first finger has been lifted.
+  speaker.wake()
+}
 
 pub fn hold_key(event: KeyEvent) {
   // A slider, a select or a menu that has the focus keeps its own arrow keys.

@@ -1,12 +1,47 @@
-// The tray and its swing, moving together in time.
+// The tray, its swing and the ringing of its bowls, moving together in time.
+import math { tau }
+import ./sound/synth { Cue }
+import ./sound/voice { Tuning }
 import ./swing { Sway, Swing }
-import ./tray { Tray }
+import ./tray { Seat, Splash, Tray }
 import ./vector { Vector }
 
 // Springs are only steady over short steps, so a long frame is cut into several.
 const longest_step = 1.0 / 120.0
 
-pub data Instrument { tray: Tray, swing: Swing = Swing() }
+const ripple_seconds = 0.7
+
+// A bowl's note as the eye gets it. It rises and fades by the same rules as the sound.
+pub data Ringing {
+  strength: F64 = 0.0,
+  beat: F64 = 0.0,  // The angle by which the two tones are out of step.
+  since_blow: F64 = 0.0,
+}
+
+// The ring that a drop leaves where it lands. It's gone when its progress reaches 1.
+pub data Ripple { splash: Splash, progress: F64 = 0.0 }
+
+pub data Instrument {
+  tray: Tray,
+  swing: Swing = Swing(),
+  ringing: Map<Seat, Ringing> = Map(),
+  ripples: List<Ripple> = [],
+  cues: List<Cue> = [],  // What the speaker hasn't been told of yet.
+}
+
+pub fn Instrument.tunings(self) -> List<Tuning> {
+  @tray.bowls.map((seat, bowl) => Tuning.of(seat, bowl))
+}
+
+// `force` runs from 0 to 1.
+pub fn Instrument.strike(edit self, seat: Seat, force: F64) {
+  if not @tray.bowls.has(seat) { return }
+
+  edit ringing = @ringing.get_or_insert(seat, Ringing {})
+  ringing.strength = voice.after_blow(ringing.strength, force)
+  ringing.since_blow = 0.0
+  @cues.push(:strike(seat, force))
+}
 
 pub fn Instrument.advance(edit self, seconds: F64, hand: Vector?, sway: Sway) {
   claim @tray.total == old @tray.total
@@ -15,6 +50,35 @@ pub fn Instrument.advance(edit self, seconds: F64, hand: Vector?, sway: Sway) {
   for _ in 0..steps {
     step = seconds / F64(steps)
     @swing.advance(step, hand, sway)
-    _ = @tray.advance(step, @swing.tilt())
+    for splash in @tray.advance(step, @swing.tilt()) { @show_and_sound(splash) }
   }
+
+  @fade_notes(seconds)
+  for edit ripple in @ripples { ripple.progress += seconds / ripple_seconds }
+
+  @ripples.retain(ripple => ripple.progress < 1.0)
+}
+
+// A drop plinks in a bowl, and lands lower and duller on the tray. No two are quite alike.
+fn Instrument.show_and_sound(edit self, splash: Splash) {
+  @ripples.push(Ripple { splash })
+  variety = (splash.place.x * 0.37).floor_mod(1.0)
+  hertz = if splash.seat is none { 380.0 + 250.0 * variety } else { 1000.0 + 900.0 * variety }
+  @cues.push(:drip(hertz, splash.place.x / 400.0))
+}
+
+fn Instrument.fade_notes(edit self, seconds: F64) {
+  for seat, edit ringing in @ringing {
+    bowl = @tray.bowls.get(seat) else {
+      ringing.strength = 0.0
+      continue
+    }
+
+    tuning = Tuning.of(seat, bowl)
+    ringing.strength *= (-seconds / tuning.fade_seconds).exp()
+    ringing.beat += tau * (tuning.upper_hertz - tuning.lower_hertz) * seconds
+    ringing.since_blow += seconds
+  }
+
+  @ringing.retain((_, ringing) => ringing.strength > 0.01)
 }

@@ -31,5 +31,11 @@ pub fn color_at(tab: BrowserTab, x: F64, y: F64, height: F64 = 0.0) -> TestColor
 
 pub fn is_water(color: TestColor) -> Bool { color.b > color.r + 50 }
 
+// The middle bowl's rim is steel, and glows coral while it rings.
+pub fn is_middle_ringing(tab: BrowserTab) -> Bool {
+  color = color_at(tab, 0.0, -95.0, 95.0)
+  color.r > color.b + 40
+}
+
 // In the first chord, the middle bowl's far wall is bare at this height until the water climbs it.
 pub fn is_far_wall_wet(tab: BrowserTab) -> Bool { is_water(color_at(tab, 0.0, -88.0, 66.0)) }

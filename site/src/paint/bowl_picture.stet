@@ -4,10 +4,13 @@ import math { pi }
 import ../bowl { Bowl }
 import ../camera { Camera, Disc }
 import ../colors
+import ../instrument { Instrument }
 import ../notes
 import ../tray { Seat }
 import ../vector { Vector }
 import ./brush { Pen, Stop }
+import ./ringing_picture
+import ./water_picture
 
 const outer_steel: List<Stop> = [
   (0.0, "#2b3138"), (0.12, "#8b949c"), (0.27, "#e9edf0"), (0.38, "#7b848d"), (0.6, "#3d444c"),
@@ -35,7 +38,8 @@ pub fn draw_mat(pen: Pen, camera: Camera, seat: Seat, bowl: Bowl) {
   ])
 }
 
-pub fn draw(pen: Pen, camera: Camera, bowl: Bowl) {
+pub fn draw(pen: Pen, camera: Camera, seat: Seat, instrument: Instrument) {
+  (bowl, ringing) = (instrument.tray.bowls[seat], instrument.ringing.get(seat))
   rim = camera.rim_of(bowl)
   radius = F64(bowl.size.radius) * camera.scale
   draw_outside(pen, camera, rim, radius)
@@ -44,15 +48,27 @@ pub fn draw(pen: Pen, camera: Camera, bowl: Bowl) {
   brush.outline(pen, rim)
   pen.clip()
   draw_inside(pen, camera, bowl)
-  if bowl.water > 0 { draw_water(pen, camera, bowl) }
+  if bowl.water > 0 {
+    draw_water(pen, camera, bowl)
+    brush.outline(pen, camera.surface_of(bowl))
+    pen.clip()
+    water_picture.draw_ripples(pen, camera, instrument.ripples, seat, 0.6 * F64(bowl.size.radius))
+    if ringing is some(note) { ringing_picture.draw_shiver(pen, camera, bowl, note) }
+  }
+
   pen.restore()
 
+  draw_rim(pen, camera, rim)
+  if ringing is some(note) { ringing_picture.draw_glow(pen, camera, seat, bowl, note) }
+  draw_label(pen, camera, bowl)
+}
+
+fn draw_rim(pen: Pen, camera: Camera, rim: Disc) {
   brush.stroke_disc(pen, rim, 4.2 * camera.scale, "#59616a")
   pen.line_width = 2.6 * camera.scale
   pen.stroke_style = brush.conic(pen, rim.middle, 2.6, inner_steel)
   pen.stroke()
   brush.stroke(pen, 1.0 * camera.scale, "rgb(255 255 255 / 0.55)")
-  draw_label(pen, camera, bowl)
 }
 
 fn draw_outside(pen: Pen, camera: Camera, rim: Disc, radius: F64) {
