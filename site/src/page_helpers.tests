@@ -39,3 +39,10 @@ pub fn is_middle_ringing(tab: BrowserTab) -> Bool {
 
 // In the first chord, the middle bowl's far wall is bare at this height until the water climbs it.
 pub fn is_far_wall_wet(tab: BrowserTab) -> Bool { is_water(color_at(tab, 0.0, -88.0, 66.0)) }
+
+pub fn ledger(tab: BrowserTab) -> Text { tab.texts(css("#ledger")).join("") }
+
+// The milliliters that each card shows.
+pub fn waters(tab: BrowserTab) -> List<Int> {
+  tab.texts(css(".water")).filter_map(text => text.replace(",", "").replace(" ml", "").to_int())
+}

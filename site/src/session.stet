@@ -1,6 +1,7 @@
 // The instrument that's being played, and everything that can be done to it.
 import ./chords { Chord }
 import ./instrument { Instrument }
+import ./reading
 import ./sound/speaker
 import ./swing { Sway }
 import ./tray { Seat }
@@ -23,3 +24,21 @@ pub fn strike(seat: Seat, force: F64 = 0.85) {
   @instrument.strike(seat, force)
   tell_speaker()
 }
+
+// A bowl that's being tuned is tapped lightly now and then, so that the change can be heard.
+fn keep_ringing(seat: Seat) {
+  if (@instrument.ringing.get(seat)?.strength else 0.0) < 0.3 { strike(seat, force: 0.5) }
+}
+
+pub fn fill_to(seat: Seat, water: Int) {
+  @instrument.tray.fill_to(seat, water)
+  keep_ringing(seat)
+}
+
+pub fn step_note(seat: Seat, direction: reading.Direction) {
+  bowl = @instrument.tray.bowls.get(seat) else return
+  fill_to(seat, reading.water_for_next_note(bowl, direction))
+}
+
+pub fn retune() { @instrument.tray.retune() }
+pub fn mop() { @instrument.tray.mop() }

@@ -1,9 +1,9 @@
 // The picture of the tray, which is also where it's played.
 import browser
-import ./hands
-import ./paint/brush
-import ./paint/scene
-import ./session
+import ../hands
+import ../paint/brush
+import ../paint/scene
+import ../session
 
 // A hidden tab gets no frames, so a longer gap than this counts as this long.
 const longest_frame = 0.25

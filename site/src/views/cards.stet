@@ -1,0 +1,63 @@
+// A card for each bowl, which reads its note and tunes it.
+import icons { Icon }
+import ../colors
+import ../notes
+import ../reading { Reading }
+import ../session
+
+live readings = reading.readings(session.instrument.tray)
+
+pub view Cards() {
+  <ul class="cards" aria-label="Bowls" tabindex="-1">
+    for bowl in @readings { <Card bowl={bowl}/> }
+  </ul>
+}
+
+view Card(bowl: Reading) {
+  number = bowl.seat + 1
+
+  <li style.--hue={colors.hue(bowl.seat)}>
+    <button
+      class="plain strike"
+      aria-label="Strike bowl {number}"
+      on.click={session.strike(bowl.seat)}
+    >
+      <kbd>"{number}"</kbd>
+      <strong>{notes.name(bowl.note)}</strong>
+      <span class="cents" class.off={bowl.cents.abs() > 5}>{bowl.cents_text()}</span>
+    </button>
+    <div class="tuner">
+      <button
+        class="ghost icon small"
+        aria-label="Raise bowl {number} to the next note"
+        data-tip="Less water, for the next note up"
+        disabled={bowl.water == 0}
+        on.click={session.step_note(bowl.seat, :higher)}
+      >
+        <Icon name={icons.minus}/>
+      </button>
+      <input
+        type="range"
+        aria-label="Water in bowl {number}"
+        aria-valuetext="{bowl.water} milliliters, {notes.name(bowl.note)}"
+        min="0"
+        max={bowl.size.capacity}
+        value={bowl.water}
+        on.input={session.fill_to(bowl.seat, value)}
+      />
+      <button
+        class="ghost icon small"
+        aria-label="Lower bowl {number} to the next note"
+        data-tip="More water, for the next note down"
+        disabled={bowl.water == bowl.size.capacity}
+        on.click={session.step_note(bowl.seat, :lower)}
+      >
+        <Icon name={icons.plus}/>
+      </button>
+    </div>
+    <p>
+      <span class="water">"{bowl.water.with_commas()} ml"</span>
+      <span class="rate">"sloshes {bowl.sloshes_a_minute}/min"</span>
+    </p>
+  </li>
+}

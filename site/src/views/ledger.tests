@@ -1,0 +1,52 @@
+import test_tabs { css, wait }
+import ../page_helpers { color_at, is_water, ledger, open_page, waters }
+
+with test_tabs
+
+test "water that's taken from a bowl lies on the tray until it's mopped" {
+  tab = open_page()
+  expect ledger(tab) == "2,809 in bowls + 0 in the air + 0 on the tray = 2,809 ml"
+  expect tab.is_disabled("Mop the tray") and not is_water(color_at(tab, 0.0, 255.0))
+
+  tab.type("Water in bowl 1", "178")
+  wait(500ms)
+  expect ledger(tab) == "2,209 in bowls + 0 in the air + 600 on the tray = 2,809 ml"
+  expect is_water(color_at(tab, 0.0, 255.0))
+
+  tab.click("Mop the tray")
+  wait(500ms)
+  expect ledger(tab) == "2,209 in bowls + 0 in the air + 0 on the tray = 2,209 ml"
+  expect not is_water(color_at(tab, 0.0, 255.0))
+}
+
+test "a spill loses no water but detunes the chord, and Retune brings it back" {
+  tab = open_page()
+  tab.type("Water in bowl 1", "1796")
+  tuned = waters(tab)
+  expect tab.is_visible("Every bowl is as you tuned it") and tab.is_disabled("Retune")
+
+  tab.click(css("h1"))
+  tab.key_down("up")
+  wait(1s)
+  figures = tab.texts(css("#ledger b")).filter_map(text => text.replace(",", "").to_int())
+  expect figures[0] == waters(tab).sum() and figures[1] > 0 and figures.sum() == 3827
+  expect ledger(tab).ends_with("= 3,827 ml")
+  tab.key_up("up")
+  wait(12s)
+
+  // The middle bowl spilled into the one behind it.
+  spilled = waters(tab)
+  expect spilled[0] < tuned[0] and spilled[3] > tuned[3]
+  capacities = [1796.0, 1286.0, 1072.0, 884.0, 575.0, 452.0]
+  var widest = 0.0
+  for i, capacity in capacities {
+    widest =
+      max(widest, 1600.0 * (F64(spilled[i].pow(2) - tuned[i].pow(2)) / capacity.powi(2)).abs())
+  }
+
+  shown = tab.texts(css("#drift b"))[0].replace("¢", "").to_float() else panic("it's a number")
+  expect shown.is_near(widest, 1.0)
+
+  tab.click("Retune")
+  expect waters(tab) == tuned and tab.is_visible("Every bowl is as you tuned it")
+}
