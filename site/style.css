@@ -10,20 +10,18 @@
 
 main {
   display: grid;
-  grid-template: auto minmax(400px, 1fr) auto auto / minmax(0, 1fr);
+  grid-template:
+    "header header" auto
+    "stage  score" minmax(400px, 1fr)
+    "cards  cards" auto
+    "ledger ledger" auto
+    / minmax(0, 1fr) clamp(240px, 26vw, 460px);
   gap: 10px;
   min-height: 100dvh;
   padding: 10px 18px 12px;
   background: radial-gradient(ellipse 70% 75% at 36% 32%, #213745, #0b1218);
 }
 
-main > header { display: flex; flex-wrap: wrap; align-items: center; gap: 8px }
+main > header { grid-area: header; display: flex; flex-wrap: wrap; align-items: center; gap: 8px }
 
 h1 { margin: 0 auto 0 0; font-size: 1.5rem; font-weight: 500; color: #f3e3c0 }
-
-.room { position: relative }
-
-/* A canvas is sized by the box round it, and never the other way. */
-canvas { position: absolute; inset: 0; width: 100%; height: 100% }
-
-#tray { touch-action: none }

@@ -1,14 +1,28 @@
 // The page.
 import widgets/tooltips
 import ./hands
+import ./session
 import ./views/cards { Cards }
 import ./views/ledger { Ledger }
-import ./views/stage { Stage }
+import ./views/stage { ScoreSheet, Stage }
+
+// A hidden tab gets no frames, so a longer gap than this counts as this long.
+const longest_frame = 0.25
+
+task keep_time {
+  var last_frame = await Window.next_frame()
+  loop {
+    now = await Window.next_frame()
+    session.advance(((now - last_frame) / 1000.0).clamp(0.0, longest_frame), hands.tilt)
+    last_frame = now
+  }
+}
 
 view Page() {
   <main class="dark" on.keydown={hands.hold_key(event)} on.keyup={hands.release_key(event)}>
     <header><h1>"A Choir of Sloshing Bowls"</h1></header>
-    <div class="room"><Stage/></div>
+    <Stage/>
+    <ScoreSheet/>
     <Cards/>
     <Ledger/>
     <tooltips.Tooltips/>

@@ -2,15 +2,18 @@
 import ./chords { Chord }
 import ./instrument { Instrument }
 import ./reading
+import ./score { Score }
 import ./sound/speaker
 import ./swing { Sway }
 import ./tray { Seat }
 import ./vector { Vector }
 
 pub var instrument = Instrument { tray: Chord.major.tray() }
+pub var score = Score {}
 
 pub fn advance(seconds: F64, hand: Vector?) {
   @instrument.advance(seconds, hand, Sway {})
+  @score.record(seconds, @instrument)
   tell_speaker()
 }
 

@@ -11,4 +11,9 @@ pub fn Spring.advance(edit self, seconds: F64, rest: Vector, rate: F64, damping:
   pull = (rest - @position) * (speed * speed) - @velocity * (2.0 * damping * speed)
   @velocity += pull * seconds
   @position += @velocity * seconds
+
+  // A swing that's too small to see or hear stops altogether, so that the page can go idle.
+  if (rest - @position).length() < 0.0002 and @velocity.length() < 0.001 {
+    self = Spring { position: rest }
+  }
 }

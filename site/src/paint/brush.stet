@@ -9,24 +9,6 @@ pub type Pen = CanvasRenderingContext2D
 // How far along a gradient a color comes, from 0 to 1.
 pub type Stop = (F64, Text)
 
-// Clears the canvas, and fits its pixels to the screen's. Returns its size in CSS pixels, which
-// are what the pen then draws in.
-pub fn start_frame(canvas: HTMLCanvasElement, pen: Pen) -> (F64, F64) {
-  (width, height) = (F64(canvas.client_width), F64(canvas.client_height))
-  density = min(window.device_pixel_ratio, 2.0)
-  (across, down) = ((width * density).to_int_clamped(), (height * density).to_int_clamped())
-  if canvas.width != across or canvas.height != down {
-    canvas.width = across
-    canvas.height = down
-  }
-
-  pen.set_transform(density, 0, 0, density, 0, 0)
-  pen.clear_rect(0, 0, width, height)
-  pen.line_cap = :round
-  pen.line_join = :round
-  (width, height)
-}
-
 // Adds part of a disc's edge to the path.
 pub fn add_arc(pen: Pen, disc: Disc, from: F64 = 0.0, to: F64 = tau) {
   pen.save()

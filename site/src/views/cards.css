@@ -1,4 +1,5 @@
 .cards {
+  grid-area: cards;
   display: grid;
   grid-template-columns: repeat(auto-fill, minmax(148px, 1fr));
   gap: 8px;

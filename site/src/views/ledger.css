@@ -1,4 +1,4 @@
-footer { display: flex; flex-wrap: wrap; justify-content: space-between; gap: 8px 24px }
+footer { grid-area: ledger; display: flex; flex-wrap: wrap; justify-content: space-between; gap: 8px 24px }
 
 p {
   margin: 0;

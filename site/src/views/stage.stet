@@ -1,35 +1,44 @@
-// The picture of the tray, which is also where it's played.
+// The picture of the tray, which is also where it's played, and the score beside it.
 import browser
 import ../hands
-import ../paint/brush
+import ../paint/easel
 import ../paint/scene
+import ../paint/score_picture
 import ../session
 
-// A hidden tab gets no frames, so a longer gap than this counts as this long.
-const longest_frame = 0.25
-
-fn animate(canvas: HTMLCanvasElement) {
-  pen = canvas.get_context("2d") else return
-  var last_frame = await Window.next_frame()
-  loop {
-    (width, height) = brush.start_frame(canvas, pen)
-    scene.draw(pen, width, height, session.instrument)
-
-    now = await Window.next_frame()
-    session.advance(((now - last_frame) / 1000.0).clamp(0.0, longest_frame), hands.tilt)
-    last_frame = now
-  }
+pub view Stage() {
+  <section class="stage">
+    <canvas
+      id="tray"
+      role="img"
+      aria-label="The tray"
+      on.mount={await easel.keep_painting(element, () => session.instrument, scene.draw)}
+      on.pointerdown={hands.press(event)}
+      on.pointermove={hands.move(event)}
+      on.pointerup={hands.lift(event)}
+      on.pointercancel={hands.lift(event)}
+    ></canvas>
+  </section>
 }
 
-pub view Stage() {
-  <canvas
-    id="tray"
-    role="img"
-    aria-label="The tray"
-    on.mount={await animate(element)}
-    on.pointerdown={hands.press(event)}
-    on.pointermove={hands.move(event)}
-    on.pointerup={hands.lift(event)}
-    on.pointercancel={hands.lift(event)}
-  ></canvas>
+pub view ScoreSheet() {
+  <figure class="score">
+    <div>
+      <canvas
+        id="score"
+        role="img"
+        aria-label="Each bowl's two tones, over the last five seconds"
+        on.mount={await paint_score(element)}
+      ></canvas>
+    </div>
+    <figcaption>"Each note is two tones. The further they part, the faster they beat."</figcaption>
+  </figure>
+}
+
+fn paint_score(canvas: HTMLCanvasElement) {
+  await easel.keep_painting(
+    canvas,
+    () => (session.score, session.instrument.tray),
+    (pen, width, height, (score, tray)) => score_picture.draw(pen, width, height, score, tray),
+  )
 }

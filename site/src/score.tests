@@ -1,0 +1,38 @@
+import ./chords { Chord }
+import ./swing { Sway }
+import ./vector { Vector }
+
+fn record(edit score: Score, edit played: Instrument, hand: Vector?, tenths: Int) {
+  for _ in 0..tenths {
+    played.advance(0.1, hand, Sway {})
+    score.record(0.1, played)
+  }
+}
+
+test "the score spans the chord, and follows it when it changes" {
+  var score = Score {}, played = Instrument { tray: Chord.major.tray() }
+  record(edit score, edit played, none, 1)
+  expect (score.low, score.high) == (52_000, 78_000) and score.depth_of(71_500) == 0.25
+
+  played.tray = Chord.unison.tray()
+  record(edit score, edit played, none, 20)
+  expect (score.low, score.high) == (62_000, 69_000)
+}
+
+test "it keeps five seconds of what the bowls sang" {
+  var score = Score {}, played = Instrument { tray: Chord.major.tray() }
+  played.strike(1, 1.0)
+  record(edit score, edit played, Vector { x: 0.5 }, 80)
+  newest = score.columns.last() else panic("something was recorded")
+  expect newest.voices[1].tones == played.tray.bowls[1].tones()
+  expect newest.voices[1].strength > 0.0 and newest.voices[0].strength == 0.0
+  expect 5.0 < score.columns[0].age < 5.2
+}
+
+test "it stands still while nothing happens" {
+  var score = Score {}, played = Instrument { tray: Chord.major.tray() }
+  record(edit score, edit played, none, 1)
+  before = copy score
+  record(edit score, edit played, none, 10)
+  expect score == before
+}

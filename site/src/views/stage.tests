@@ -1,0 +1,28 @@
+import test_tabs { BrowserTab, css, wait }
+import ../page_helpers { open_page }
+
+with test_tabs
+
+// The first chord's score runs from E3, which is note 52, to F♯5, which is 78. This looks near its
+// right edge for the color of the first bowl.
+fn is_inked(tab: BrowserTab, note: F64) -> Bool {
+  box = tab.bounding_box(css("#score"))
+  color = tab.color_at(css("#score"), box.width - 43.0, box.height * (78.0 - note) / 26.0)
+  color.a > 120 and color.r > color.b + 60
+}
+
+// A lean of 0.22 takes this bowl's tones 102 and 140 cents below A3.
+test "the score draws a note as one line, and as two lower ones once the tray is tilted" {
+  set_time_limit(2m)
+  tab = open_page()
+  tab.click("Strike bowl 1")
+  wait(500ms)
+  expect is_inked(tab, 57.0) and not is_inked(tab, 55.98) and not is_inked(tab, 55.6)
+
+  tab.key_down("left")
+  wait(10s)
+  tab.click("Strike bowl 1")
+  wait(500ms)
+  expect is_inked(tab, 55.98) and is_inked(tab, 55.6)
+  expect not is_inked(tab, 56.5) and not is_inked(tab, 55.79)
+}
