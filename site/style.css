@@ -11,11 +11,11 @@
 main {
   display: grid;
   grid-template:
-    "header header" auto
-    "stage  score" minmax(400px, 1fr)
-    "cards  cards" auto
-    "ledger ledger" auto
-    / minmax(0, 1fr) clamp(240px, 26vw, 460px);
+    "header   header header" auto
+    "controls stage  score" minmax(400px, 1fr)
+    "cards    cards  cards" auto
+    "ledger   ledger ledger" auto
+    / 190px minmax(0, 1fr) clamp(240px, 26vw, 460px);
   gap: 10px;
   min-height: 100dvh;
   padding: 10px 18px 12px;

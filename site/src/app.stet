@@ -3,6 +3,7 @@ import widgets/tooltips
 import ./hands
 import ./session
 import ./views/cards { Cards }
+import ./views/controls { Controls }
 import ./views/ledger { Ledger }
 import ./views/stage { ScoreSheet, Stage }
 
@@ -13,7 +14,9 @@ task keep_time {
   var last_frame = await Window.next_frame()
   loop {
     now = await Window.next_frame()
-    session.advance(((now - last_frame) / 1000.0).clamp(0.0, longest_frame), hands.tilt)
+    seconds = ((now - last_frame) / 1000.0).clamp(0.0, longest_frame)
+    hands.run_flows(seconds)
+    session.advance(seconds, hands.tilt)
     last_frame = now
   }
 }
@@ -21,6 +24,7 @@ task keep_time {
 view Page() {
   <main class="dark" on.keydown={hands.hold_key(event)} on.keyup={hands.release_key(event)}>
     <header><h1>"A Choir of Sloshing Bowls"</h1></header>
+    <Controls/>
     <Stage/>
     <ScoreSheet/>
     <Cards/>

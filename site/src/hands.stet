@@ -1,8 +1,10 @@
 // What the player's pointers and arrow keys are doing to the tray.
 import browser
 import ./camera { Camera }
+import ./flow { Flow }
 import ./session
 import ./sound/speaker
+import ./tray { Seat }
 import ./vector { Vector }
 
 // A press only takes hold of the tray once it has moved this many pixels, so that a tap doesn't
@@ -12,7 +14,21 @@ const slack = 6.0
 // Dragging this many of the tray's millimeters tilts it as far as it goes.
 const full_drag = 150.0
 
-type Grip = pressed(at: Vector) | tilting(from: Vector, tilt_before: Vector, tilt: Vector)
+pub table Tool | label: Str | hint: Str {
+  mallet       | "Mallet"   | "Tap a bowl. Drag the tray to rock it while it rings."
+  jug          | "Jug"      | "Hold a bowl to pour water in, and lower its note."
+  siphon       | "Siphon"   | "Hold a bowl to drain it onto the tray, and raise its note."
+  move         | "Move"     | "Drag a bowl to choose which neighbors it spills into."
+}
+
+type Grip =
+  | pressed(at: Vector)
+  | tilting(from: Vector, tilt_before: Vector, tilt: Vector)
+  | flowing(Flow)
+  | carrying(seat: Seat, offset: Vector)
+
+pub var tool = Tool.mallet
+pub var is_over_bowl = false
 
 // Each finger has its own grip.
 var grips = Map<Int, Grip>()
@@ -20,6 +36,11 @@ var held_keys = Set<Text>()
 
 // The tilt that the player is holding, if they are.
 pub live tilt: Vector? = dragged_tilt() else keyed_tilt()
+
+pub live flows =
+  @grips.values().filter_map(grip => if grip is :flowing(flow) { flow } else { none })
+
+pub fn pick_up(chosen: Tool) { @tool = chosen }
 
 fn dragged_tilt() -> Vector? {
   for _, grip in @grips {
@@ -45,23 +66,60 @@ fn camera_for(event: PointerEvent) -> Camera {
 
 fn point_of(event: PointerEvent) -> Vector { Vector { x: event.x, y: event.y } }
 
+fn seat_under(event: PointerEvent) -> Seat? {
+  camera_for(event).seat_at(session.instrument.tray, point_of(event))
+}
+
+fn place_under(event: PointerEvent) -> Vector { camera_for(event).place_at(point_of(event), 0.0) }
+
+// Whatever is in the hand, a press beside the bowls can take hold of the tray.
 pub fn press(event: PointerEvent) {
   if event.button != 0 { return }
+
   @grips[event.id] = :pressed(point_of(event))
-  seat = camera_for(event).seat_at(session.instrument.tray, point_of(event)) else return
-  session.strike(seat)
+  seat = seat_under(event) else return
+  match @tool {
+    :mallet => session.strike(seat)
+    :jug => start_flow(event, Flow { seat, way: :jug })
+    :siphon => start_flow(event, Flow { seat, way: :siphon })
+    :move => {
+      offset = session.instrument.tray.bowls[seat].spot.vector() - place_under(event)
+      @grips[event.id] = :carrying(seat, offset)
+    }
+  }
+}
+
+// Even a press that's over before the next frame moves one milliliter.
+fn start_flow(event: PointerEvent, flow: Flow) {
+  @grips[event.id] = :flowing(flow)
+  session.run_water(flow.seat, flow.way, 1)
+}
+
+pub fn run_flows(seconds: F64) {
+  for id in @grips.keys() {
+    :flowing(held) = @grips[id] else continue
+    capacity = session.instrument.tray.bowls.get(held.seat)?.size.capacity else continue
+    var flow = held
+    session.run_water(flow.seat, flow.way, flow.advance(seconds, capacity))
+    @grips[id] = :flowing(flow)
+  }
 }
 
 pub fn move(event: PointerEvent) {
-  grip = @grips.get(event.id) else return
-  point = point_of(event)
+  grip = @grips.get(event.id) else {
+    @is_over_bowl = seat_under(event) is not none
+    return
+  }
+
   match grip {
     :pressed(at) => {
-      if (point - at).length() > slack and dragged_tilt() is none {
+      if (point_of(event) - at).length() > slack and dragged_tilt() is none {
         drag_tray(event, at, session.instrument.swing.tilt())
       }
     }
     :tilting(from, tilt_before, _) => drag_tray(event, from, tilt_before)
+    :carrying(seat, offset) => session.slide(seat, place_under(event) + offset)
+    :flowing(_) => {}
   }
 }
 

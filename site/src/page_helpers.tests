@@ -24,6 +24,14 @@ pub fn point_at(tab: BrowserTab, x: F64, y: F64, height: F64 = 0.0) {
   tab.point_at(canvas(), across, down)
 }
 
+// Presses a place, and lets go after a while.
+pub fn hold(tab: BrowserTab, x: F64, y: F64, height: F64, time: Duration) {
+  point_at(tab, x, y, height: height)
+  tab.pointer_down()
+  wait(time)
+  tab.pointer_up()
+}
+
 pub fn color_at(tab: BrowserTab, x: F64, y: F64, height: F64 = 0.0) -> TestColor {
   (across, down) = pixel(tab, x, y, height)
   tab.color_at(canvas(), across, down)

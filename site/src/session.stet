@@ -1,6 +1,8 @@
 // The instrument that's being played, and everything that can be done to it.
 import ./chords { Chord }
+import ./flow
 import ./instrument { Instrument }
+import ./placing
 import ./reading
 import ./score { Score }
 import ./sound/speaker
@@ -36,6 +38,22 @@ fn keep_ringing(seat: Seat) {
 pub fn fill_to(seat: Seat, water: Int) {
   @instrument.tray.fill_to(seat, water)
   keep_ringing(seat)
+}
+
+pub fn run_water(seat: Seat, way: flow.Way, amount: Int) {
+  match way {
+    :jug => @instrument.tray.pour(seat, amount)
+    :siphon => @instrument.tray.siphon(seat, amount)
+  }
+
+  keep_ringing(seat)
+}
+
+// A bowl that's pushed against another slides round it.
+pub fn slide(seat: Seat, wish: Vector) {
+  size = @instrument.tray.bowls.get(seat)?.size else return
+  spot = placing.room_near(@instrument.tray, seat, size, wish) else return
+  @instrument.tray.slide(seat, spot)
 }
 
 pub fn step_note(seat: Seat, direction: reading.Direction) {

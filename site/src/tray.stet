@@ -115,8 +115,8 @@ spec fn is_no_higher(bowl: Bowl, was: Bowl) -> Bool {
   bowl.tones().upper <= was.tones().upper and bowl.tones().lower <= was.tones().lower
 }
 
-// Ladles water out of a bowl and onto the tray.
-pub fn Tray.ladle(edit self, seat: Seat, amount: Amount) {
+// Siphons water out of a bowl and onto the tray.
+pub fn Tray.siphon(edit self, seat: Seat, amount: Amount) {
   claim @water_in(seat) == max((old self).water_in(seat) - amount, 0)
   claim every other: Seat {
     other == seat or @water_in(other) == (old self).water_in(other)
@@ -127,7 +127,7 @@ pub fn Tray.ladle(edit self, seat: Seat, amount: Amount) {
   bowl.set_mark()
 }
 
-// Pours or ladles until a bowl holds this much, or is full.
+// Pours or siphons until a bowl holds this much, or is full.
 pub fn Tray.fill_to(edit self, seat: Seat, water: Amount) {
   claim if (old @bowls).get(seat) is some(was) { @water_in(seat) == min(water, was.size.capacity) }
   claim every other: Seat {
@@ -136,7 +136,7 @@ pub fn Tray.fill_to(edit self, seat: Seat, water: Amount) {
 
   bowl = @bowls.get(seat) else return
   missing = min(water, bowl.size.capacity) - bowl.water
-  if missing >= 0 { @pour(seat, missing) } else { @ladle(seat, -missing) }
+  if missing >= 0 { @pour(seat, missing) } else { @siphon(seat, -missing) }
 }
 
 // Brings every bowl back to the water that the player last left in it.

@@ -30,11 +30,11 @@ test "what's poured past the brim runs onto the tray" {
   expect (tray.water_in(0), tray.water_in(1), tray.puddle, tray.total) == (884, 0, 16, 900)
 }
 
-test "ladling and taking a bowl away leave its water on the tray, until that's mopped" {
+test "siphoning and taking a bowl away leave its water on the tray, until that's mopped" {
   var tray = pair()
   tray.pour(0, 300)
   tray.pour(1, 200)
-  tray.ladle(0, 40)
+  tray.siphon(0, 40)
   tray.take_away(1)
   expect (tray.in_bowls(), tray.puddle, tray.total) == (260, 240, 500)
   tray.mop()
@@ -42,7 +42,7 @@ test "ladling and taking a bowl away leave its water on the tray, until that's m
   expect tray.free_seat() == 1
 }
 
-test "filling to a line pours or ladles, and stops at the brim" {
+test "filling to a line pours or siphons, and stops at the brim" {
   var tray = pair()
   tray.fill_to(0, 5000)
   expect (tray.water_in(0), tray.puddle) == (884, 0)
@@ -105,7 +105,7 @@ test "a drop whose bowl is taken from under it lands on the tray" {
   expect tray.puddle == 884 and tray.drops.is_empty()
 }
 
-type Step = pour(Seat, u8) | ladle(Seat, u8) | take_away(Seat) | mop | tilt(i8, i8)
+type Step = pour(Seat, u8) | siphon(Seat, u8) | take_away(Seat) | mop | tilt(i8, i8)
 
 test "the water matches a count that's kept by hand" (steps: List<Step>) {
   var tray = pair(), count = 1700
@@ -117,7 +117,7 @@ test "the water matches a count that's kept by hand" (steps: List<Step>) {
         if tray.bowls.has(seat) { count += amount }
         tray.pour(seat, amount)
       }
-      :ladle(seat, amount) => tray.ladle(seat, amount)
+      :siphon(seat, amount) => tray.siphon(seat, amount)
       :take_away(seat) => tray.take_away(seat)
       :mop => {
         count -= tray.puddle

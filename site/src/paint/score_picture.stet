@@ -51,7 +51,8 @@ fn draw_mark(pen: Pen, sheet: Sheet, score: Score, seat: Seat, pitch: Int) {
   pen.font = "600 13px Georgia, serif"
   pen.text_baseline = :middle
   pen.fill_style = colors.bright(seat)
-  pen.fill_text(notes.name(notes.nearest(pitch)), sheet.width + 7.0, y)
+  note = notes.nearest(pitch)
+  pen.fill_text(notes.name(note), sheet.width + 7.0, score.depth_of(note * semitone) * sheet.height)
 }
 
 fn outline_ribbon(pen: Pen, sheet: Sheet, score: Score, seat: Seat, tone_of: fn(Tones) -> Int) {

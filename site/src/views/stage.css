@@ -6,9 +6,23 @@ canvas { position: absolute; inset: 0; width: 100%; height: 100% }
 #tray {
   /* The cords fade into the dark above. */
   mask-image: linear-gradient(transparent, #000 6%);
+  cursor: grab;
   touch-action: none;
   user-select: none;
   -webkit-tap-highlight-color: transparent;
+}
+
+#tray:active { cursor: grabbing }
+#tray.over-bowl { cursor: pointer }
+
+.hint {
+  position: absolute;
+  inset: auto 0 0;
+  margin: 0;
+  font: italic 1.02rem/1.3 var(--font-heading);
+  text-align: center;
+  color: #dccfb2;
+  pointer-events: none;
 }
 
 .score {

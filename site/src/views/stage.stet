@@ -10,15 +10,25 @@ pub view Stage() {
   <section class="stage">
     <canvas
       id="tray"
+      class.over-bowl={hands.is_over_bowl}
       role="img"
       aria-label="The tray"
-      on.mount={await easel.keep_painting(element, () => session.instrument, scene.draw)}
+      on.mount={await paint_tray(element)}
       on.pointerdown={hands.press(event)}
       on.pointermove={hands.move(event)}
       on.pointerup={hands.lift(event)}
       on.pointercancel={hands.lift(event)}
     ></canvas>
+    <p class="hint" role="status">{hands.tool.hint}</p>
   </section>
+}
+
+fn paint_tray(canvas: HTMLCanvasElement) {
+  await easel.keep_painting(
+    canvas,
+    () => (session.instrument, hands.flows),
+    (pen, width, height, (instrument, flows)) => scene.draw(pen, width, height, instrument, flows),
+  )
 }
 
 pub view ScoreSheet() {

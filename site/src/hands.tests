@@ -1,0 +1,61 @@
+import test_tabs { css, wait }
+import ./page_helpers {
+  canvas, color_at, hold, is_water, ledger, open_page, pixel, point_at, waters,
+}
+
+with test_tabs
+
+test "the jug pours into the bowl that's held, until it's let go" {
+  tab = open_page()
+  tab.click("Jug")
+  expect tab.is_visible("Hold a bowl to pour water in, and lower its note.")
+  hold(tab, 0.0, 0.0, 95.0, 0s)
+  expect waters(tab) == [779, 643, 464, 383, 288, 253]
+
+  // The four frames of this second pour 0.088 of a bowl, which is 158 ml, after the press's one.
+  hold(tab, 0.0, 0.0, 95.0, 1s)
+  wait(1s)
+  expect waters(tab) == [938, 643, 464, 383, 288, 253]
+  expect tab.texts(css(".strike strong"))[0] == "A♭3"
+}
+
+test "the jug overflows a full bowl onto the tray" {
+  tab = open_page()
+  tab.type("Water in bowl 1", "1796")
+  tab.click("Jug")
+  hold(tab, 0.0, 0.0, 95.0, 0s)
+  expect ledger(tab) == "3,827 in bowls + 0 in the air + 1 on the tray = 3,828 ml"
+}
+
+test "the siphon drains a bowl onto the tray, and stops when it's dry" {
+  tab = open_page()
+  tab.click("Siphon")
+  hold(tab, 0.0, 0.0, 95.0, 4s)
+  expect ledger(tab) == "2,031 in bowls + 0 in the air + 778 on the tray = 2,809 ml"
+}
+
+test "two fingers pour into two bowls, and an interruption stops both" {
+  tab = open_page()
+  tab.click("Jug")
+  (middle, behind) = (pixel(tab, 0.0, 0.0, 95.0), pixel(tab, 0.0, -175.0, 75.0))
+  tab.finger_down(canvas(), middle.0, middle.1)
+  tab.finger_down(canvas(), behind.0, behind.1, finger: 2)
+  wait(1s)
+  tab.cancel_touch()
+  poured = waters(tab)
+  wait(1s)
+  expect poured[0] > 778 and poured[3] > 383 and waters(tab) == poured
+}
+
+test "a bowl is moved with its water, and stops at the tray's edge" {
+  tab = open_page()
+  tab.click("Move")
+  expect not is_water(color_at(tab, 40.0, 190.0, 50.0))
+  point_at(tab, 0.0, 0.0, height: 95.0)
+  tab.pointer_down()
+  point_at(tab, 40.0, 400.0, height: 95.0)
+  tab.pointer_up()
+  wait(500ms)
+  expect is_water(color_at(tab, 70.0, 185.0, 50.0)) and not is_water(color_at(tab, 40.0, 0.0, 50.0))
+  expect waters(tab) == [778, 643, 464, 383, 288, 253]
+}

@@ -1,0 +1,36 @@
+aside {
+  grid-area: controls;
+  display: flex;
+  flex-direction: column;
+  gap: 18px;
+  padding: 14px 12px;
+  border-radius: 10px;
+  background: var(--panel);
+}
+
+section { display: grid; gap: 8px }
+
+h2 {
+  margin: 0;
+  font: 600 0.7rem/1 var(--font-sans);
+  letter-spacing: 0.09em;
+  text-transform: uppercase;
+  color: var(--muted-foreground);
+}
+
+.choices { display: grid; grid-template-columns: repeat(auto-fit, minmax(48px, 1fr)); gap: 4px }
+.choices.tools { grid-template-columns: repeat(auto-fit, minmax(68px, 1fr)) }
+
+.choices button {
+  flex-direction: column;
+  gap: 3px;
+  height: auto;
+  padding: 8px 2px 6px;
+  font-size: 0.8rem;
+}
+
+button[aria-pressed="true"] {
+  background: rgb(224 178 95 / 0.18);
+  box-shadow: inset 0 0 0 1px var(--primary);
+  color: #f7e2b4;
+}
