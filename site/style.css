@@ -5,7 +5,6 @@
 :root {
   --font-heading: "Iowan Old Style", "Palatino Linotype", Palatino, Georgia, serif;
   --panel: rgb(6 12 17 / 0.55);
-  --water: #5cc0e4;
 }
 
 main {

@@ -6,15 +6,18 @@ import ./placing
 import ./reading
 import ./score { Score }
 import ./sound/speaker
-import ./swing { Sway }
+import ./swing { Pattern, Sway }
 import ./tray { Seat }
 import ./vector { Vector }
 
 pub var instrument = Instrument { tray: Chord.major.tray() }
 pub var score = Score {}
+pub var sway = Sway {}
+
+pub live readings = reading.readings(@instrument.tray)
 
 pub fn advance(seconds: F64, hand: Vector?) {
-  @instrument.advance(seconds, hand, Sway {})
+  @instrument.advance(seconds, hand, @sway)
   @score.record(seconds, @instrument)
   tell_speaker()
 }
@@ -59,6 +62,29 @@ pub fn slide(seat: Seat, wish: Vector) {
 pub fn step_note(seat: Seat, direction: reading.Direction) {
   bowl = @instrument.tray.bowls.get(seat) else return
   fill_to(seat, reading.water_for_next_note(bowl, direction))
+}
+
+pub fn set_pattern(pattern: Pattern) { @sway.pattern = pattern }
+
+// Someone who sets the speed or the strength wants to see it, so a still tray starts to rock.
+pub fn set_sway(per_minute: Int, strength: Int) {
+  @sway.per_minute = per_minute
+  @sway.strength = strength
+  keep_swaying()
+}
+
+fn keep_swaying() {
+  if @sway.pattern == :still { @sway.pattern = :rock }
+}
+
+pub fn start_swelling() {
+  @sway.swells = true
+  keep_swaying()
+}
+
+pub fn stop_swelling() {
+  @sway.swells = false
+  @sway.pattern = :still
 }
 
 pub fn retune() { @instrument.tray.retune() }

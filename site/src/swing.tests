@@ -34,6 +34,12 @@ test "a rock passes through level twice in each swing, and a swirl never does" {
   expect swirl[120..].all(tilt => 0.45 < tilt.length() < 0.5)
 }
 
+test "a sway that swells starts gently, and is at its strongest after nine seconds" {
+  var swing = Swing()
+  swirl = tilts(edit swing, none, Sway { pattern: :swirl, strength: 100, swells: true }, 18)
+  expect swirl[120].length() < 0.1 and swirl[9 * 120].length() > 0.45 and swirl[2159].length() < 0.1
+}
+
 // How many cents each bowl has strayed, in all.
 fn strayed(on: Tray) -> Int {
   on.bowls.values().sum(bowl => notes.cents(bowl.resting_pitch() - bowl.marked_pitch()).abs())

@@ -21,7 +21,10 @@ li {
   border-radius: 10px;
   background: linear-gradient(hsl(var(--hue) 60% 50% / 0.16), transparent 70%), var(--panel);
   box-shadow: inset 0 2px var(--tint);
+  transition: background-color 2s;
 }
+
+li.ringing { background-color: hsl(var(--hue) 45% 22%); transition-duration: 0.05s }
 
 .strike {
   display: flex;
@@ -40,7 +43,7 @@ li {
 .cents.off { color: #ffd27a }
 
 .tuner { display: flex; align-items: center; gap: 2px }
-.tuner input { flex: 1; width: 0; min-width: 0; accent-color: var(--water); --primary: var(--water) }
+.tuner input { flex: 1; width: 0; min-width: 0 }
 
 p {
   display: flex;

@@ -5,18 +5,18 @@ import ../notes
 import ../reading { Reading }
 import ../session
 
-live readings = reading.readings(session.instrument.tray)
-
 pub view Cards() {
   <ul class="cards" aria-label="Bowls" tabindex="-1">
-    for bowl in @readings { <Card bowl={bowl}/> }
+    for bowl in session.readings { <Card bowl={bowl}/> }
   </ul>
 }
 
 view Card(bowl: Reading) {
+  live is_ringing = (session.instrument.ringing.get(bowl.seat)?.strength else 0.0) > 0.1
+
   number = bowl.seat + 1
 
-  <li style.--hue={colors.hue(bowl.seat)}>
+  <li class.ringing={@is_ringing} style.--hue={colors.hue(bowl.seat)}>
     <button
       class="plain strike"
       aria-label="Strike bowl {number}"

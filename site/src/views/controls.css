@@ -34,3 +34,20 @@ button[aria-pressed="true"] {
   box-shadow: inset 0 0 0 1px var(--primary);
   color: #f7e2b4;
 }
+
+label { gap: 0; font-size: 0.8rem; font-weight: 400 }
+label span { display: flex; justify-content: space-between }
+output, small { color: var(--muted-foreground); font-variant-numeric: tabular-nums }
+small { font-size: 0.72rem; line-height: 1.35 }
+
+/* The margin is half a slider's thumb, so that a dot lines up with the thumb's middle. */
+.rates { position: relative; height: 7px; margin: 0 9px }
+
+.rates i {
+  position: absolute;
+  width: 7px;
+  height: 7px;
+  translate: -50%;
+  border-radius: 50%;
+  background: hsl(var(--hue) 90% 70%);
+}

@@ -1,0 +1,42 @@
+// Plays the bowls while the player listens, or joins in.
+import random
+import tab
+import ./phrases { Blow }
+import ./session
+import ./sound/speaker
+
+pub var is_playing = false
+
+pub fn toggle() {
+  speaker.wake()
+  @is_playing = not @is_playing
+  if @is_playing { session.start_swelling() } else { session.stop_swelling() }
+}
+
+// The water stands still in a hidden tab, so the music waits too.
+task perform {
+  run while @is_playing and tab.visible
+
+  var rng = random.new(Random.below(1_000_000))
+  loop {
+    await play(phrases.roll(session.instrument.tray))
+    await sleep(2400ms)
+    for _ in 0..3 {
+      await play(phrases.tune(session.instrument.tray, edit rng))
+      await sleep(960ms)
+    }
+  }
+}
+
+fn play(blows: [Blow]) {
+  for blow in blows {
+    session.strike(blow.seat, force: blow.force)
+    await sleep(blow.rest)
+  }
+}
+
+pub action strike_all() {
+  restart if running
+
+  await play(phrases.roll(session.instrument.tray))
+}
