@@ -1,9 +1,11 @@
 // The page.
+import widgets/toasts
 import widgets/tooltips
 import ./hands
 import ./session
 import ./views/cards { Cards }
 import ./views/controls { Controls }
+import ./views/header { Header }
 import ./views/ledger { Ledger }
 import ./views/stage { ScoreSheet, Stage }
 
@@ -23,12 +25,13 @@ task keep_time {
 
 view Page() {
   <main class="dark" on.keydown={hands.hold_key(event)} on.keyup={hands.release_key(event)}>
-    <header><h1>"A Choir of Sloshing Bowls"</h1></header>
+    <Header/>
     <Controls/>
     <Stage/>
     <ScoreSheet/>
     <Cards/>
     <Ledger/>
+    <toasts.ToastList/>
     <tooltips.Tooltips/>
   </main>
 }

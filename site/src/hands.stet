@@ -14,6 +14,9 @@ const slack = 6.0
 // Dragging this many of the tray's millimeters tilts it as far as it goes.
 const full_drag = 150.0
 
+// These keep their own arrow keys while they have the focus.
+const arrow_key_users = "input, [aria-haspopup], [role=menu], [role=listbox]"
+
 pub table Tool | label: Str | hint: Str {
   mallet       | "Mallet"   | "Tap a bowl. Drag the tray to rock it while it rings."
   jug          | "Jug"      | "Hold a bowl to pour water in, and lower its note."
@@ -136,8 +139,7 @@ pub fn lift(event: PointerEvent) {
 }
 
 pub fn hold_key(event: KeyEvent) {
-  // A slider, a select or a menu that has the focus keeps its own arrow keys.
-  is_taken = document.active_element?.closest("input, select, [role=menu]") is not none
+  is_taken = document.active_element?.closest(arrow_key_users) is not none
   if not event.key.starts_with("Arrow") or is_taken or event.alt or event.meta { return }
 
   event.prevent_default()

@@ -1,5 +1,5 @@
 // Helpers for the page tests. They find things on the tray by their own sums, and not the camera's.
-import test_tabs { BrowserTab, TestColor, css, open_blank_tab, wait }
+import test_tabs { BrowserTab, TestColor, css, open_blank_tab, role, wait }
 
 pub fn canvas() -> Text { css("#tray") }
 
@@ -49,6 +49,13 @@ pub fn is_middle_ringing(tab: BrowserTab) -> Bool {
 pub fn is_far_wall_wet(tab: BrowserTab) -> Bool { is_water(color_at(tab, 0.0, -88.0, 66.0)) }
 
 pub fn ledger(tab: BrowserTab) -> Text { tab.texts(css("#ledger")).join("") }
+
+pub fn note_names(tab: BrowserTab) -> List<Text> { tab.texts(css(".strike strong")) }
+
+pub fn choose_chord(tab: BrowserTab, label: Str) {
+  tab.click(css("#chord"))
+  tab.click(role(:option, label))
+}
 
 // The milliliters that each card shows.
 pub fn waters(tab: BrowserTab) -> List<Int> {

@@ -5,9 +5,10 @@ import ./instrument { Instrument }
 import ./placing
 import ./reading
 import ./score { Score }
+import ./sizes { BowlSize }
 import ./sound/speaker
 import ./swing { Pattern, Sway }
-import ./tray { Seat }
+import ./tray { Seat, Tray }
 import ./vector { Vector }
 
 pub var instrument = Instrument { tray: Chord.major.tray() }
@@ -58,6 +59,18 @@ pub fn slide(seat: Seat, wish: Vector) {
   spot = placing.room_near(@instrument.tray, seat, size, wish) else return
   @instrument.tray.slide(seat, spot)
 }
+
+// Notes that are still ringing carry on, and glide to the new bowls' pitches.
+pub fn lay_out(take laid: Tray) { @instrument.tray = laid }
+
+// Returns false if there's no room.
+pub fn add_bowl(size: BowlSize, wish: Vector, water: Int) -> Bool {
+  seat = placing.add_bowl(edit @instrument.tray, size, wish) else return false
+  fill_to(seat, water)
+  true
+}
+
+pub fn take_away(seat: Seat) { @instrument.tray.take_away(seat) }
 
 pub fn step_note(seat: Seat, direction: reading.Direction) {
   bowl = @instrument.tray.bowls.get(seat) else return

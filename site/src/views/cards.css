@@ -29,9 +29,10 @@ li.ringing { background-color: hsl(var(--hue) 45% 22%); transition-duration: 0.0
 .strike {
   display: flex;
   align-items: baseline;
-  gap: 7px;
-  width: 100%;
-  padding: 4px 8px 2px;
+  justify-content: start;
+  gap: 6px;
+  width: calc(100% - 24px);
+  padding: 4px 0 2px 5px;
   border-radius: 8px;
 }
 
@@ -55,3 +56,17 @@ p {
   white-space: nowrap;
   color: var(--muted-foreground);
 }
+
+.remove { position: absolute; top: 5px; right: 2px; opacity: 0.6 }
+.remove:hover, .remove:focus-visible { opacity: 1 }
+
+li.add {
+  display: grid;
+  min-height: 88px;
+  padding: 0;
+  border: 1px dashed rgb(255 255 255 / 0.2);
+  background: none;
+  box-shadow: none;
+}
+
+.add > :global(button) { height: auto }

@@ -1,13 +1,20 @@
 // A card for each bowl, which reads its note and tunes it.
 import icons { Icon }
+import widgets/floating
+import widgets/menus
+import ../chords
 import ../colors
+import ../cupboard
 import ../notes
 import ../reading { Reading }
 import ../session
+import ../sizes { BowlSize }
+import ../tray
 
 pub view Cards() {
   <ul class="cards" aria-label="Bowls" tabindex="-1">
     for bowl in session.readings { <Card bowl={bowl}/> }
+    if session.readings.size < tray.max_bowls { <AddBowl/> }
   </ul>
 }
 
@@ -25,6 +32,14 @@ view Card(bowl: Reading) {
       <kbd>"{number}"</kbd>
       <strong>{notes.name(bowl.note)}</strong>
       <span class="cents" class.off={bowl.cents.abs() > 5}>{bowl.cents_text()}</span>
+    </button>
+    <button
+      class="ghost icon small remove"
+      aria-label="Take away bowl {number}"
+      data-tip="Take it away"
+      on.click={cupboard.take_away(bowl.seat)}
+    >
+      <Icon name={icons.x}/>
     </button>
     <div class="tuner">
       <button
@@ -59,5 +74,18 @@ view Card(bowl: Reading) {
       <span class="water">"{bowl.water.with_commas()} ml"</span>
       <span class="rate">"sloshes {bowl.sloshes_a_minute}/min"</span>
     </p>
+  </li>
+}
+
+view AddBowl() {
+  <li class="add">
+    <menus.Menu class="ghost" placement={floating.Placement { side: :top }}>
+      view label() { <Icon name={icons.plus}/>"Add a bowl" }
+      for size in BowlSize.all {
+        <menus.MenuItem on.click={cupboard.add(size)}>
+          "{size.centimeters()} cm, tuned to {notes.name(chords.usual_note(size))}"
+        </menus.MenuItem>
+      }
+    </menus.Menu>
   </li>
 }

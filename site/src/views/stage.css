@@ -6,6 +6,7 @@ canvas { position: absolute; inset: 0; width: 100%; height: 100% }
 #tray {
   /* The cords fade into the dark above. */
   mask-image: linear-gradient(transparent, #000 6%);
+  outline: none;
   cursor: grab;
   touch-action: none;
   user-select: none;

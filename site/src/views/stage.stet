@@ -13,13 +13,20 @@ pub view Stage() {
       class.over-bowl={hands.is_over_bowl}
       role="img"
       aria-label="The tray"
+      tabindex="-1"
       on.mount={await paint_tray(element)}
       on.pointerdown={hands.press(event)}
       on.pointermove={hands.move(event)}
       on.pointerup={hands.lift(event)}
       on.pointercancel={hands.lift(event)}
     ></canvas>
-    <p class="hint" role="status">{hands.tool.hint}</p>
+    <p class="hint" role="status">
+      if session.readings.is_empty() {
+        "The tray is empty. Add a bowl, or choose a chord."
+      } else {
+        {hands.tool.hint}
+      }
+    </p>
   </section>
 }
 

@@ -1,0 +1,65 @@
+import test_tabs { css, wait }
+import ./page_helpers { choose_chord, is_far_wall_wet, ledger, note_names, open_page, waters }
+
+with test_tabs
+
+test "choosing a chord lays it out and strikes it" {
+  tab = open_page()
+  expect tab.texts(css("#chord")) == ["D major"]
+  choose_chord(tab, "Pentatonic")
+  wait(1s)
+  expect note_names(tab) == ["C4", "D4", "E4", "G4", "A4", "C5", "E5"]
+  expect tab.texts(css("#chord")) == ["Pentatonic"] and tab.count(css(".cards .ringing")) == 7
+  expect not tab.is_visible("Add a bowl") and not tab.is_visible("Undo")
+}
+
+test "the arrow keys tilt the tray straight after a chord is clicked" {
+  tab = open_page()
+  choose_chord(tab, "A minor")
+  tab.key_down("up")
+  wait(4s)
+  expect is_far_wall_wet(tab)
+}
+
+test "the player's own tuning can be brought back, even after trying two chords" {
+  tab = open_page()
+  tab.type("Water in bowl 2", "100")
+  expect tab.texts(css("#chord")) == ["Your own tuning"]
+  choose_chord(tab, "A minor")
+  choose_chord(tab, "Stacked fourths")
+  tab.click("Undo")
+  expect waters(tab) == [778, 100, 464, 383, 288, 253]
+}
+
+test "a bowl that's taken away leaves its water on the tray, and can be put back" {
+  tab = open_page()
+  tab.click("Take away bowl 3")
+  expect note_names(tab) == ["A3", "D4", "A4", "D5", "E5"]
+  expect ledger(tab) == "2,345 in bowls + 0 in the air + 464 on the tray = 2,809 ml"
+  tab.click("Put it back")
+  expect waters(tab) == [778, 643, 464, 383, 288, 253] and tab.texts(css("#chord")) == ["D major"]
+}
+
+test "an empty tray says what to do, and can be played and filled" {
+  tab = open_page()
+  choose_chord(tab, "Empty tray")
+  tab.click("Play for me")
+  wait(4s)
+  expect tab.is_visible("The tray is empty. Add a bowl, or choose a chord.")
+  tab.click("Add a bowl")
+  tab.click("15 cm, tuned to A♭4")
+  expect note_names(tab) == ["A♭4"] and waters(tab) == [442]
+}
+
+test "a bowl that has no room is refused, with a reason" {
+  tab = open_page()
+  choose_chord(tab, "Empty tray")
+  for _ in 0..7 {
+    tab.click("Add a bowl")
+    tab.click("19 cm, tuned to A♭3")
+    if tab.count(css(".toast")) > 0 { break }
+  }
+
+  expect tab.is_visible("There’s no room for that bowl. Move the others, or take one away.")
+  expect waters(tab).size < 7
+}

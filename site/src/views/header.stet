@@ -1,0 +1,24 @@
+// The title, and what applies to the whole tray.
+import widgets/menus
+import ../chords { Chord }
+import ../cupboard
+
+pub view Header() {
+  <header>
+    <h1>"A Choir of Sloshing Bowls"</h1>
+    <menus.Select id="chord" aria-label="Chord">
+      view label() { {cupboard.chord?.label else "Your own tuning"} }
+      for chord in Chord.all {
+        <menus.Option selected={cupboard.chord == chord} on.click={choose(chord, value)}>
+          {chord.label}
+        </menus.Option>
+      }
+    </menus.Select>
+  </header>
+}
+
+// The menu's button would keep the arrow keys, which only someone who chose by keys would want.
+fn choose(chord: Chord, how: menus.PickedWith) {
+  cupboard.choose(chord)
+  if how == :pointer { Window.focus("tray") }
+}
