@@ -26,4 +26,4 @@ main > header { grid-area: header; display: flex; flex-wrap: wrap; align-items: 
 h1 { margin: 0 auto 0 0; font-size: 1.5rem; font-weight: 500; color: #f3e3c0 }
 
 /* At the foot of the window, a toast would cover the cards and the Retune button. */
-.toasts { --toasts-inset: 3.8rem 1.5rem auto auto }
+.toasts { --toasts-inset: 3.8rem 1.5rem auto auto; overflow-wrap: anywhere }

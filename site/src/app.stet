@@ -1,4 +1,5 @@
 // The page.
+import site
 import widgets/toasts
 import widgets/tooltips
 import ./hands
@@ -8,6 +9,9 @@ import ./views/controls { Controls }
 import ./views/header { Header }
 import ./views/ledger { Ledger }
 import ./views/stage { ScoreSheet, Stage }
+
+// The site works in any folder.
+const config = site.Config { base: "./" }
 
 // A hidden tab gets no frames, so a longer gap than this counts as this long.
 const longest_frame = 0.25

@@ -21,8 +21,8 @@ pub fn choose(chosen: Chord) {
   performer.strike_all()
 }
 
-fn replace_tray(take laid: Tray) {
-  if @chord is none { offer_tray_back(session.instrument.tray) }
+pub fn replace_tray(take laid: Tray) {
+  if @chord is none and arrangement.write(laid) != @written { offer_tray_back(session.instrument.tray) }
   session.lay_out(laid)
 }
 

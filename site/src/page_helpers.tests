@@ -4,8 +4,8 @@ import test_tabs { BrowserTab, TestColor, css, open_blank_tab, role, wait }
 pub fn canvas() -> Text { css("#tray") }
 
 // Every frame has to be painted, so the tests ask for few of them.
-pub fn open_page(address: Str = "/") -> BrowserTab {
-  tab = open_blank_tab()
+pub fn open_page(address: Str = "/", browser: Str = "tab") -> BrowserTab {
+  tab = open_blank_tab(browser: browser)
   tab.set_frame_rate(4)
   tab.visit(address)
   wait(500ms)

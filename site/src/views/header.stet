@@ -1,7 +1,9 @@
 // The title, and what applies to the whole tray.
+import icons { Icon }
 import widgets/menus
 import ../chords { Chord }
 import ../cupboard
+import ../keeping
 
 pub view Header() {
   <header>
@@ -14,6 +16,9 @@ pub view Header() {
         </menus.Option>
       }
     </menus.Select>
+    <button class="ghost icon" aria-label="Copy a link to this tray" data-tip="Copy a link to this tray" on.click={keeping.share()}>
+      <Icon name={icons.link}/>
+    </button>
   </header>
 }
 
