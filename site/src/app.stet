@@ -2,11 +2,13 @@
 import site
 import widgets/toasts
 import widgets/tooltips
+import ./commands
 import ./hands
 import ./session
 import ./views/cards { Cards }
 import ./views/controls { Controls }
 import ./views/header { Header }
+import ./views/help { Help }
 import ./views/ledger { Ledger }
 import ./views/stage { ScoreSheet, Stage }
 
@@ -28,13 +30,14 @@ task keep_time {
 }
 
 view Page() {
-  <main class="dark" on.keydown={hands.hold_key(event)} on.keyup={hands.release_key(event)}>
+  <main class="dark" on.keydown={commands.press(event)} on.keyup={hands.release_key(event)}>
     <Header/>
     <Controls/>
     <Stage/>
     <ScoreSheet/>
     <Cards/>
     <Ledger/>
+    if commands.shows_help { <Help on.close={commands.show_help(false)}/> }
     <toasts.ToastList/>
     <tooltips.Tooltips/>
   </main>

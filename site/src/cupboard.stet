@@ -22,7 +22,10 @@ pub fn choose(chosen: Chord) {
 }
 
 pub fn replace_tray(take laid: Tray) {
-  if @chord is none and arrangement.write(laid) != @written { offer_tray_back(session.instrument.tray) }
+  if @chord is none and arrangement.write(laid) != @written {
+    offer_tray_back(session.instrument.tray)
+  }
+
   session.lay_out(laid)
 }
 

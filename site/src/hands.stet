@@ -148,11 +148,15 @@ pub fn hold_key(event: KeyEvent) {
 
 pub fn release_key(event: KeyEvent) { @held_keys.swap_remove(event.key) }
 
+pub fn let_go() {
+  @held_keys = Set<Text>()
+  @grips.clear()
+}
+
 // A key or a button that's let go in another window is never reported.
 task let_go_on_leaving {
   loop {
     await Window.wait_for(["blur"])
-    @held_keys = Set<Text>()
-    @grips.clear()
+    let_go()
   }
 }

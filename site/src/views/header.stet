@@ -2,6 +2,7 @@
 import icons { Icon }
 import widgets/menus
 import ../chords { Chord }
+import ../commands
 import ../cupboard
 import ../keeping
 
@@ -16,8 +17,22 @@ pub view Header() {
         </menus.Option>
       }
     </menus.Select>
-    <button class="ghost icon" aria-label="Copy a link to this tray" data-tip="Copy a link to this tray" on.click={keeping.share()}>
+    <button
+      class="ghost icon"
+      aria-label="Copy a link to this tray"
+      data-tip="Copy a link to this tray"
+      on.click={keeping.share()}
+    >
       <Icon name={icons.link}/>
+    </button>
+    <button
+      class="ghost icon"
+      aria-label="Help"
+      data-tip="Help"
+      data-tip-keys="?"
+      on.click={commands.show_help(true)}
+    >
+      <Icon name={icons.circle_question_mark}/>
     </button>
   </header>
 }

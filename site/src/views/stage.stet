@@ -5,6 +5,7 @@ import ../paint/easel
 import ../paint/scene
 import ../paint/score_picture
 import ../session
+import ../sound/speaker
 
 pub view Stage() {
   <section class="stage">
@@ -21,7 +22,9 @@ pub view Stage() {
       on.pointercancel={hands.lift(event)}
     ></canvas>
     <p class="hint" role="status">
-      if session.readings.is_empty() {
+      if speaker.is_unavailable {
+        "This browser can’t make the sound here. It needs Web Audio, and an https address."
+      } else if session.readings.is_empty() {
         "The tray is empty. Add a bowl, or choose a chord."
       } else {
         {hands.tool.hint}

@@ -1,0 +1,47 @@
+// The keyboard's shortcuts, which the help lists too.
+import widgets/shortcuts { Command }
+import ./hands { Tool }
+import ./performer
+import ./session
+import ./tray { Seat }
+
+pub type Act = strike(Seat) | strike_all | play | pick_up(Tool) | retune | help
+
+pub var shows_help = false
+var listener = shortcuts.Listener()
+
+pub const general: List<Command<Act>> = [
+  Command { id: :strike_all, label: "Strike them all", keys: "a" },
+  Command { id: :play, label: "Play for me, or stop", keys: "p" },
+  Command { id: :retune, label: "Retune", keys: "r" },
+  Command { id: :pick_up(:mallet), label: "Mallet", keys: "m" },
+  Command { id: :pick_up(:jug), label: "Jug", keys: "j" },
+  Command { id: :pick_up(:siphon), label: "Siphon", keys: "s" },
+  Command { id: :pick_up(:move), label: "Move", keys: "v" },
+  Command { id: :help, label: "This help", keys: "?" },
+]
+
+const strikes = List.filled_by(tray.max_bowls, seat => {
+  Command { id: Act.strike(seat), label: "Strike bowl {seat + 1}", keys: "{seat + 1}" }
+})
+
+pub fn press(event: KeyEvent) {
+  hands.hold_key(event)
+  if event.repeat { return }
+
+  act = @listener.press(event, strikes + general) else return
+  match act {
+    :strike(seat) => session.strike(seat)
+    :strike_all => performer.strike_all()
+    :play => performer.toggle()
+    :pick_up(tool) => hands.pick_up(tool)
+    :retune => session.retune()
+    :help => show_help(true)
+  }
+}
+
+// A dialog hides the release of any key that's down as it opens.
+pub fn show_help(is_shown: Bool) {
+  hands.let_go()
+  @shows_help = is_shown
+}

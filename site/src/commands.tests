@@ -1,0 +1,43 @@
+import test_tabs { css, role, wait }
+import ./page_helpers { is_far_wall_wet, note_names, open_page }
+
+with test_tabs
+
+test "a number strikes its own bowl, even once an earlier one has been taken away" {
+  tab = open_page()
+  tab.click("Take away bowl 1")
+  tab.press("1")
+  tab.press("7")
+  tab.press("3")
+  expect tab.texts(css(".ringing strong")) == ["F♯4"]
+  tab.press("a")
+  wait(1s)
+  expect tab.texts(css(".ringing strong")) == note_names(tab)
+}
+
+test "letters pick up the tools, and a held P starts the music only once" {
+  tab = open_page()
+  for (key, tool) in [("j", "Jug"), ("s", "Siphon"), ("v", "Move"), ("m", "Mallet")] {
+    tab.press(key)
+    expect tab.texts(css(".tools [aria-pressed=true]")) == [tool]
+  }
+
+  tab.key_down("p")
+  tab.key_repeat("p")
+  tab.key_up("p")
+  expect tab.is_visible("Stop")
+}
+
+test "the help opens and closes, and lets go of an arrow key that was held" {
+  set_time_limit(2m)
+  tab = open_page()
+  tab.key_down("up")
+  wait(4s)
+  expect is_far_wall_wet(tab)
+  tab.press("?")
+  expect tab.is_visible(role(:dialog, "Why the bowls wobble"))
+  tab.key_up("up")
+  tab.click("Back to the bowls")
+  wait(12s)
+  expect not tab.is_visible(role(:dialog)) and not is_far_wall_wet(tab)
+}

@@ -1,0 +1,30 @@
+// Explains the instrument.
+import widgets/dialog
+import widgets/shortcuts
+import ../commands
+
+pub view Help(on.close) {
+  <dialog.Dialog class="help" aria-labelledby="help" on.close={on.close()}>
+    <h2 id="help" tabindex="-1" autofocus>"Why the bowls wobble"</h2>
+    <p>
+      "Water weighs down a bowl’s wall, so the more you pour, the lower it sings. Tilt the tray, and the water climbs one side and weighs on it more. The note sags, and splits into two tones that beat against each other."
+    </p>
+    <p>
+      "Every bowl sloshes at its own rate. Rock in time with one and it spills, going sharp while any neighbor that catches the water goes flat. Retune puts each bowl back as you left it. A cent, ¢, is a hundredth of a semitone."
+    </p>
+    <h3>"Things to try"</h3>
+    <ul>
+      <li>"Press a bowl and drag at once, to strike it and bend its note in one move."</li>
+      <li>"Tilt the tray just a little and hold it there, to hear the slowest beats."</li>
+      <li>"Choose “All on one note”, and swirl it until the bowls fall out with each other."</li>
+    </ul>
+    <div class="wide-only">
+      <h3>"Keys"</h3>
+      <p>
+        <kbd>"1"</kbd>" to "<kbd>"7"</kbd>" strike the bowls, and the arrow keys tilt the tray."
+      </p>
+      <shortcuts.Sheet class="keys" commands={commands.general}/>
+    </div>
+    <footer><button class="primary" on.click={on.close()}>"Back to the bowls"</button></footer>
+  </dialog.Dialog>
+}
