@@ -4,6 +4,7 @@
 
 :root {
   --font-heading: "Iowan Old Style", "Palatino Linotype", Palatino, Georgia, serif;
+  background: #0b1218;
   --panel: rgb(6 12 17 / 0.55);
 }
 
@@ -24,6 +25,36 @@ main {
 main > header { grid-area: header; display: flex; flex-wrap: wrap; align-items: center; gap: 8px }
 
 h1 { margin: 0 auto 0 0; font-size: 1.5rem; font-weight: 500; color: #f3e3c0 }
+
+/* On a tablet, the controls go under the tray and its score. */
+@media (max-width: 999px) {
+  main {
+    grid-template:
+      "header   header" auto
+      "stage    score" minmax(min(60vw, 80dvh), 1fr)
+      "controls controls" auto
+      "cards    cards" auto
+      "ledger   ledger" auto
+      / minmax(0, 1fr) 30vw;
+  }
+}
+
+@media (max-width: 639px) {
+  main {
+    grid-template:
+      "header" auto
+      "stage" 100vw
+      "controls" auto
+      "ledger" auto
+      "score" 360px
+      "cards" auto
+      / minmax(0, 1fr);
+    padding-inline: 10px;
+  }
+
+  main > header { flex-wrap: nowrap; gap: 2px }
+  h1 { font-size: 1.1rem; line-height: 1.1 }
+}
 
 /* At the foot of the window, a toast would cover the cards and the Retune button. */
 .toasts { --toasts-inset: 3.8rem 1.5rem auto auto; overflow-wrap: anywhere }

@@ -1,4 +1,4 @@
-import test_tabs { wait }
+import test_tabs { css, wait }
 import ./page_helpers {
   canvas, color_at, is_far_wall_wet, is_middle_ringing, is_water, open_page, pixel, point_at,
 }
@@ -55,4 +55,19 @@ test "a bowl rings when it's tapped, and not when its neighbor or the tray is" {
   }
 
   expect is_middle_ringing(tab)
+}
+
+test "the page fits a phone, with the tray and Play for me on its first screen" {
+  tab = open_page()
+  tab.type("Water in bowl 1", "1500")
+  tab.resize(each(320, 390), 700)
+  tab.reload()
+  expect not tab.overflows_horizontally(css("html")) and not tab.overflows_horizontally(css("li"))
+  play = tab.bounding_box("Play for me")
+  expect tab.bounding_box(canvas()).width >= 300.0 and play.y + play.height < 700.0
+}
+
+test "random use never breaks the page" {
+  set_time_limit(4m)
+  open_page().run_random_steps(40)
 }

@@ -24,7 +24,7 @@ li {
   transition: background-color 2s;
 }
 
-li.ringing { background-color: hsl(var(--hue) 45% 22%); transition-duration: 0.05s }
+li.ringing { background-color: hsl(var(--hue) 40% 14%); transition-duration: 0.05s }
 
 .strike {
   display: flex;

@@ -51,3 +51,18 @@ small { font-size: 0.72rem; line-height: 1.35 }
   border-radius: 50%;
   background: hsl(var(--hue) 90% 70%);
 }
+
+@media (max-width: 999px) {
+  aside { display: grid; grid-template-columns: repeat(auto-fit, minmax(290px, 1fr)); gap: 14px 24px }
+  section { align-content: start }
+  .playing { grid-template-columns: 1fr 1fr; align-content: end }
+  .swaying { grid-column: 1 / -1; grid-template-columns: 1fr 1fr; align-items: start; column-gap: 24px }
+  .swaying :is(h2, .choices, small) { grid-column: 1 / -1 }
+  .choices.tools { grid-template-columns: repeat(4, 1fr) }
+}
+
+@media (min-width: 1000px) and (max-height: 720px) {
+  aside { gap: 12px; padding-block: 10px }
+  section { gap: 6px }
+  .choices.tools button { flex-direction: row; padding-block: 6px }
+}

@@ -38,4 +38,10 @@ canvas { position: absolute; inset: 0; width: 100%; height: 100% }
 
 .score div { position: relative }
 
-figcaption { margin: 0; padding: 8px 12px; font-size: 0.78rem; color: var(--muted-foreground) }
+figcaption {
+  margin: 0;
+  padding: 8px 12px;
+  font-size: 0.78rem;
+  text-wrap: balance;
+  color: var(--muted-foreground);
+}
