@@ -85,6 +85,15 @@ test "tones that meet again fall back into step, however opposed they were" {
   expect strength(listen(edit synth, 50), 440.0) > 0.95 * strength(listen(edit steady, 50), 440.0)
 }
 
+test "a blow is at full strength at once, even on tones that were opposed" {
+  var synth = struck(tuned(440.0, 438.0)), steady = struck(tuned(440.0, 440.0))
+  _ = listen(edit synth, 31)
+  synth.update([Tuning { ..tuned(440.0, 440.0), fade_seconds: 0.05 }], [])
+  _ = listen(edit synth, 25)
+  synth.update([tuned(440.0, 440.0)], [:strike(0, 1.0)])
+  expect strength(listen(edit synth, 40), 440.0) > 0.9 * strength(listen(edit steady, 40), 440.0)
+}
+
 test "a ringing note glides to a new pitch with no click" {
   var synth = struck(tuned(200.0, 200.0))
   _ = listen(edit synth, 500)

@@ -62,6 +62,7 @@ type Partial {
   heard: F64 = 0.0,  // What `ringing` was when the last block ended.
   upper_phase: F64 = 0.0,
   lower_phase: F64 = 0.0,
+  catch_up: F64 = 0.0,  // The angle that the lower tone has yet to gain, after a blow.
 }
 
 pub type Voice { wanted: Tuning, now: Tuning, partials: List<Partial> }
@@ -81,8 +82,16 @@ pub fn Voice.damp(edit self) { @wanted.fade_seconds = 0.05 }
 // `force` runs from 0 to 1. A softer blow is also duller.
 pub fn Voice.strike(edit self, force: F64) {
   for i, edit partial in @partials {
-    partial.ringing = after_blow(partial.ringing, force.pow(1.0 + 0.2 * F64(i)))
+    partial.strike(force.pow(1.0 + 0.2 * F64(i)))
   }
+}
+
+// A blow starts both tones in step, as far as it outweighs what's already ringing. They get there
+// over a few blocks, since a jump would click.
+fn Partial.strike(edit self, force: F64) {
+  gap = (@upper_phase - @lower_phase + pi).floor_mod(tau) - pi
+  @catch_up = gap * force / (force + @ringing + silence)
+  @ringing = after_blow(@ringing, force)
 }
 
 // Adds the next stretch of sound to a block of left and right samples.
@@ -105,6 +114,8 @@ fn Voice.glide(edit self, part: F64) {
 
 fn Partial.add_to(edit self, edit block: [F32], tuning: Tuning, rate: F64) {
   pull = locking_hertz * (@upper_phase - @lower_phase).sin()
+  gained = 0.4 * @catch_up
+  @catch_up -= gained
   (from, to) = (@heard * @mode.gain * loudest, @ringing * @mode.gain * loudest)
   upper = Wave {
     step: tau * tuning.upper_hertz * @mode.ratio / rate,
@@ -114,7 +125,7 @@ fn Partial.add_to(edit self, edit block: [F32], tuning: Tuning, rate: F64) {
   }
 
   lower = Wave {
-    step: tau * (tuning.lower_hertz * @mode.ratio + pull) / rate,
+    step: tau * (tuning.lower_hertz * @mode.ratio + pull) / rate + gained / F64(block.size / 2),
     from: from * (1.0 - upper_share),
     to: to * (1.0 - upper_share),
     pan: tuning.pan + tuning.spread,
