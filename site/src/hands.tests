@@ -1,6 +1,6 @@
 import test_tabs { css, wait }
 import ./page_helpers {
-  canvas, color_at, hold, is_water, ledger, open_page, pixel, point_at, waters,
+  canvas, color_at, hold, is_far_wall_wet, is_water, ledger, open_page, pixel, point_at, waters,
 }
 
 with test_tabs
@@ -58,4 +58,25 @@ test "a bowl is moved with its water, and stops at the tray's edge" {
   wait(500ms)
   expect is_water(color_at(tab, 70.0, 185.0, 50.0)) and not is_water(color_at(tab, 40.0, 0.0, 50.0))
   expect waters(tab) == [778, 643, 464, 383, 288, 253]
+}
+
+test "a bowl that's taken away under the jug gets no more water" {
+  tab = open_page()
+  tab.click("Jug")
+  (x, y) = pixel(tab, 0.0, 0.0, 95.0)
+  tab.finger_down(canvas(), x, y)
+  tab.press_in("Take away bowl 1", "enter")
+  wait(1s)
+  tab.finger_up()
+  expect ledger(tab) == "2,031 in bowls + 0 in the air + 779 on the tray = 2,810 ml"
+}
+
+test "a press that strikes a bowl goes on to tilt the tray" {
+  tab = open_page()
+  point_at(tab, 0.0, 40.0, height: 95.0)
+  tab.pointer_down()
+  expect tab.texts(css(".ringing strong")) == ["A3"]
+  point_at(tab, 0.0, -180.0, height: 95.0)
+  wait(4s)
+  expect is_far_wall_wet(tab)
 }

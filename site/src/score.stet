@@ -6,6 +6,9 @@ import ./tray { Seat }
 
 pub const span_seconds = 5.0
 
+// Columns are kept at least this many seconds apart, so that a fast screen has no more to draw.
+const spacing = 0.016
+
 // Room is left below the lowest bowl for its swoops, and a little above the highest.
 const room_below = 5 * semitone
 const room_above = 2 * semitone
@@ -32,6 +35,11 @@ pub fn Score.record(edit self, seconds: F64, played: Instrument) {
   if not @columns.is_empty() and @columns.all(column => column.voices == voices) { return }
 
   for edit column in @columns { column.age += seconds }
+
+  if @columns.size > 2
+      and @columns[@columns.size - 2].age - @columns[@columns.size - 1].age < spacing {
+    _ = @columns.pop()
+  }
 
   @columns.push(Column { age: 0.0, voices })
   while @columns.size > 2 and @columns[1].age > span_seconds { _ = @columns.remove(0) }

@@ -36,3 +36,14 @@ test "it stands still while nothing happens" {
   record(edit score, edit played, none, 10)
   expect score == before
 }
+
+test "a very fast screen doesn't crowd the score" {
+  var score = Score {}, played = Instrument { tray: Chord.major.tray() }
+  played.strike(0, 1.0)
+  for _ in 0..1500 {
+    played.advance(0.004, none, Sway {})
+    score.record(0.004, played)
+  }
+
+  expect 240 < score.columns.size < 320
+}

@@ -20,6 +20,7 @@ pub view Stage() {
       on.pointermove={hands.move(event)}
       on.pointerup={hands.lift(event)}
       on.pointercancel={hands.lift(event)}
+      on.contextmenu={event.prevent_default()}
     ></canvas>
     <p class="hint" role="status">
       if speaker.is_unavailable {
