@@ -57,3 +57,9 @@ test "a clean chord wanders out of tune gradually" {
   play(edit on, edit swing, sway, 57)
   expect strayed(on) > 50
 }
+
+test "bowls that start on one note fall out with each other" {
+  var on = Chord.unison.tray(), swing = Swing()
+  play(edit on, edit swing, Sway { pattern: :swirl }, 30)
+  expect Set.of(on.bowls.values().map(bowl => bowl.resting_pitch())).size >= 3
+}

@@ -130,6 +130,7 @@ pub fn Tray.siphon(edit self, seat: Seat, amount: Amount) {
 // Pours or siphons until a bowl holds this much, or is full.
 pub fn Tray.fill_to(edit self, seat: Seat, water: Amount) {
   claim if (old @bowls).get(seat) is some(was) { @water_in(seat) == min(water, was.size.capacity) }
+  claim @puddle == old @puddle + max((old self).water_in(seat) - water, 0)
   claim every other: Seat {
     other == seat or identical(@bowls.get(other), (old @bowls).get(other))
   }
@@ -142,8 +143,11 @@ pub fn Tray.fill_to(edit self, seat: Seat, water: Amount) {
 // Brings every bowl back to the water that the player last left in it.
 pub fn Tray.retune(edit self) {
   claim every seat, was in old @bowls { @water_in(seat) == was.mark }
+  claim @puddle == old @puddle + range_list(0, max_bowls).sum(seat => surplus(old self, seat))
 
   for seat in 0..max_bowls {
+    invariant @puddle == old @puddle + range_list(0, seat).sum(done => surplus(old self, done))
+    invariant every other: Seat { @bowls.has(other) == (old @bowls).has(other) }
     invariant every other, was in old @bowls {
       if other < seat {
         @water_in(other) == was.mark
@@ -154,6 +158,15 @@ pub fn Tray.retune(edit self) {
 
     mark = @bowls.get(seat)?.mark else continue
     @fill_to(seat, mark)
+  }
+}
+
+// What a bowl holds beyond its mark, which retuning siphons onto the tray.
+spec fn surplus(tray: Tray, seat: Int) -> Int {
+  if Seat.of(seat) is some(found) and tray.bowls.get(found) is some(bowl) {
+    max(bowl.water - bowl.mark, 0)
+  } else {
+    0
   }
 }
 

@@ -126,3 +126,14 @@ test "seven bowls that are hammered in unison never pass full scale" {
     expect 0.7 < peak(listen(edit synth, 2)) <= 1.0
   }
 }
+
+test "in hertz, each milliliter that's added to a still bowl leaves its note no higher" {
+  var bowl = Bowl(BowlSize.all[each(0..9)], Spot { x: 0, y: 0 })
+  for _ in 0..bowl.size.capacity {
+    before = Tuning.of(0, bowl)
+    _ = bowl.fill(1)
+    bowl.advance(0.01, Vector {})
+    after = Tuning.of(0, bowl)
+    expect after.lower_hertz == after.upper_hertz <= before.upper_hertz
+  }
+}
