@@ -121,37 +121,19 @@ pub proof fn leaning_splits_the_note(size: BowlSize, water: Int, lean: Height) {
   prove line.sides >= 3000
   higher_weighs_more(line.trough, line.sides - 100)
   higher_weighs_more(line.sides + 100, line.crest)
-  a_small_climb_is_heard(line.sides)
 }
 
 proof fn more_water_stands_higher(size: BowlSize, less: Int, more: Int) {
   require 0 <= less <= more <= size.capacity
   claim level(size, less) <= level(size, more)
-
-  prove less * rim * rim / size.capacity <= more * rim * rim / size.capacity by { cases size }
 }
 
 proof fn higher_weighs_more(low: Int, high: Int) {
   require 0 <= low <= high <= 2 * rim
   claim weight(low) <= weight(high)
-
-  prove low * low <= high * high
-  prove low * low * low <= high * high * high
 }
 
 proof fn crest_gains_more_than_trough_loses(sides: Height, less: Height, more: Height) {
   require less <= more <= sides
   claim weight(sides + less) + weight(sides - less) <= weight(sides + more) + weight(sides - more)
-
-  higher_weighs_more(less, more)
-  prove less * less <= more * more
-  mul_monotonic(less * less, more * more, sides * sides)
-}
-
-proof fn a_small_climb_is_heard(sides: Height) {
-  require sides >= 3000
-  claim weight(sides + 100) - weight(sides - 100) >= 24 * weight(rim) / brim_sag
-
-  prove sides * sides >= 3000 * 3000
-  prove sides * sides * sides >= 3000 * 3000 * 3000
 }

@@ -81,9 +81,7 @@ pub fn Voice.damp(edit self) { @wanted.fade_seconds = 0.05 }
 
 // `force` runs from 0 to 1. A softer blow is also duller.
 pub fn Voice.strike(edit self, force: F64) {
-  for i, edit partial in @partials {
-    partial.strike(force.pow(1.0 + 0.2 * F64(i)))
-  }
+  for i, edit partial in @partials { partial.strike(force.pow(1.0 + 0.2 * F64(i))) }
 }
 
 // A blow starts both tones in step, as far as it outweighs what's already ringing. They get there
