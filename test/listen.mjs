@@ -28,9 +28,13 @@ const server = createServer((request, response) => {
 const profile = mkdtempSync(join(tmpdir(), "bowls-"))
 const flags = ["--headless", "--no-sandbox", "--mute-audio", "--remote-debugging-pipe"]
 const browser = spawn(chromium, [...flags, `--user-data-dir=${profile}`], {
-  stdio: ["ignore", "ignore", "ignore", "pipe", "pipe"],
+  stdio: ["ignore", "ignore", "pipe", "pipe", "pipe"],
   timeout: 100_000,
 })
+
+// Chromium's helpers outlive it and go on writing to the profile. They share its error stream, so
+// that closes only when the last of them has gone.
+const closed = new Promise(resolve => browser.stderr.resume().once("close", resolve))
 
 // Chromium's protocol is JSON messages, each of which ends with a zero byte.
 const replies = new Map()
@@ -111,7 +115,7 @@ try {
   await expectToHear("A3 on a tilted tray", 201.5, 210)
 } finally {
   browser.kill()
-  await new Promise(resolve => browser.once("exit", resolve))
+  await closed
   server.close()
-  rmSync(profile, { recursive: true, force: true, maxRetries: 10 })
+  rmSync(profile, { recursive: true, force: true })
 }
