@@ -1,4 +1,4 @@
-import test_tabs { css, wait }
+import test_tabs { BrowserTab, css, wait }
 import ./page_helpers {
   canvas, color_at, is_far_wall_wet, is_middle_ringing, is_water, open_page, pixel, point_at,
 }
@@ -11,6 +11,7 @@ test "the page opens on a tray of bowls whose water lies level" {
 }
 
 test "dragging the tray away sends the water up the far wall, until it's let go" {
+  set_time_limit(2m)
   tab = open_page()
   point_at(tab, 0.0, 220.0)
   tab.pointer_down()
@@ -23,6 +24,7 @@ test "dragging the tray away sends the water up the far wall, until it's let go"
 }
 
 test "an arrow key tilts the tray for as long as it's held" {
+  set_time_limit(2m)
   tab = open_page()
   tab.key_down("up")
   wait(4s)
@@ -33,6 +35,7 @@ test "an arrow key tilts the tray for as long as it's held" {
 }
 
 test "a touch that's interrupted lets go of the tray" {
+  set_time_limit(2m)
   tab = open_page()
   (x, y) = pixel(tab, 0.0, 220.0, 0.0)
   tab.finger_down(canvas(), x, y)
@@ -70,4 +73,47 @@ test "the page fits a phone, with the tray and Play for me on its first screen" 
 test "random use never breaks the page" {
   set_time_limit(4m)
   open_page().run_random_steps(40)
+}
+
+test "the left arrow dips the tray's left side" {
+  tab = open_page()
+  expect color_at(tab, -200.0, 250.0).a < 200 and color_at(tab, 190.0, 200.0).a == 255
+  tab.key_down("left")
+  wait(1s)
+  expect color_at(tab, -200.0, 250.0).a == 255 and color_at(tab, 190.0, 200.0).a < 200
+}
+
+test "leaving the page lets go of a key that's held" {
+  set_time_limit(2m)
+  tab = open_page()
+  tab.key_down("up")
+  wait(4s)
+  expect is_far_wall_wet(tab)
+  tab.hide()
+  tab.show()
+  wait(12s)
+  expect not is_far_wall_wet(tab)
+}
+
+// Looks for the pale blue of a drop above the bare wood in front of the middle bowl.
+fn shows_drop(tab: BrowserTab) -> Bool {
+  (x, y) = pixel(tab, -45.0, 130.0, 0.0)
+  for i in 0..200 {
+    color = tab.color_at(canvas(), x + 5.0 * F64(i % 20), y + 5.0 * F64(i / 20))
+    if (color.r, color.g, color.b) == (143, 220, 245) { return true }
+  }
+
+  false
+}
+
+test "a spill is seen to fall as drops" {
+  set_time_limit(2m)
+  tab = open_page()
+  tab.type("Water in bowl 1", "1796")
+  tab.click(css("h1"))
+  wait(500ms)
+  expect not shows_drop(tab)
+  tab.key_down("down")
+  wait(750ms)
+  expect shows_drop(tab)
 }

@@ -1,4 +1,5 @@
 // One bowl: how much water it holds, and how that water is moving.
+import ./notes
 import ./pitch { Height, Tones, rim }
 import ./sizes { BowlSize }
 import ./spring { Spring }
@@ -48,6 +49,9 @@ pub fn Bowl.tones(self) -> Tones { pitch.tones(@size, @water, @lean()) }
 // The pitch that it will settle on, and the one that the player tuned it to.
 pub fn Bowl.resting_pitch(self) -> Int { pitch.at_rest(@size, @water) }
 pub fn Bowl.marked_pitch(self) -> Int { pitch.at_rest(@size, @mark) }
+
+// The note that's nearest to its resting pitch.
+pub fn Bowl.note(self) -> Int { notes.nearest(@resting_pitch()) }
 
 // How many times a second the water swings to and fro. Narrow bowls and deep water are quicker.
 pub fn Bowl.slosh_rate(self) -> F64 {

@@ -1,5 +1,5 @@
 import test_tabs { css, role, wait }
-import ./page_helpers { is_far_wall_wet, note_names, open_page }
+import ./page_helpers { is_far_wall_wet, note_names, open_page, waters }
 
 with test_tabs
 
@@ -40,4 +40,13 @@ test "the help opens and closes, and lets go of an arrow key that was held" {
   tab.click("Back to the bowls")
   wait(12s)
   expect not tab.is_visible(role(:dialog)) and not is_far_wall_wet(tab)
+}
+
+test "R retunes" {
+  tab = open_page(address: "/?tray=0.15.0.0.884")
+  tab.key_down("left")
+  wait(1s)
+  expect waters(tab) != [884]
+  tab.press("r")
+  expect waters(tab) == [884]
 }

@@ -14,6 +14,7 @@ test "choosing a chord lays it out and strikes it" {
 }
 
 test "the arrow keys tilt the tray straight after a chord is clicked" {
+  set_time_limit(2m)
   tab = open_page()
   choose_chord(tab, "A minor")
   tab.key_down("up")
@@ -41,6 +42,7 @@ test "a bowl that's taken away leaves its water on the tray, and can be put back
 }
 
 test "an empty tray says what to do, and can be played and filled" {
+  set_time_limit(2m)
   tab = open_page()
   choose_chord(tab, "Empty tray")
   tab.click("Play for me")

@@ -28,6 +28,7 @@ test "the jug overflows a full bowl onto the tray" {
 }
 
 test "the siphon drains a bowl onto the tray, and stops when it's dry" {
+  set_time_limit(2m)
   tab = open_page()
   tab.click("Siphon")
   hold(tab, 0.0, 0.0, 95.0, 4s)
@@ -72,6 +73,7 @@ test "a bowl that's taken away under the jug gets no more water" {
 }
 
 test "a press that strikes a bowl goes on to tilt the tray" {
+  set_time_limit(2m)
   tab = open_page()
   point_at(tab, 0.0, 40.0, height: 95.0)
   tab.pointer_down()

@@ -22,7 +22,7 @@ pub fn readings(tray: Tray) -> List<Reading> {
 }
 
 fn read_bowl(seat: Seat, bowl: Bowl) -> Reading {
-  note = notes.nearest(bowl.resting_pitch())
+  note = bowl.note()
   Reading {
     seat,
     size: bowl.size,

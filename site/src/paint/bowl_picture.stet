@@ -132,7 +132,7 @@ fn draw_label(pen: Pen, camera: Camera, bowl: Bowl) {
   pen.font = "600 {max(11.0, (10.0 + radius * 0.12) * camera.scale).to_fixed(1)}px Georgia, serif"
   pen.text_align = :center
   pen.text_baseline = :middle
-  name = notes.name(notes.nearest(bowl.resting_pitch()))
+  name = notes.name(bowl.note())
   pen.fill_style = "rgb(4 30 48 / 0.6)"
   pen.fill_text(name, middle.x, middle.y + 1.5)
   pen.fill_style = "#f4fbff"

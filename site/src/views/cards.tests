@@ -41,6 +41,7 @@ test "the buttons beside the slider step by a note" {
 }
 
 test "an arrow key in a slider moves the slider, and not the tray" {
+  set_time_limit(2m)
   tab = open_page()
   tab.focus("Water in bowl 2")
   tab.key_down("up")

@@ -45,3 +45,15 @@ test "a weak swirl spills nothing, and a strong one does" {
   wait(3s)
   expect waters(tab)[2] < 464 and tab.texts(css(".swaying [aria-pressed=true]")) == ["Swirl"]
 }
+
+test "the music waits while the tab is hidden" {
+  set_time_limit(2m)
+  tab = open_page()
+  tab.click("Play for me")
+  tab.hide()
+  wait(2s)
+  expect tab.count(css(".cards .ringing")) == 1
+  tab.show()
+  wait(1s)
+  expect tab.count(css(".cards .ringing")) == 6
+}

@@ -20,6 +20,7 @@ test "water that's taken from a bowl lies on the tray until it's mopped" {
 }
 
 test "a spill loses no water but detunes the chord, and Retune brings it back" {
+  set_time_limit(2m)
   tab = open_page()
   tab.type("Water in bowl 1", "1796")
   tuned = waters(tab)

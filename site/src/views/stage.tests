@@ -26,3 +26,24 @@ test "the score draws a note as one line, and as two lower ones once the tray is
   expect is_inked(tab, 55.98) and is_inked(tab, 55.6)
   expect not is_inked(tab, 56.5) and not is_inked(tab, 55.79)
 }
+
+// Whether a dotted line in the first bowl's color is at this note.
+fn is_dotted(tab: BrowserTab, note: F64) -> Bool {
+  box = tab.bounding_box(css("#score"))
+  y = box.height * (78.0 - note) / 26.0
+  colors = List.filled_by(6, i => tab.color_at(css("#score"), 100.0 + F64(i), y))
+  colors.any(color => color.a > 40 and color.r > color.b + 60) and colors.any(color => color.a < 20)
+}
+
+// With 694 ml, a 15 cm bowl is 986 cents below C5. The other two bowls are the first chord's lowest
+// and highest.
+test "a dotted line stays where a bowl was tuned, when a spill takes it sharp" {
+  set_time_limit(2m)
+  tab = open_page(address: "/?tray=0.15.0.0.694_1.19.0.-190.778_2.12.-190.-100.253")
+  tab.click("Swirl")
+  wait(6s)
+  tab.click("Still")
+  wait(12s)
+  expect tab.value("Water in bowl 1").to_int() is some(water) and water < 680
+  expect is_dotted(tab, 62.14)
+}
