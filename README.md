@@ -33,10 +33,10 @@ a link brings a new tray, with a count of its own.
 
 - Proved: the water in the bowls, in the air and on the tray always adds up to the total. Only
   pouring raises that total, and only the mop lowers it, by just what lay on the tray. No bowl holds
-  less than nothing or more than fits. A bowl spills only while its water stands above its rim.
-  Retuning brings each bowl to its mark, and puts any surplus on the tray.
-- Only tested: that a bowl does spill, that a drop comes down, and that it lands in the bowl that's
-  under it.
+  less than nothing or more than fits. Retuning brings each bowl to its mark, and puts any
+  surplus on the tray. `Bowl.spill` takes nothing unless the water stands above the rim.
+- Only tested: that a tilted bowl does spill and a still one doesn't, that a drop comes down, and
+  that it lands in the bowl that's under it.
 
 **Each pitch follows where that bowl's water lies.**
 
@@ -48,8 +48,8 @@ a link brings a new tray, with a count of its own.
 
 **Adding water to a still bowl never raises its note.**
 
-- Proved: at any given lean, more water never raises either tone. That's claimed of pouring too, and
-  of the one function by which any water enters a bowl.
+- Proved: at any given lean, more water never raises either tone. The same is proved of pouring,
+  and of `Bowl.fill`, which a landing drop also uses.
 - Only tested: turning those pitches into hertz, which is tried for every milliliter of every bowl.
 
 **Bowls stay on the tray and never overlap.** That's proved, even for a tray from a link. The two
