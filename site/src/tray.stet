@@ -31,6 +31,10 @@ pub type Tray {
   // Water only comes from the jug, and only goes by the mop.
   claim every method except [pour, fill_to, retune] { @total <= old @total }
   claim every method except [mop] { @total >= old @total }
+  // Water that has reached the tray stays there until it's mopped.
+  claim every method except [mop] { @puddle >= old @puddle }
+  // Nothing that the player does touches the water that's in the air.
+  claim every pub method except [advance] { identical(@drops, old @drops) }
   // The bowls stay on the tray, and never overlap.
   claim every _, bowl in @bowls { is_on_tray(bowl.size, bowl.spot) }
   claim every seat, bowl in @bowls {
@@ -74,14 +78,25 @@ pub fn Tray.has_room(self, seat: Seat, size: BowlSize, spot: Spot) -> Bool {
 pub fn Tray.set_down(edit self, seat: Seat, size: BowlSize, spot: Spot) -> Bool {
   claim result == (not (old @bowls).has(seat) and (old self).has_room(seat, size, spot))
   claim result == (@bowls.size == (old @bowls).size + 1)
+  claim if result { identical(@bowls[seat], Bowl(size, spot)) } else { identical(self, old self) }
+  claim are_others_untouched(old self, self, seat) and @puddle == old @puddle
 
   if @bowls.has(seat) or not @has_room(seat, size, spot) { return false }
   @bowls[seat] = Bowl(size, spot)
   true
 }
 
+spec fn are_others_untouched(was: Tray, now: Tray, seat: Seat) -> Bool {
+  every other: Seat {
+    other == seat or identical(now.bowls.get(other), was.bowls.get(other))
+  }
+}
+
 // The bowl stays where it was if there's no room.
 pub fn Tray.slide(edit self, seat: Seat, spot: Spot) {
+  claim @water_in(seat) == (old self).water_in(seat)
+  claim are_others_untouched(old self, self, seat) and @puddle == old @puddle
+
   size = @bowls.get(seat)?.size else return
   if @has_room(seat, size, spot) { @bowls[seat].move_to(spot) }
 }
@@ -89,6 +104,7 @@ pub fn Tray.slide(edit self, seat: Seat, spot: Spot) {
 // A bowl is emptied onto the tray before it's taken away.
 pub fn Tray.take_away(edit self, seat: Seat) {
   claim not @bowls.has(seat) and @puddle == old @puddle + (old self).water_in(seat)
+  claim are_others_untouched(old self, self, seat)
 
   bowl = @bowls.swap_remove(seat) else return
   @puddle += bowl.water
@@ -98,11 +114,12 @@ pub fn Tray.water_in(self, seat: Seat) -> Int { @bowls.get(seat)?.water else 0 }
 
 // Pours from the jug. What doesn't fit runs over onto the tray.
 pub fn Tray.pour(edit self, seat: Seat, amount: Amount) {
-  claim if (old @bowls).has(seat) { @total == old @total + amount }
-  claim every other: Seat {
-    other == seat or @water_in(other) == (old self).water_in(other)
+  claim @total == old @total + if (old @bowls).has(seat) { amount } else { 0 }
+  claim if (old @bowls).get(seat) is some(was) {
+    @water_in(seat) == min(was.water + amount, was.size.capacity)
   }
 
+  claim are_others_untouched(old self, self, seat)
   claim every any_seat, was in old @bowls { is_no_higher(@bowls[any_seat], was) }
 
   edit bowl = @bowls.get(seat) else return
@@ -118,9 +135,7 @@ spec fn is_no_higher(bowl: Bowl, was: Bowl) -> Bool {
 // Siphons water out of a bowl and onto the tray.
 pub fn Tray.siphon(edit self, seat: Seat, amount: Amount) {
   claim @water_in(seat) == max((old self).water_in(seat) - amount, 0)
-  claim every other: Seat {
-    other == seat or @water_in(other) == (old self).water_in(other)
-  }
+  claim are_others_untouched(old self, self, seat)
 
   edit bowl = @bowls.get(seat) else return
   @puddle += bowl.drain(amount)
@@ -131,9 +146,7 @@ pub fn Tray.siphon(edit self, seat: Seat, amount: Amount) {
 pub fn Tray.fill_to(edit self, seat: Seat, water: Amount) {
   claim if (old @bowls).get(seat) is some(was) { @water_in(seat) == min(water, was.size.capacity) }
   claim @puddle == old @puddle + max((old self).water_in(seat) - water, 0)
-  claim every other: Seat {
-    other == seat or identical(@bowls.get(other), (old @bowls).get(other))
-  }
+  claim are_others_untouched(old self, self, seat)
 
   bowl = @bowls.get(seat) else return
   missing = min(water, bowl.size.capacity) - bowl.water

@@ -129,3 +129,12 @@ test "the water matches a count that's kept by hand" (steps: List<Step>) {
     expect tray.in_bowls() + tray.in_air() + tray.puddle == count
   }
 }
+
+test "a deep puddle stays on the tray while drops land in a bowl" {
+  var tray = pair()
+  tray.pour(0, 5884)
+  splashes = hold(edit tray, Vector { x: 1.0 }, 2)
+  caught = splashes.filter(splash => splash.seat == 1).sum(splash => splash.amount)
+  missed = splashes.filter(splash => splash.seat is none).sum(splash => splash.amount)
+  expect caught > 0 and tray.water_in(1) == caught and tray.puddle == 5000 + missed
+}
