@@ -14,6 +14,12 @@ pub fn write(from: Tray) -> Text {
     .join("_")
 }
 
+// So neither time nor retuning changes what's saved, or what a link holds.
+pub proof fn spills_are_not_written(was: Tray, now: Tray) {
+  require tray.is_arranged_alike(was, now)
+  claim write(now) == write(was)
+}
+
 // The text may come from anyone. It's refused unless every bowl fits on the tray, and its water in
 // it.
 pub fn read_back(text: Str) -> Tray? {

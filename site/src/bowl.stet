@@ -38,6 +38,7 @@ pub type Bowl {
 }
   claim 0 <= @water <= @size.capacity
   claim 0 <= @mark <= @size.capacity
+  claim every method except [set_mark] { @mark == old @mark }
 
 pub fn Bowl.new(size: BowlSize, spot: Spot) -> Bowl { Bowl { size, spot } }
 

@@ -44,7 +44,8 @@ pub fn Instrument.strike(edit self, seat: Seat, force: F64) {
 }
 
 pub fn Instrument.advance(edit self, seconds: F64, hand: Vector?, sway: Sway) {
-  claim @tray.total == old @tray.total
+  claim @tray.total == old @tray.total and @tray.puddle >= old @tray.puddle
+  claim tray.is_arranged_alike(old @tray, @tray)
 
   steps = (seconds / longest_step).ceil().to_int_clamped(0, 120)
   for _ in 0..steps {

@@ -35,6 +35,10 @@ pub type Tray {
   claim every method except [mop] { @puddle >= old @puddle }
   // Nothing that the player does touches the water that's in the air.
   claim every pub method except [advance] { identical(@drops, old @drops) }
+  // Only the player changes how the tray is arranged. A spill doesn't, and nor does retuning.
+  claim every method except [set_down, slide, take_away, pour, siphon, fill_to] {
+    is_arranged_alike(old self, self)
+  }
   // The bowls stay on the tray, and never overlap.
   claim every _, bowl in @bowls { is_on_tray(bowl.size, bowl.spot) }
   claim every seat, bowl in @bowls {
@@ -42,6 +46,16 @@ pub type Tray {
       seat == other_seat or is_apart(bowl.size, bowl.spot, other)
     }
   }
+
+// The same bowls stand in the same places and have the same marks, wherever their water has gone.
+pub spec fn is_arranged_alike(was: Tray, now: Tray) -> Bool {
+  now.bowls.keys() == was.bowls.keys()
+    and every seat, bowl in was.bowls { is_alike(bowl, now.bowls[seat]) }
+}
+
+spec fn is_alike(was: Bowl, now: Bowl) -> Bool {
+  now.size == was.size and now.spot == was.spot and now.mark == was.mark
+}
 
 pub fn Tray.new() -> Tray { Tray {} }
 
@@ -94,7 +108,11 @@ spec fn are_others_untouched(was: Tray, now: Tray, seat: Seat) -> Bool {
 
 // The bowl stays where it was if there's no room.
 pub fn Tray.slide(edit self, seat: Seat, spot: Spot) {
-  claim @water_in(seat) == (old self).water_in(seat)
+  claim if (old @bowls).get(seat) is some(was) {
+    now = @bowls[seat]
+    now.size == was.size and now.water == was.water and now.mark == was.mark
+  }
+
   claim are_others_untouched(old self, self, seat) and @puddle == old @puddle
 
   size = @bowls.get(seat)?.size else return
@@ -119,13 +137,22 @@ pub fn Tray.pour(edit self, seat: Seat, amount: Amount) {
     @water_in(seat) == min(was.water + amount, was.size.capacity)
   }
 
-  claim are_others_untouched(old self, self, seat)
+  claim is_marked_anew(old self, self, seat) and are_others_untouched(old self, self, seat)
   claim every any_seat, was in old @bowls { is_no_higher(@bowls[any_seat], was) }
 
   edit bowl = @bowls.get(seat) else return
   @puddle += bowl.fill(amount)
   bowl.set_mark()
   @total += amount
+}
+
+// The seat's bowl is where it was, and its mark is at the water that it holds now.
+spec fn is_marked_anew(was: Tray, now: Tray, seat: Seat) -> Bool {
+  now.bowls.keys() == was.bowls.keys()
+    and if was.bowls.get(seat) is some(before) {
+      bowl = now.bowls[seat]
+      bowl.size == before.size and bowl.spot == before.spot and bowl.mark == bowl.water
+    }
 }
 
 spec fn is_no_higher(bowl: Bowl, was: Bowl) -> Bool {
@@ -135,7 +162,7 @@ spec fn is_no_higher(bowl: Bowl, was: Bowl) -> Bool {
 // Siphons water out of a bowl and onto the tray.
 pub fn Tray.siphon(edit self, seat: Seat, amount: Amount) {
   claim @water_in(seat) == max((old self).water_in(seat) - amount, 0)
-  claim are_others_untouched(old self, self, seat)
+  claim is_marked_anew(old self, self, seat) and are_others_untouched(old self, self, seat)
 
   edit bowl = @bowls.get(seat) else return
   @puddle += bowl.drain(amount)
@@ -146,7 +173,7 @@ pub fn Tray.siphon(edit self, seat: Seat, amount: Amount) {
 pub fn Tray.fill_to(edit self, seat: Seat, water: Amount) {
   claim if (old @bowls).get(seat) is some(was) { @water_in(seat) == min(water, was.size.capacity) }
   claim @puddle == old @puddle + max((old self).water_in(seat) - water, 0)
-  claim are_others_untouched(old self, self, seat)
+  claim is_marked_anew(old self, self, seat) and are_others_untouched(old self, self, seat)
 
   bowl = @bowls.get(seat) else return
   missing = min(water, bowl.size.capacity) - bowl.water
@@ -160,7 +187,7 @@ pub fn Tray.retune(edit self) {
 
   for seat in 0..max_bowls {
     invariant @puddle == old @puddle + range_list(0, seat).sum(done => surplus(old self, done))
-    invariant every other: Seat { @bowls.has(other) == (old @bowls).has(other) }
+    invariant is_arranged_alike(old self, self)
     invariant every other, was in old @bowls {
       if other < seat {
         @water_in(other) == was.mark

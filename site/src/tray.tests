@@ -138,3 +138,20 @@ test "a deep puddle stays on the tray while drops land in a bowl" {
   missed = splashes.filter(splash => splash.seat is none).sum(splash => splash.amount)
   expect caught > 0 and tray.water_in(1) == caught and tray.puddle == 5000 + missed
 }
+
+// Lets a drop fall on one place, which a real spill can't be made to do.
+fn drop_on(edit tray: Tray, to: Vector, amount: Int) {
+  tray.drops.push(Drop { amount, from: Vector {}, height: 75.0, to })
+  tray.total += amount
+  _ = hold(edit tray, Vector {}, 1)
+}
+
+test "a bowl that drops have filled to the brim is still retuned to its mark" {
+  var tray = pair()
+  tray.fill_to(0, 884)
+  tray.fill_to(1, 880)
+  drop_on(edit tray, Vector { x: 75.0 }, 9)
+  expect (tray.water_in(1), tray.bowls[1].mark, tray.puddle) == (884, 880, 5)
+  tray.retune()
+  expect (tray.water_in(1), tray.puddle) == (880, 9)
+}
