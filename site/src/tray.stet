@@ -110,7 +110,10 @@ spec fn are_others_untouched(was: Tray, now: Tray, seat: Seat) -> Bool {
 pub fn Tray.slide(edit self, seat: Seat, spot: Spot) {
   claim if (old @bowls).get(seat) is some(was) {
     now = @bowls[seat]
-    now.size == was.size and now.water == was.water and now.mark == was.mark
+    now.spot == (if (old self).has_room(seat, was.size, spot) { spot } else { was.spot })
+      and now.size == was.size
+      and now.water == was.water
+      and now.mark == was.mark
   }
 
   claim are_others_untouched(old self, self, seat) and @puddle == old @puddle

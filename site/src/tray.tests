@@ -155,3 +155,19 @@ test "a bowl that drops have filled to the brim is still retuned to its mark" {
   tray.retune()
   expect (tray.water_in(1), tray.puddle) == (880, 9)
 }
+
+// The proofs would pass if there were never any room, so this measures it with a ruler.
+test "there's room for a bowl wherever it clears its neighbor and the edge" (
+  size: BowlSize,
+  neighbor: BowlSize,
+) {
+  var tray = Tray()
+  expect tray.set_down(0, neighbor, Spot { x: 60, y: -35 })
+  for x in -300..=300 by 5 {
+    for y in -300..=300 by 5 {
+      between = F64(x - 60).hypot(F64(y + 35)) - F64(size.radius + neighbor.radius)
+      to_edge = 285.0 - F64(x).hypot(F64(y)) - F64(size.radius)
+      expect tray.has_room(1, size, Spot { x, y }) == (min(between, to_edge) > -1e-9)
+    }
+  }
+}
