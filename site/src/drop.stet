@@ -1,11 +1,13 @@
 // Water on its way from a bowl's rim to wherever it lands.
 import ./bowl { Bowl }
+import ./tray { Seat }
 import ./vector { Vector }
 
 const flight_seconds = 0.34
 
 pub data Drop {
   amount: Int,  // In whole milliliters.
+  source: Seat,  // Of the bowl that it left.
   from: Vector,
   height: F64,  // Of the rim that it left, in millimeters.
   to: Vector,
@@ -14,15 +16,15 @@ pub data Drop {
 
 // A drop leaves where the water has climbed, and flies outward and along with any swirl. `number`
 // makes each drop go a little differently. The tray's lip stops it at `lip` from the middle.
-pub fn Drop.thrown(bowl: Bowl, amount: Int, number: Int, lip: F64) -> Drop {
+pub fn Drop.thrown(source: Seat, bowl: Bowl, amount: Int, number: Int, lip: F64) -> Drop {
   require amount > 0
-  claim result.amount == amount
+  claim result.amount == amount and result.source == source
 
   radius = F64(bowl.size.radius)
   angle = bowl.slosh.position.angle() + 0.9 * (scatter(number, 0.618034) - 0.5)
   from = bowl.spot.vector() + Vector.polar(radius, angle)
   throw = Vector.polar(28.0 + 55.0 * scatter(number, 0.754878), angle) + bowl.slosh.velocity * 6.0
-  Drop { amount, from, height: radius, to: (from + throw).limited_to(lip) }
+  Drop { amount, source, from, height: radius, to: (from + throw).limited_to(lip) }
 }
 
 // Multiples of an irrational step fall evenly between 0 and 1, and never repeat.

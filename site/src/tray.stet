@@ -220,12 +220,14 @@ pub fn Tray.mop(edit self) {
   @puddle = 0
 }
 
-// The seat of the bowl whose rim is round this point.
-pub fn Tray.seat_under(self, point: Vector) -> Seat? {
-  claim if result is some(seat) { @bowls.has(seat) }
+// The seat of the bowl whose rim is round the place where a drop comes down. A drop that doesn't
+// get clear of its own bowl runs down the outside, onto the tray.
+pub fn Tray.catcher(self, drop: Drop) -> Seat? {
+  claim if result is some(seat) { @bowls.has(seat) and seat != drop.source }
 
   for seat, bowl in @bowls {
-    if (point - bowl.spot.vector()).length() < F64(bowl.size.radius) { return seat }
+    if seat == drop.source { continue }
+    if (drop.to - bowl.spot.vector()).length() < F64(bowl.size.radius) { return seat }
   }
 
   none
@@ -252,14 +254,14 @@ fn Tray.slosh(edit self, seat: Seat, seconds: F64, tilt: Vector) {
   spilled = bowl.spill(seconds)
   if spilled == 0 { return }
 
-  @drops.push(Drop.thrown(bowl, spilled, @drops_thrown, F64(radius - 8)))
+  @drops.push(Drop.thrown(seat, bowl, spilled, @drops_thrown, F64(radius - 8)))
   @drops_thrown += 1
 }
 
 fn Tray.land(edit self, at: Size) -> Splash {
   require at < @drops.size
 
-  seat = @seat_under(@drops[at].to)
+  seat = @catcher(@drops[at])
   drop = @drops.swap_remove(at)
   @puddle += if seat is some(found) { @bowls[found].fill(drop.amount) } else { drop.amount }
   Splash { place: drop.to, amount: drop.amount, seat }

@@ -139,9 +139,9 @@ test "a deep puddle stays on the tray while drops land in a bowl" {
   expect caught > 0 and tray.water_in(1) == caught and tray.puddle == 5000 + missed
 }
 
-// Lets a drop fall on one place, which a real spill can't be made to do.
+// Lets a drop from the first bowl fall on one place, which a real spill can't be made to do.
 fn drop_on(edit tray: Tray, to: Vector, amount: Int) {
-  tray.drops.push(Drop { amount, from: Vector {}, height: 75.0, to })
+  tray.drops.push(Drop { amount, source: 0, from: Vector {}, height: 75.0, to })
   tray.total += amount
   _ = hold(edit tray, Vector {}, 1)
 }
@@ -170,4 +170,14 @@ test "there's room for a bowl wherever it clears its neighbor and the edge" (
       expect tray.has_room(1, size, Spot { x, y }) == (min(between, to_edge) > -1e-9)
     }
   }
+}
+
+// The tray's lip stops these drops while they're still under the rim that they came over.
+test "a bowl at the tray's edge doesn't catch its own spill" {
+  var tray = Tray()
+  expect tray.set_down(0, :cm15, Spot { x: 210, y: 0 })
+  tray.fill_to(0, 884)
+  splashes = hold(edit tray, Vector { x: 1.0 }, 5)
+  expect splashes.size > 50 and splashes.all(splash => splash.seat is none)
+  expect tray.puddle == splashes.sum(splash => splash.amount)
 }

@@ -10,7 +10,7 @@ import ./brush { Pen }
 pub fn draw_drops(pen: Pen, camera: Camera, tray: Tray) {
   for drop in tray.drops {
     // A drop that's bound for a bowl is only seen as far as its water.
-    end_height = if tray.seat_under(drop.to) is some(seat) {
+    end_height = if tray.catcher(drop) is some(seat) {
       0.7 * F64(tray.bowls[seat].size.radius)
     } else {
       0.0
