@@ -1,5 +1,5 @@
 // Water on its way from a bowl's rim to wherever it lands.
-import ./bowl { Bowl }
+import ./bowl { Bowl, Spot }
 import ./tray { Seat }
 import ./vector { Vector }
 
@@ -10,7 +10,7 @@ pub data Drop {
   source: Seat,  // Of the bowl that it left.
   from: Vector,
   height: F64,  // Of the rim that it left, in millimeters.
-  to: Vector,
+  to: Spot,
   progress: F64 = 0.0,  // It lands when this reaches 1.
 } where amount > 0
 
@@ -24,7 +24,7 @@ pub fn Drop.thrown(source: Seat, bowl: Bowl, amount: Int, number: Int, lip: F64)
   angle = bowl.slosh.position.angle() + 0.9 * (scatter(number, 0.618034) - 0.5)
   from = bowl.spot.vector() + Vector.polar(radius, angle)
   throw = Vector.polar(28.0 + 55.0 * scatter(number, 0.754878), angle) + bowl.slosh.velocity * 6.0
-  Drop { amount, source, from, height: radius, to: (from + throw).limited_to(lip) }
+  Drop { amount, source, from, height: radius, to: Spot.near((from + throw).limited_to(lip)) }
 }
 
 // Multiples of an irrational step fall evenly between 0 and 1, and never repeat.

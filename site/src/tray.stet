@@ -1,6 +1,7 @@
 // The tray, the bowls on it, and the account of all their water.
 import ./bowl { Bowl, Spot }
 import ./drop { Drop }
+import ./footprint { covers }
 import ./sizes { BowlSize }
 import ./vector { Vector }
 
@@ -15,7 +16,7 @@ pub type Seat = Int where 0 <= it < max_bowls
 pub type Amount = Int where it >= 0
 
 // A drop has landed, in the bowl of `seat` or else on the tray.
-pub data Splash { place: Vector, amount: Int, seat: Seat? }
+pub data Splash { place: Spot, amount: Int, seat: Seat? }
 
 pub type Tray {
   pub readonly bowls: Map<Seat, Bowl> = Map(),
@@ -223,14 +224,30 @@ pub fn Tray.mop(edit self) {
 // The seat of the bowl whose rim is round the place where a drop comes down. A drop that doesn't
 // get clear of its own bowl runs down the outside, onto the tray.
 pub fn Tray.catcher(self, drop: Drop) -> Seat? {
-  claim if result is some(seat) { @bowls.has(seat) and seat != drop.source }
+  claim if result is some(seat) { @bowls.has(seat) }
+  claim every seat, bowl in @bowls { (result == seat) == is_bound_for(drop, seat, bowl) }
+
+  prove every a, first in @bowls {
+    every b, second in @bowls {
+      a == b or not (is_bound_for(drop, a, first) and is_bound_for(drop, b, second))
+    }
+  } by {
+    if a != b {
+      footprint.no_point_is_in_two_bowls(self, a, b, drop.to.x, drop.to.y, 1)
+    }
+  }
 
   for seat, bowl in @bowls {
     if seat == drop.source { continue }
-    if (drop.to - bowl.spot.vector()).length() < F64(bowl.size.radius) { return seat }
+    (across, along) = (drop.to.x - bowl.spot.x, drop.to.y - bowl.spot.y)
+    if across * across + along * along < bowl.size.radius * bowl.size.radius { return seat }
   }
 
   none
+}
+
+spec fn is_bound_for(drop: Drop, seat: Seat, bowl: Bowl) -> Bool {
+  seat != drop.source and covers(bowl, drop.to.x, drop.to.y, 1)
 }
 
 // Lets a moment pass, in which water sloshes, spills and lands.
@@ -260,6 +277,15 @@ fn Tray.slosh(edit self, seat: Seat, seconds: F64, tilt: Vector) {
 
 fn Tray.land(edit self, at: Size) -> Splash {
   require at < @drops.size
+  spec landing = (old @drops)[at]
+  claim result
+    == Splash { place: landing.to, amount: landing.amount, seat: (old self).catcher(landing) }
+  claim identical(@drops, (old @drops).swap_removed(at))
+  claim every seat, was in old @bowls {
+    caught = if is_bound_for(landing, seat, was) { landing.amount } else { 0 }
+    @bowls[seat].water == min(was.water + caught, was.size.capacity)
+      and identical(@bowls[seat].slosh, was.slosh)
+  }
 
   seat = @catcher(@drops[at])
   drop = @drops.swap_remove(at)

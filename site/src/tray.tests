@@ -140,7 +140,7 @@ test "a deep puddle stays on the tray while drops land in a bowl" {
 }
 
 // Lets a drop from the first bowl fall on one place, which a real spill can't be made to do.
-fn drop_on(edit tray: Tray, to: Vector, amount: Int) {
+fn drop_on(edit tray: Tray, to: Spot, amount: Int) {
   tray.drops.push(Drop { amount, source: 0, from: Vector {}, height: 75.0, to })
   tray.total += amount
   _ = hold(edit tray, Vector {}, 1)
@@ -150,7 +150,7 @@ test "a bowl that drops have filled to the brim is still retuned to its mark" {
   var tray = pair()
   tray.fill_to(0, 884)
   tray.fill_to(1, 880)
-  drop_on(edit tray, Vector { x: 75.0 }, 9)
+  drop_on(edit tray, Spot { x: 75, y: 0 }, 9)
   expect (tray.water_in(1), tray.bowls[1].mark, tray.puddle) == (884, 880, 5)
   tray.retune()
   expect (tray.water_in(1), tray.puddle) == (880, 9)
@@ -180,4 +180,12 @@ test "a bowl at the tray's edge doesn't catch its own spill" {
   splashes = hold(edit tray, Vector { x: 1.0 }, 5)
   expect splashes.size > 50 and splashes.all(splash => splash.seat is none)
   expect tray.puddle == splashes.sum(splash => splash.amount)
+}
+
+test "a drop is caught just inside a rim, but not on it" {
+  var tray = pair()
+  drop_on(edit tray, Spot { x: 120, y: 59 }, 1)
+  drop_on(edit tray, Spot { x: 120, y: 60 }, 10)
+  drop_on(edit tray, Spot { x: 0, y: 0 }, 100)
+  expect (tray.water_in(0), tray.water_in(1), tray.puddle) == (0, 1, 110)
 }

@@ -32,14 +32,14 @@ pub fn draw_drops(pen: Pen, camera: Camera, tray: Tray) {
 fn on_arc(camera: Camera, drop: Drop, end_height: F64, progress: F64) -> Vector {
   fall = (end_height - drop.height) * progress * progress
   hop = 130.0 * progress * (1.0 - progress)
-  camera.point(drop.from + (drop.to - drop.from) * progress, drop.height + fall + hop)
+  camera.point(drop.from + (drop.to.vector() - drop.from) * progress, drop.height + fall + hop)
 }
 
 // Draws the ripples that are in one seat's bowl, or else those on the tray.
 pub fn draw_ripples(pen: Pen, camera: Camera, ripples: [Ripple], seat: Seat?, height: F64) {
   for ripple in ripples {
     if ripple.splash.seat != seat { continue }
-    ring = camera.disc(ripple.splash.place, height, 3.0 + 20.0 * ripple.progress.sqrt())
+    ring = camera.disc(ripple.splash.place.vector(), height, 3.0 + 20.0 * ripple.progress.sqrt())
     color = "rgb(205 240 255 / {0.7 * (1.0 - ripple.progress)})"
     brush.stroke_disc(pen, ring, 1.3 * camera.scale, color)
   }
