@@ -16,6 +16,9 @@ const slosh_damping = 0.065
 // stands above the rim.
 const spill_rate = 0.1
 
+// A short stretch of time. No bowl can run dry by spilling for this long.
+pub type Seconds = F64 where 0.0 <= it <= 1.0
+
 // A place on the tray, in whole millimeters from its middle.
 pub data Spot { x: Int, y: Int }
 
@@ -38,6 +41,7 @@ pub type Bowl {
 }
   claim 0 <= @water <= @size.capacity
   claim 0 <= @mark <= @size.capacity
+  claim 0.0 <= @gathered <= 1.001  // It's under 1, but a proof has to allow for rounding.
   claim every method except [set_mark] { @mark == old @mark }
 
 pub fn Bowl.new(size: BowlSize, spot: Spot) -> Bowl { Bowl { size, spot } }
@@ -99,15 +103,29 @@ pub fn Bowl.advance(edit self, seconds: F64, tilt: Vector) {
 }
 
 // Takes out whatever goes over the rim in this much time, and returns it. That's usually nothing.
-pub fn Bowl.spill(edit self, seconds: F64) -> Int {
+pub fn Bowl.spill(edit self, seconds: Seconds) -> Int {
+  spec over = max((old self).waterline().crest - rim, 0)
+  spec due = F64(over) / F64(rim) * F64(old @size.capacity) * spill_rate * seconds
   claim result >= 0 and @water == old @water - result
-  claim if (old self).waterline().crest <= rim { result == 0 }
+  claim if over == 0 { result == 0 }
+
+  // All that's due is spilled, or else it gathers toward the next milliliter.
+  claim (F64(result) + @gathered - (old @gathered + due)).abs() <= 1e-9
+
+  // So water can't stand above the rim for ever, whatever the rate is set to.
+  claim if over > 0 and seconds >= 0.001 { result > 0 or @gathered >= old @gathered + 1e-6 }
 
   excess = @waterline().crest - rim
   if excess <= 0 { return 0 }
 
-  @gathered += F64(excess) / F64(rim) * F64(@size.capacity) * spill_rate * seconds
-  amount = @gathered.to_int_clamped(0, @water)
-  @gathered -= F64(amount)
+  prove 0.0 <= seconds <= 1.0
+  prove 348 <= @size.capacity <= 1796 and 1 <= excess <= rim
+  prove 4 * @water >= @size.capacity
+  gathered = @gathered + F64(excess) / F64(rim) * F64(@size.capacity) * spill_rate * seconds
+  prove (gathered - (old @gathered + due)).abs() <= 1e-11
+  prove 0.0 <= gathered <= F64(@water)
+  amount = gathered.to_int_clamped(0, @water)
+  prove F64(amount) <= gathered < F64(amount) + 1.0
+  @gathered = gathered - F64(amount)
   @drain(amount)
 }

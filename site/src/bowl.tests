@@ -62,3 +62,17 @@ test "however the tray is thrown about, the water stays within its reach" (
     }
   }
 }
+
+// Its crest stands 0.22 of the wall above the rim, so 0.022 of its 884 ml is due each second.
+test "a bowl spills at the same rate however finely the time is cut" {
+  var bowl = filled(:cm15, 884), spilled = 0
+  hold(edit bowl, Vector { x: 1.0 }, 30)
+  steps = each(1, 120, 5000)
+  for _ in 0..steps {
+    amount = bowl.spill(1.0 / F64(steps))
+    spilled += amount
+    _ = bowl.fill(amount)
+  }
+
+  expect spilled == 19
+}
