@@ -1,5 +1,5 @@
 // Water on its way from a bowl's rim to wherever it lands.
-import ./bowl { Bowl, Spot }
+import ./bowl { Bowl, Seconds, Spot }
 import ./tray { Seat }
 import ./vector { Vector }
 
@@ -18,7 +18,7 @@ pub data Drop {
 // makes each drop go a little differently. The tray's lip stops it at `lip` from the middle.
 pub fn Drop.thrown(source: Seat, bowl: Bowl, amount: Int, number: Int, lip: F64) -> Drop {
   require amount > 0
-  claim result.amount == amount and result.source == source
+  claim result.amount == amount and result.source == source and result.progress == 0.0
 
   radius = F64(bowl.size.radius)
   angle = bowl.slosh.position.angle() + 0.9 * (scatter(number, 0.618034) - 0.5)
@@ -30,5 +30,12 @@ pub fn Drop.thrown(source: Seat, bowl: Bowl, amount: Int, number: Int, lip: F64)
 // Multiples of an irrational step fall evenly between 0 and 1, and never repeat.
 fn scatter(number: Int, step: F64) -> F64 { (F64(number) * step).floor_mod(1.0) }
 
-pub fn Drop.advance(edit self, seconds: F64) { @progress += seconds / flight_seconds }
+pub fn Drop.advance(edit self, seconds: Seconds) {
+  claim identical(self, Drop { ..old self, progress: @progress })
+  // It's down within half a second.
+  claim if 0.0 <= old @progress <= 1.0 { @progress >= old @progress + 2.0 * seconds - 1e-12 }
+
+  @progress += seconds / flight_seconds
+}
+
 pub fn Drop.has_landed(self) -> Bool { @progress >= 1.0 }

@@ -63,9 +63,9 @@ pub fn Instrument.advance(edit self, seconds: F64, hand: Vector?, sway: Sway) {
 // A drop plinks in a bowl, and lands lower and duller on the tray. No two are quite alike.
 fn Instrument.show_and_sound(edit self, splash: Splash) {
   @ripples.push(Ripple { splash })
-  variety = (F64(splash.place.x) * 0.37).floor_mod(1.0)
+  variety = (F64(splash.drop.to.x) * 0.37).floor_mod(1.0)
   hertz = if splash.seat is none { 380.0 + 250.0 * variety } else { 1000.0 + 900.0 * variety }
-  @cues.push(:drip(hertz, F64(splash.place.x) / 400.0))
+  @cues.push(:drip(hertz, F64(splash.drop.to.x) / 400.0))
 }
 
 fn Instrument.fade_notes(edit self, seconds: F64) {

@@ -1,7 +1,10 @@
 // The tray, the bowls on it, and the account of all their water.
-import ./bowl { Bowl, Spot }
+import ./bowl { Bowl, Seconds, Spot }
 import ./drop { Drop }
-import ./footprint { covers }
+import ./footprint
+import ./passing {
+  carried_from, caught_by, flown, has_caught, is_among, is_bound_for, landed_from, sloshed,
+}
 import ./sizes { BowlSize }
 import ./vector { Vector }
 
@@ -16,7 +19,7 @@ pub type Seat = Int where 0 <= it < max_bowls
 pub type Amount = Int where it >= 0
 
 // A drop has landed, in the bowl of `seat` or else on the tray.
-pub data Splash { place: Spot, amount: Int, seat: Seat? }
+pub data Splash { drop: Drop, seat: Seat? }
 
 pub type Tray {
   pub readonly bowls: Map<Seat, Bowl> = Map(),
@@ -246,26 +249,107 @@ pub fn Tray.catcher(self, drop: Drop) -> Seat? {
   none
 }
 
-spec fn is_bound_for(drop: Drop, seat: Seat, bowl: Bowl) -> Bool {
-  seat != drop.source and covers(bowl, drop.to.x, drop.to.y, 1)
-}
-
 // Lets a moment pass, in which water sloshes, spills and lands.
-pub fn Tray.advance(edit self, seconds: F64, tilt: Vector) -> List<Splash> {
+pub fn Tray.advance(edit self, seconds: Seconds, tilt: Vector) -> List<Splash> {
   claim @total == old @total
 
-  for seat in 0..max_bowls { @slosh(seat, seconds, tilt) }
+  // Each bowl sloshes, loses what it spills, and gains what lands in it, as far as that fits.
+  claim every seat, was in old @bowls {
+    has_caught(sloshed(was, seconds, tilt), @bowls[seat], caught_by(result, seat, was))
+  }
+
+  // What a bowl spills is what its drops carry, whether they're still in the air or have landed.
+  claim every seat, was in old @bowls {
+    carried_from(@drops, seat) + landed_from(result, seat)
+      == carried_from(old @drops, seat) + was.water - sloshed(was, seconds, tilt).water
+  }
+
+  // Every drop flies on, and comes down when its flight is over.
+  claim every drop in old @drops { is_among(flown(drop, seconds), @drops, result) }
+  claim every drop in @drops { not drop.has_landed() }
+  claim every splash in result { splash.drop.has_landed() }
+
+  for seat in 0..max_bowls {
+    invariant is_arranged_alike(old self, self) and @total == old @total and @puddle == old @puddle
+    invariant every other, was in old @bowls {
+      identical(@bowls[other], if other < seat { sloshed(was, seconds, tilt) } else { was })
+    }
+
+    invariant every other, was in old @bowls {
+      carried_from(@drops, other)
+        == carried_from(old @drops, other) + was.water - @bowls[other].water
+    }
+
+    invariant @drops.size >= (old @drops).size
+    invariant every i, drop in old @drops { identical(@drops[i], drop) }
+
+    @slosh(seat, seconds, tilt)
+  }
+
+  @fly(seconds)
+  @land_arrivals()
+}
+
+// Moves every drop along its arc.
+fn Tray.fly(edit self, seconds: Seconds) {
+  claim identical(@bowls, old @bowls) and @drops.size == (old @drops).size
+  claim every i, drop in old @drops { identical(@drops[i], flown(drop, seconds)) }
+  claim every seat: Seat { carried_from(@drops, seat) == carried_from(old @drops, seat) }
+
+  for edit drop in @drops { drop.advance(seconds) }
+}
+
+// Landing a drop moves the last one into its place, so this goes through them from the end.
+fn Tray.land_arrivals(edit self) -> List<Splash> {
+  claim every seat, was in old @bowls {
+    has_caught(was, @bowls[seat], caught_by(result, seat, was))
+  }
+
+  claim every seat: Seat {
+    carried_from(@drops, seat) + landed_from(result, seat) == carried_from(old @drops, seat)
+  }
+
+  claim every drop in old @drops { is_among(drop, @drops, result) }
+  claim every drop in @drops { not drop.has_landed() }
+  claim every splash in result { splash.drop.has_landed() }
 
   var splashes = List<Splash>()
   for at in reverse 0..@drops.size {
-    @drops[at].advance(seconds)
+    invariant is_arranged_alike(old self, self) and at <= @drops.size
+    invariant every seat, was in old @bowls {
+      has_caught(was, @bowls[seat], caught_by(splashes, seat, was))
+    }
+
+    invariant every seat: Seat {
+      carried_from(@drops, seat) + landed_from(splashes, seat) == carried_from(old @drops, seat)
+    }
+
+    invariant every drop in old @drops { is_among(drop, @drops, splashes) }
+    invariant every i in at..@drops.size { not @drops[i].has_landed() }
+
     if @drops[at].has_landed() { splashes.push(@land(at)) }
   }
 
   splashes
 }
 
-fn Tray.slosh(edit self, seat: Seat, seconds: F64, tilt: Vector) {
+fn Tray.slosh(edit self, seat: Seat, seconds: Seconds, tilt: Vector) {
+  claim are_others_untouched(old self, self, seat) and @puddle == old @puddle
+  claim if (old @bowls).get(seat) is some(was) {
+    identical(@bowls[seat], sloshed(was, seconds, tilt))
+  }
+
+  // What the bowl has lost is in one new drop.
+  claim if @water_in(seat) == (old self).water_in(seat) {
+    identical(@drops, old @drops)
+  } else {
+    @drops.last() is some(drop)
+      and identical(@drops, old @drops + [drop])
+      and drop.amount == (old self).water_in(seat) - @water_in(seat)
+      and drop.source == seat
+      and drop.progress == 0.0
+  }
+
   edit bowl = @bowls.get(seat) else return
   bowl.advance(seconds, tilt)
   spilled = bowl.spill(seconds)
@@ -278,17 +362,14 @@ fn Tray.slosh(edit self, seat: Seat, seconds: F64, tilt: Vector) {
 fn Tray.land(edit self, at: Size) -> Splash {
   require at < @drops.size
   spec landing = (old @drops)[at]
-  claim result
-    == Splash { place: landing.to, amount: landing.amount, seat: (old self).catcher(landing) }
+  claim identical(result, Splash { drop: landing, seat: (old self).catcher(landing) })
   claim identical(@drops, (old @drops).swap_removed(at))
   claim every seat, was in old @bowls {
-    caught = if is_bound_for(landing, seat, was) { landing.amount } else { 0 }
-    @bowls[seat].water == min(was.water + caught, was.size.capacity)
-      and identical(@bowls[seat].slosh, was.slosh)
+    has_caught(was, @bowls[seat], if is_bound_for(landing, seat, was) { landing.amount } else { 0 })
   }
 
   seat = @catcher(@drops[at])
   drop = @drops.swap_remove(at)
   @puddle += if seat is some(found) { @bowls[found].fill(drop.amount) } else { drop.amount }
-  Splash { place: drop.to, amount: drop.amount, seat }
+  Splash { drop, seat }
 }

@@ -76,8 +76,8 @@ test "a bowl spills into the neighbor on its low side, which goes flat as it goe
   tray.fill_to(1, 100)
   splashes = hold(edit tray, Vector { x: 1.0 }, 2) + hold(edit tray, Vector {}, 8)
   lost = 800 - tray.water_in(0)
-  caught = splashes.filter(splash => splash.seat == 1).sum(splash => splash.amount)
-  expect lost == splashes.sum(splash => splash.amount) and tray.in_air() == 0
+  caught = splashes.filter(splash => splash.seat == 1).sum(splash => splash.drop.amount)
+  expect lost == splashes.sum(splash => splash.drop.amount) and tray.in_air() == 0
   expect 2 * caught > lost > 0
   expect tray.water_in(1) == 100 + caught and tray.puddle == lost - caught
   expect tray.bowls[0].resting_pitch() > tray.bowls[0].marked_pitch()
@@ -134,8 +134,8 @@ test "a deep puddle stays on the tray while drops land in a bowl" {
   var tray = pair()
   tray.pour(0, 5884)
   splashes = hold(edit tray, Vector { x: 1.0 }, 2)
-  caught = splashes.filter(splash => splash.seat == 1).sum(splash => splash.amount)
-  missed = splashes.filter(splash => splash.seat is none).sum(splash => splash.amount)
+  caught = splashes.filter(splash => splash.seat == 1).sum(splash => splash.drop.amount)
+  missed = splashes.filter(splash => splash.seat is none).sum(splash => splash.drop.amount)
   expect caught > 0 and tray.water_in(1) == caught and tray.puddle == 5000 + missed
 }
 
@@ -179,7 +179,7 @@ test "a bowl at the tray's edge doesn't catch its own spill" {
   tray.fill_to(0, 884)
   splashes = hold(edit tray, Vector { x: 1.0 }, 5)
   expect splashes.size > 50 and splashes.all(splash => splash.seat is none)
-  expect tray.puddle == splashes.sum(splash => splash.amount)
+  expect tray.puddle == splashes.sum(splash => splash.drop.amount)
 }
 
 test "a drop is caught just inside a rim, but not on it" {

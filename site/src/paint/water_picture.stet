@@ -39,7 +39,7 @@ fn on_arc(camera: Camera, drop: Drop, end_height: F64, progress: F64) -> Vector 
 pub fn draw_ripples(pen: Pen, camera: Camera, ripples: [Ripple], seat: Seat?, height: F64) {
   for ripple in ripples {
     if ripple.splash.seat != seat { continue }
-    ring = camera.disc(ripple.splash.place.vector(), height, 3.0 + 20.0 * ripple.progress.sqrt())
+    ring = camera.disc(ripple.splash.drop.to.vector(), height, 3.0 + 20.0 * ripple.progress.sqrt())
     color = "rgb(205 240 255 / {0.7 * (1.0 - ripple.progress)})"
     brush.stroke_disc(pen, ring, 1.3 * camera.scale, color)
   }
