@@ -1,5 +1,6 @@
 // The tray, its swing and the ringing of its bowls, moving together in time.
 import math { tau }
+import ./bowl { Seconds }
 import ./sound/synth { Cue }
 import ./sound/voice { Tuning }
 import ./swing { Sway, Swing }
@@ -43,11 +44,22 @@ pub fn Instrument.strike(edit self, seat: Seat, force: F64) {
   @cues.push(:strike(seat, force))
 }
 
-pub fn Instrument.advance(edit self, seconds: F64, hand: Vector?, sway: Sway) {
+pub fn Instrument.advance(edit self, seconds: Seconds, hand: Vector?, sway: Sway) {
   claim @tray.total == old @tray.total and @tray.puddle >= old @tray.puddle
   claim tray.is_arranged_alike(old @tray, @tray)
 
-  steps = (seconds / longest_step).ceil().to_int_clamped(0, 120)
+  // The tray is moved on by the whole frame, in equal steps, at the tilt that the swing gives it.
+  claim Tray.advance.calls.size == steps_in(seconds)
+  claim before Tray.advance(_, step, tilt) {
+    identical(step, seconds / F64(steps_in(seconds))) and last Swing.tilt returned tilt
+  }
+
+  // The tray that was stepped is the one that's kept.
+  claim if steps_in(seconds) > 0 {
+    any Tray.advance(moved, _, _) returned _ { identical(moved, @tray) }
+  }
+
+  steps = steps_in(seconds)
   for _ in 0..steps {
     step = seconds / F64(steps)
     @swing.advance(step, hand, sway)
@@ -58,6 +70,13 @@ pub fn Instrument.advance(edit self, seconds: F64, hand: Vector?, sway: Sway) {
   for edit ripple in @ripples { ripple.progress += seconds / ripple_seconds }
 
   @ripples.retain(ripple => ripple.progress < 1.0)
+}
+
+fn steps_in(seconds: Seconds) -> Int {
+  claim if seconds >= 1e-9 { result >= 1 }
+  claim seconds * 120.0 <= F64(result) + 1e-9
+
+  (seconds / longest_step).ceil().to_int_clamped(0, 120)
 }
 
 // A drop plinks in a bowl, and lands lower and duller on the tray. No two are quite alike.
