@@ -43,13 +43,44 @@ pub type Bowl {
   claim 0 <= @mark <= @size.capacity
   claim 0.0 <= @gathered <= 1.001  // It's under 1, but a proof has to allow for rounding.
   claim every method except [set_mark] { @mark == old @mark }
+  // Pouring into a still bowl leaves it still.
+  claim every method except [advance] { identical(@slosh, old @slosh) }
 
 pub fn Bowl.new(size: BowlSize, spot: Spot) -> Bowl { Bowl { size, spot } }
 
-pub fn Bowl.lean(self) -> Height { (@slosh.position.length() * F64(rim)).to_int_clamped(0, rim) }
+// How far the water has climbed from level, whichever way it went.
+pub fn Bowl.lean(self) -> Height {
+  spec x = @slosh.position.x
+  spec y = @slosh.position.y
+  claim if x == 0.0 and y == 0.0 { result == 0 }
+  claim if x.abs() <= 0.5 and y.abs() <= 0.5 {
+    (F64(result) / 10_000.0 - (x * x + y * y).sqrt()).abs() <= 0.00011
+  }
+
+  (@slosh.position.length() * F64(rim)).to_int_clamped(0, rim)
+}
 
 pub fn Bowl.waterline(self) -> pitch.Waterline { pitch.waterline(@size, @water, @lean()) }
-pub fn Bowl.tones(self) -> Tones { pitch.tones(@size, @water, @lean()) }
+
+pub fn Bowl.tones(self) -> Tones {
+  spec x = @slosh.position.x.abs()
+  spec y = @slosh.position.y.abs()
+  claim result == pitch.tones(@size, @water, @lean())
+  // Level water is heard as the bowl's resting pitch, and water that has climbed is never above it.
+  claim if x == 0.0 and y == 0.0 { result.lower == @resting_pitch() }
+  claim result.lower <= result.upper <= @resting_pitch()
+  // Water that has climbed any side is heard as two tones.
+  claim if 10 * @water >= @size.capacity and x <= 0.5 and y <= 0.5 and (x >= 0.011 or y >= 0.011) {
+    result.lower < result.upper
+  }
+
+  proof pitch.climbing_never_raises_a_tone(@size, @water, 0, @lean())
+  proof if 10 * @water >= @size.capacity and @lean() >= rim / 100 {
+    pitch.leaning_splits_the_note(@size, @water, @lean())
+  }
+
+  pitch.tones(@size, @water, @lean())
+}
 
 // The pitch that it will settle on, and the one that the player tuned it to.
 pub fn Bowl.resting_pitch(self) -> Int { pitch.at_rest(@size, @water) }

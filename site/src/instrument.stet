@@ -31,6 +31,11 @@ pub data Instrument {
 }
 
 pub fn Instrument.tunings(self) -> List<Tuning> {
+  claim result.size == @tray.bowls.size
+  claim every i, entry in @tray.bowls.entry_list() {
+    voice.sings(result[i], entry.key, entry.value)
+  }
+
   @tray.bowls.map((seat, bowl) => Tuning.of(seat, bowl))
 }
 

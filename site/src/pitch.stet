@@ -31,6 +31,8 @@ pub fn level(size: BowlSize, water: Int) -> Height {
 // by more than its own height.
 pub fn waterline(size: BowlSize, water: Int, lean: Height) -> Waterline {
   require 0 <= water <= size.capacity
+  claim result.sides == level(size, water) and result.crest + result.trough == 2 * result.sides
+  claim result.crest == result.sides + min(lean, result.sides)
 
   sides = level(size, water)
   climb = min(lean, sides)
@@ -66,6 +68,7 @@ fn sag(load: Int) -> Int { load / (24 * weight(rim) / brim_sag) }
 // The one pitch of a bowl whose water lies level.
 pub fn at_rest(size: BowlSize, water: Int) -> Int {
   require 0 <= water <= size.capacity
+  claim tones(size, water, 0) == Tones { upper: result, lower: result }
 
   tones(size, water, 0).upper
 }

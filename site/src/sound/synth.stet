@@ -18,6 +18,12 @@ pub fn Synth.new(rate: F64) -> Synth { Synth { rate } }
 
 // There's a tuning for each bowl on the tray, so a voice that gets none is damped.
 pub fn Synth.update(edit self, tunings: [Tuning], cues: [Cue]) {
+  // Each voice is headed for the last tuning that names its seat.
+  claim every i, tuning in tunings {
+    tunings[i + 1..].any(later => later.seat == tuning.seat)
+      or (@voices.get(tuning.seat) is some(voice) and identical(voice.wanted, tuning))
+  }
+
   for _, edit voice in @voices { voice.damp() }
   for tuning in tunings {
     @voices.get_or_insert(tuning.seat, Voice(tuning)).tune(tuning)

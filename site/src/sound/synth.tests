@@ -1,6 +1,9 @@
 // These listen to the samples themselves.
 import ../bowl { Bowl, Spot }
+import ../instrument { Instrument }
 import ../sizes { BowlSize }
+import ../swing { Sway }
+import ../tray { Tray }
 import ../vector { Vector }
 
 const rate = 16_000.0
@@ -135,5 +138,59 @@ test "in hertz, each milliliter that's added to a still bowl leaves its note no 
     bowl.advance(0.01, Vector {})
     after = Tuning.of(0, bowl)
     expect after.lower_hertz == after.upper_hertz <= before.upper_hertz
+  }
+}
+
+// A bowl's upper and lower tones, worked out afresh from where its water lies.
+fn tones_by_hand(bowl: Bowl) -> (F64, F64) {
+  sides = (F64(bowl.water) / F64(bowl.size.capacity)).sqrt()
+  climb = min(bowl.slosh.position.x.hypot(bowl.slosh.position.y), sides)
+  (crest, trough) = ((sides + climb).powi(4), (sides - climb).powi(4))
+  upper_load = (crest + trough) / 4.0 + sides.powi(4) / 2.0
+  lower_load = upper_load + (crest - trough) / 24.0
+  dry = 440.0 * (F64(bowl.size.dry_note - 69) / 12.0).exp2()
+  (dry / (upper_load * 16.0 / 12.0).exp2(), dry / (lower_load * 16.0 / 12.0).exp2())
+}
+
+test "a bowl that rings while the tray is tilted ends up on its own two tones" {
+  var tray = Tray()
+  expect tray.set_down(5, :cm11, Spot { x: -100, y: 0 })
+  expect tray.set_down(2, :cm16, Spot { x: 100, y: 0 })
+  tray.pour(5, 87)
+  tray.pour(2, 300)
+  seat = each(5, 2)
+  hand = each(Vector { x: 1.0 }, Vector { y: -1.0 }, Vector { x: -0.6, y: 0.6 })
+
+  // It's struck while it's level, so the voice has to follow the water.
+  var played = Instrument { tray }, synth = Synth(rate)
+  played.strike(seat, 1.0)
+  synth.update(played.tunings(), played.cues)
+  for _ in 0..300 { played.advance(0.1, hand, Sway {}) }
+
+  synth.update(played.tunings(), [])
+  _ = listen(edit synth, 25)
+  var twin = copy synth
+  (left, right) = (listen(edit synth, 125), listen(edit twin, 125, channel: 1))
+  heard = List.filled_by(left.size, i => left[i] + right[i])
+  (upper, lower) = tones_by_hand(played.tray.bowls[seat])
+  expect upper - lower > 3.0
+  expect strength(heard, upper) > 0.12 and strength(heard, lower) > 0.08
+  expect strength(heard, upper + 2.0) < 0.03 and strength(heard, lower - 2.0) < 0.03
+}
+
+// The code's heights are whole ten-thousandths, which can cost 1.6 cents in a nearly full bowl.
+test "a tuning follows the water through any swirl, to within two cents" (
+  size: BowlSize,
+  fullness: u8,
+  jolts: List<(i8, i8)>,
+) {
+  var bowl = Bowl(size, Spot { x: 0, y: 0 })
+  _ = bowl.fill(size.capacity * fullness / 255)
+  for (x, y) in jolts {
+    for _ in 0..20 { bowl.advance(0.01, Vector { x: F64(x), y: F64(y) } / 128.0) }
+
+    (tuning, (upper, lower)) = (Tuning.of(0, bowl), tones_by_hand(bowl))
+    expect (tuning.upper_hertz / upper).log2().abs() < 2.0 / 1200.0
+    expect (tuning.lower_hertz / lower).log2().abs() < 2.0 / 1200.0
   }
 }

@@ -15,6 +15,8 @@ pub data Tuning {
 }
 
 pub fn Tuning.of(seat: Seat, bowl: Bowl) -> Tuning {
+  claim sings(result, seat, bowl)
+
   tones = bowl.tones()
   Tuning {
     seat,
@@ -24,6 +26,13 @@ pub fn Tuning.of(seat: Seat, bowl: Bowl) -> Tuning {
     pan: F64(bowl.spot.x) / 400.0,
     spread: bowl.slosh.position.x,
   }
+}
+
+// Whether a tuning asks this seat's voice for both of this bowl's tones.
+pub spec fn sings(tuning: Tuning, seat: Seat, bowl: Bowl) -> Bool {
+  tuning.seat == seat
+    and identical(tuning.upper_hertz, notes.hertz(bowl.tones().upper))
+    and identical(tuning.lower_hertz, notes.hertz(bowl.tones().lower))
 }
 
 // How long a note takes to fall to about a third. Large bowls ring longer, and water damps them.
@@ -65,13 +74,15 @@ type Partial {
   catch_up: F64 = 0.0,  // The angle that the lower tone has yet to gain, after a blow.
 }
 
-pub type Voice { wanted: Tuning, now: Tuning, partials: List<Partial> }
+pub type Voice { pub readonly wanted: Tuning, now: Tuning, partials: List<Partial> }
 
 pub fn Voice.new(tuning: Tuning) -> Voice {
   Voice { wanted: tuning, now: tuning, partials: Mode.all.map(mode => Partial { mode }) }
 }
 
 pub fn Voice.tune(edit self, tuning: Tuning) {
+  claim identical(@wanted, tuning)
+
   @wanted = tuning
   if @partials.all(partial => partial.ringing < silence) { @now = tuning }
 }
