@@ -5,6 +5,7 @@ import widgets/tooltips
 import ./commands
 import ./hands
 import ./session
+import ./sound/speaker
 import ./views/cards { Cards }
 import ./views/controls { Controls }
 import ./views/header { Header }
@@ -14,6 +15,9 @@ import ./views/stage { ScoreSheet, Stage }
 
 // The site works in any folder.
 const config = site.Config { base: "./" }
+
+// Nothing goes round the one function that reads the bowls' tunings and sends them.
+claim never uses speaker.play except [session.tell_speaker]
 
 // A hidden tab gets no frames, so a longer gap than this counts as this long.
 const longest_frame = 0.25

@@ -66,9 +66,11 @@ pub fn Bowl.tones(self) -> Tones {
   spec x = @slosh.position.x.abs()
   spec y = @slosh.position.y.abs()
   claim result == pitch.tones(@size, @water, @lean())
+
   // Level water is heard as the bowl's resting pitch, and water that has climbed is never above it.
   claim if x == 0.0 and y == 0.0 { result.lower == @resting_pitch() }
   claim result.lower <= result.upper <= @resting_pitch()
+
   // Water that has climbed any side is heard as two tones.
   claim if 10 * @water >= @size.capacity and x <= 0.5 and y <= 0.5 and (x >= 0.011 or y >= 0.011) {
     result.lower < result.upper

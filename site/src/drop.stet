@@ -6,7 +6,7 @@ import ./vector { Vector }
 const flight_seconds = 0.34
 
 pub data Drop {
-  amount: Int,  // In whole milliliters.
+  amount: Int,   // In whole milliliters.
   source: Seat,  // Of the bowl that it left.
   from: Vector,
   height: F64,  // Of the rim that it left, in millimeters.
@@ -32,6 +32,7 @@ fn scatter(number: Int, step: F64) -> F64 { (F64(number) * step).floor_mod(1.0) 
 
 pub fn Drop.advance(edit self, seconds: Seconds) {
   claim identical(self, Drop { ..old self, progress: @progress })
+
   // It's down within half a second.
   claim if 0.0 <= old @progress <= 1.0 { @progress >= old @progress + 2.0 * seconds - 1e-12 }
 

@@ -72,5 +72,6 @@ proof fn scale_is_ignored(x: Int, y: Int, length: Int, parts: Int) {
   require parts > 0
   claim is_shorter(x * parts, y * parts, length * parts) == is_shorter(x, y, length)
   claim (x * x + y * y <= length * length)
-    == ((x * parts) * (x * parts) + (y * parts) * (y * parts) <= (length * parts) * (length * parts))
+    == ((x * parts) * (x * parts) + (y * parts) * (y * parts)
+      <= (length * parts) * (length * parts))
 }

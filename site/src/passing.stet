@@ -5,8 +5,8 @@ import ./footprint { covers }
 import ./tray { Seat, Splash }
 import ./vector { Vector }
 
-// A bowl once it has sloshed and spilled for a moment. A claim can't make a call that edits, so this
-// makes it on a copy.
+// A bowl once it has sloshed and spilled for a moment. A claim can't make a call that edits, so
+// this makes it on a copy.
 pub fn sloshed(bowl: Bowl, seconds: Seconds, tilt: Vector) -> Bowl {
   var moved = copy bowl
   moved.advance(seconds, tilt)

@@ -18,12 +18,19 @@ pub var sway = Sway {}
 pub live readings = reading.readings(@instrument.tray)
 
 pub fn advance(seconds: F64, hand: Vector?) {
+  // Every frame moves the water once, and then tells the speaker of it.
+  claim Instrument.advance.calls.size == 1
+  claim after Instrument.advance(_) returned _ { speaker.play called }
+  claim before Instrument.advance(_, passed, _, _) { identical(passed, seconds) }
+
   @instrument.advance(seconds, hand, @sway)
   @score.record(seconds, @instrument)
   tell_speaker()
 }
 
 fn tell_speaker() {
+  claim before speaker.play(sent, _) { last Instrument.tunings returned sent }
+
   speaker.play(@instrument.tunings(), replace(edit @instrument.cues, []))
 }
 
