@@ -68,12 +68,18 @@ function tapSpeakers() {
     }
     return connect.call(this, to, ...rest)
   }
-  window.loudestHertz = () => {
-    if (!ear) return 0
+  // The tones that are within 12 dB of the loudest, which comes first.
+  window.tonesHeard = () => {
+    if (!ear) return []
     const decibels = new Float32Array(ear.frequencyBinCount)
     ear.getFloatFrequencyData(decibels)
     const loudest = Math.max(...decibels)
-    return loudest < -60 ? 0 : decibels.indexOf(loudest) * ear.context.sampleRate / ear.fftSize
+    if (loudest < -60) return []
+    const isPeak = at => decibels[at] > decibels[at - 1] && decibels[at] >= decibels[at + 1]
+    return [...decibels.keys()]
+      .filter(at => isPeak(at) && decibels[at] > loudest - 12)
+      .sort((a, b) => decibels[b] - decibels[a])
+      .map(at => at * ear.context.sampleRate / ear.fftSize)
   }
 }
 
@@ -84,18 +90,38 @@ async function tapMiddleBowl() {
   await send("Input.dispatchMouseEvent", { type: "mouseReleased", ...at })
 }
 
-async function expectToHear(what, low, high) {
+const loudestIsIn = (low, high) => ([loudest]) => low <= loudest && loudest <= high
+
+// The bowl's note is just these tones. Its higher partials begin well over an octave up.
+const noteIs = (...wanted) => tones => {
+  const note = tones.filter(hertz => hertz < 2 * wanted[0]).sort((a, b) => a - b)
+  return note.length === wanted.length && note.every((hertz, i) => Math.abs(hertz - wanted[i]) < 1.5)
+}
+
+async function expectToHear(what, isRight) {
   const heard = []
   for (let tries = 0; tries < 20; tries++) {
     await tapMiddleBowl()
     await sleep(1000)
-    heard.push(await inPage("loudestHertz()"))
-    if (heard.length > 1 && heard.slice(-2).every(hertz => low <= hertz && hertz <= high)) {
-      return console.log(`${what}: ${heard.at(-1).toFixed(1)} Hz`)
+    heard.push(await inPage("tonesHeard()"))
+    if (heard.length > 1 && heard.slice(-2).every(isRight)) {
+      return console.log(`${what}: ${inHertz(heard.at(-1))}`)
     }
   }
-  assert.fail(`${what} should be ${low} to ${high} Hz, and was ${heard}`)
+  assert.fail(`${what} wasn't heard, but only:\n${heard.map(inHertz).join("\n")}`)
 }
+
+const inHertz = tones => `${tones.map(hertz => hertz.toFixed(1)).join(", ")} Hz`
+
+async function open(address) {
+  await inPage("window.isStale = true")
+  await send("Page.navigate", { url: `http://127.0.0.1:${server.address().port}${address}` })
+  while (!await inPage(`!window.isStale && document.getElementById("tray") !== null`)) {
+    await sleep(100)
+  }
+}
+
+const leftArrow = type => send("Input.dispatchKeyEvent", { type, key: "ArrowLeft", code: "ArrowLeft" })
 
 try {
   const { targetId } = await send("Target.createTarget", { url: "about:blank" })
@@ -105,14 +131,21 @@ try {
     width: 1100, height: 700, deviceScaleFactor: 1, mobile: false,
   })
   await send("Page.addScriptToEvaluateOnNewDocument", { source: `(${tapSpeakers})()` })
-  await send("Page.navigate", { url: `http://127.0.0.1:${server.address().port}/` })
-  while (!await inPage(`document.getElementById("tray") !== null`)) await sleep(100)
 
-  await expectToHear("A3 on a level tray", 218.5, 221.5)
+  await open("/")
+  await expectToHear("A3 on a level tray", loudestIsIn(218.5, 221.5))
 
   // A lean of 0.22 takes this bowl's tones 102 and 140 cents lower, to 207 and 203 Hz.
-  await send("Input.dispatchKeyEvent", { type: "keyDown", key: "ArrowLeft", code: "ArrowLeft" })
-  await expectToHear("A3 on a tilted tray", 201.5, 210)
+  await leftArrow("keyDown")
+  await expectToHear("A3 on a tilted tray", loudestIsIn(201.5, 210))
+  await leftArrow("keyUp")
+
+  // Those two are too close to tell apart, so this is the smallest bowl, a quarter full. It lies a
+  // semitone below C6, and the same lean takes its tones 160.0 and 177.5 cents below.
+  await open("/?tray=0.11.0.0.87")
+  await expectToHear("B5 as one tone", noteIs(987.8))
+  await leftArrow("keyDown")
+  await expectToHear("B5 split in two", noteIs(944.5, 954.1))
 } finally {
   browser.kill()
   await closed
