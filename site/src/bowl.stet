@@ -103,9 +103,11 @@ pub fn Bowl.fill(edit self, amount: Int) -> Int {
   claim @water == min(old @water + amount, @size.capacity)
   claim @water + result == old @water + amount
   claim @tones().upper <= (old self).tones().upper and @tones().lower <= (old self).tones().lower
+  claim @resting_pitch() <= (old self).resting_pitch() and @note() <= (old self).note()
 
   added = min(amount, @size.capacity - @water)
   proof pitch.more_water_never_raises_a_tone(@size, @water, @water + added, @lean())
+  proof pitch.more_water_never_raises_a_tone(@size, @water, @water + added, 0)
   @water += added
   amount - added
 }

@@ -23,3 +23,11 @@ expect hertz(60_000).is_near(261.626, 0.001)
 expect nearest(60_499) == 60 and nearest(60_500) == 61 and nearest(59_501) == 60
 expect cents(14) == 1 and cents(16) == 2 and cents(-16) == -2
 expect name(60) == "C4" and name(59) == "B3" and name(70) == "B♭4"
+
+// The claims about pitches stop at `hertz`. This range is wider than any bowl's at any lean.
+test "a higher pitch is always more hertz, and an octave is twice as many" {
+  for pitch in -24 * semitone..96 * semitone {
+    expect hertz(pitch) < hertz(pitch + 1)
+    expect (hertz(pitch + 12 * semitone) / hertz(pitch)).is_near(2.0, 1e-9)
+  }
+}
