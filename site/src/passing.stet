@@ -21,6 +21,8 @@ pub fn flown(drop: Drop, seconds: Seconds) -> Drop {
   moved
 }
 
+pub spec fn is_down(drop: Drop) -> Bool { drop.progress >= 1.0 }
+
 // Whether a drop comes down inside this bowl, having left another.
 pub spec fn is_bound_for(drop: Drop, seat: Seat, bowl: Bowl) -> Bool {
   seat != drop.source and covers(bowl, drop.to.x, drop.to.y, 1)

@@ -3,7 +3,7 @@ import ./bowl { Bowl, Seconds, Spot }
 import ./drop { Drop }
 import ./footprint
 import ./passing {
-  carried_from, caught_by, flown, has_caught, is_among, is_bound_for, landed_from, sloshed,
+  carried_from, caught_by, flown, has_caught, is_among, is_bound_for, is_down, landed_from, sloshed,
 }
 import ./sizes { BowlSize }
 import ./vector { Vector }
@@ -266,8 +266,8 @@ pub fn Tray.advance(edit self, seconds: Seconds, tilt: Vector) -> List<Splash> {
 
   // Every drop flies on, and comes down when its flight is over.
   claim every drop in old @drops { is_among(flown(drop, seconds), @drops, result) }
-  claim every drop in @drops { not drop.has_landed() }
-  claim every splash in result { splash.drop.has_landed() }
+  claim every drop in @drops { not is_down(drop) }
+  claim every splash in result { is_down(splash.drop) }
 
   for seat in 0..max_bowls {
     invariant is_arranged_alike(old self, self) and @total == old @total and @puddle == old @puddle
@@ -310,8 +310,8 @@ fn Tray.land_arrivals(edit self) -> List<Splash> {
   }
 
   claim every drop in old @drops { is_among(drop, @drops, result) }
-  claim every drop in @drops { not drop.has_landed() }
-  claim every splash in result { splash.drop.has_landed() }
+  claim every drop in @drops { not is_down(drop) }
+  claim every splash in result { is_down(splash.drop) }
 
   var splashes = List<Splash>()
   for at in reverse 0..@drops.size {
@@ -325,7 +325,7 @@ fn Tray.land_arrivals(edit self) -> List<Splash> {
     }
 
     invariant every drop in old @drops { is_among(drop, @drops, splashes) }
-    invariant every i in at..@drops.size { not @drops[i].has_landed() }
+    invariant every i in at..@drops.size { not is_down(@drops[i]) }
 
     if @drops[at].has_landed() { splashes.push(@land(at)) }
   }
