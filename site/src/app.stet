@@ -6,6 +6,7 @@ import ./commands
 import ./hands
 import ./session
 import ./sound/speaker
+import ./tray { Tray }
 import ./views/cards { Cards }
 import ./views/controls { Controls }
 import ./views/header { Header }
@@ -18,6 +19,10 @@ const config = site.Config { base: "./" }
 
 // Nothing goes round the one function that reads the bowls' tunings and sends them.
 claim never uses speaker.play except [session.tell_speaker]
+
+// Nothing mops or retunes but the ledger's two buttons, and the keyboard.
+claim never uses Tray.mop except [Ledger]
+claim never uses Tray.retune except [Ledger, commands.press]
 
 // A hidden tab gets no frames, so a longer gap than this counts as this long.
 const longest_frame = 0.25

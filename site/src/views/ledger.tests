@@ -51,3 +51,23 @@ test "a spill loses no water but detunes the chord, and Retune brings it back" {
   tab.click("Retune")
   expect waters(tab) == tuned and tab.is_visible("Every bowl is as you tuned it")
 }
+
+test "retuning and putting a bowl back use its mark, and leave what was spilled on the tray" {
+  set_time_limit(2m)
+  tab = open_page(address: "/?tray=0.15.0.0.884")
+  tab.key_down("left")
+  wait(1s)
+  tab.key_up("left")
+  wait(12s)
+  spilled = 884 - waters(tab)[0]
+  expect spilled > 0
+
+  if each(true, false) {
+    tab.click("Retune")
+    expect ledger(tab) == "884 in bowls + 0 in the air + {spilled} on the tray = {884 + spilled} ml"
+  } else {
+    tab.click("Take away bowl 1")
+    tab.click("Put it back")
+    expect ledger(tab) == "884 in bowls + 0 in the air + 884 on the tray = 1,768 ml"
+  }
+}
