@@ -76,3 +76,16 @@ test "a bowl spills at the same rate however finely the time is cut" {
 
   expect spilled == 19
 }
+
+test "each bowl sloshes at its own rate, which is quicker if it's narrower or has more water" {
+  at = each(0..8)
+  (small, large) = (BowlSize.all[at], BowlSize.all[at + 1])
+  expect filled(small, 0).slosh_rate() > filled(large, 0).slosh_rate()
+  expect filled(small, small.capacity).slosh_rate() > filled(large, large.capacity).slosh_rate()
+  for water in 0..large.capacity {
+    expect filled(large, water + 1).slosh_rate() > filled(large, water).slosh_rate()
+  }
+}
+
+expect Spot.near(Vector { x: 2.4, y: 2.6 }) == Spot { x: 2, y: 3 }
+expect Spot.near(Vector { x: -2.6, y: -2.4 }) == Spot { x: -3, y: -2 }

@@ -189,3 +189,18 @@ test "a drop is caught just inside a rim, but not on it" {
   drop_on(edit tray, Spot { x: 0, y: 0 }, 100)
   expect (tray.water_in(0), tray.water_in(1), tray.puddle) == (0, 1, 110)
 }
+
+test "a spill falls on the side that's low, and stays within the tray's lip" {
+  (x, y) = each((1, 0), (-1, 0), (0, 1), (0, -1))
+  middle = each(Spot { x: 0, y: 0 }, Spot { x: 190 * x, y: 190 * y })
+  low = Vector { x: F64(x), y: F64(y) }
+  var tray = Tray()
+  expect tray.set_down(6, :cm19, middle)
+  tray.fill_to(6, 1796)
+  splashes = hold(edit tray, low, 3)
+  expect splashes.size > 50
+  for splash in splashes {
+    to = splash.drop.to
+    expect (to.x - middle.x) * x + (to.y - middle.y) * y > 60 and to.vector().length() < 278.0
+  }
+}
