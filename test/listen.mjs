@@ -111,6 +111,16 @@ async function expectToHear(what, isRight) {
   assert.fail(`${what} wasn't heard, but only:\n${heard.map(inHertz).join("\n")}`)
 }
 
+// This strikes nothing, so only a note that's still ringing can be heard.
+async function expectToSagBelow(what, high) {
+  for (let tries = 0; tries < 50; tries++) {
+    await sleep(200)
+    const [loudest] = await inPage("tonesHeard()")
+    if (loudest < high) return console.log(`${what}: ${inHertz([loudest])}`)
+  }
+  assert.fail(`${what} never fell below ${high} Hz`)
+}
+
 const inHertz = tones => `${tones.map(hertz => hertz.toFixed(1)).join(", ")} Hz`
 
 async function open(address) {
@@ -145,6 +155,7 @@ try {
   await open("/?tray=0.11.0.0.87")
   await expectToHear("B5 as one tone", noteIs(987.8))
   await leftArrow("keyDown")
+  await expectToSagBelow("B5 as the tray tilts under it", 975)
   await expectToHear("B5 split in two", noteIs(944.5, 954.1))
 } finally {
   browser.kill()

@@ -79,6 +79,15 @@ test "tones that are two hertz apart swell twice a second" {
   expect loudness[1] < 0.3 * loudness[2] and loudness[3] < 0.3 * loudness[4]
 }
 
+test "each higher partial is split too" {
+  var synth = struck(tuned(400.0, 380.0))
+  heard = listen(edit synth, 25)
+  ratio = each(2.71, 5.05, 7.95, 11.3)
+  between = strength(heard, 390.0 * ratio)
+  expect strength(heard, 400.0 * ratio) > 3.0 * between
+  expect strength(heard, 380.0 * ratio) > 3.0 * between
+}
+
 test "tones that meet again fall back into step, however opposed they were" {
   var synth = struck(tuned(440.0, 438.0)), steady = struck(tuned(440.0, 440.0))
   _ = listen(edit synth, 25)
