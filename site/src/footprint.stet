@@ -41,7 +41,6 @@ pub proof fn no_bowl_hangs_over_the_edge(on: Tray, seat: Seat, x: Int, y: Int, p
   bowl = on.bowls[seat]
   gap = tray.radius - bowl.size.radius
   (middle_x, middle_y) = (bowl.spot.x * parts, bowl.spot.y * parts)
-  scale_is_ignored(bowl.spot.x, bowl.spot.y, gap, parts)
   no_way_is_shorter_than_straight(
     x - middle_x,
     y - middle_y,
@@ -58,6 +57,8 @@ proof fn no_way_is_shorter_than_straight(ax: Int, ay: Int, a: Int, bx: Int, by: 
   claim is_shorter(ax + bx, ay + by, a + b)
 
   (dot, cross) = (ax * bx + ay * by, ax * by - ay * bx)
+
+  // A square is never negative, so the dot product is at most the product of the lengths.
   prove dot * dot + cross * cross == (ax * ax + ay * ay) * (bx * bx + by * by)
   prove (ax * ax + ay * ay) * (bx * bx + by * by) <= (a * a) * (b * b)
   roots_keep_their_order(dot, a * b)
@@ -71,7 +72,4 @@ proof fn roots_keep_their_order(low: Int, high: Int) {
 proof fn scale_is_ignored(x: Int, y: Int, length: Int, parts: Int) {
   require parts > 0
   claim is_shorter(x * parts, y * parts, length * parts) == is_shorter(x, y, length)
-  claim (x * x + y * y <= length * length)
-    == ((x * parts) * (x * parts) + (y * parts) * (y * parts)
-      <= (length * parts) * (length * parts))
 }

@@ -122,8 +122,6 @@ pub proof fn leaning_splits_the_note(size: BowlSize, water: Int, lean: Height) {
 
   line = waterline(size, water, lean)
   prove line.sides >= 3000
-  higher_weighs_more(line.trough, line.sides - 100)
-  higher_weighs_more(line.sides + 100, line.crest)
 }
 
 proof fn more_water_stands_higher(size: BowlSize, less: Int, more: Int) {

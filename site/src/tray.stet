@@ -280,9 +280,6 @@ pub fn Tray.advance(edit self, seconds: Seconds, tilt: Vector) -> List<Splash> {
         == carried_from(old @drops, other) + was.water - @bowls[other].water
     }
 
-    invariant @drops.size >= (old @drops).size
-    invariant every i, drop in old @drops { identical(@drops[i], drop) }
-
     @slosh(seat, seconds, tilt)
   }
 
