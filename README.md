@@ -28,42 +28,71 @@ The score beside the tray draws each bowl's two tones. A dotted line marks where
 ## The rules
 
 **Water is counted in whole milliliters, and whatever leaves a bowl arrives in another or on the tray.**
-Siphoning, retuning and taking a bowl away all put the water on the tray. Choosing a chord or opening
-a link brings a new tray, with a count of its own.
+Siphoning, retuning and taking a bowl away all put the water on the tray. So does a drop that doesn't
+get clear of its own bowl, as at the tray's edge. Choosing a chord, opening a link or undoing either
+brings another tray, with a count of its own. The proofs are about one tray at a time.
 
 - Proved: the water in the bowls, in the air and on the tray always adds up to the total. Only
-  pouring raises that total, and only the mop lowers it, by just what lay on the tray. No bowl holds
-  less than nothing or more than fits. Retuning brings each bowl to its mark, and puts any
-  surplus on the tray. `Bowl.spill` takes nothing unless the water stands above the rim.
-- Only tested: that a tilted bowl does spill and a still one doesn't, that a drop comes down, and
-  that it lands in the bowl that's under it.
+  pouring raises that total, as when Retune tops a bowl up. Only the mop lowers it, by just what lay
+  on the tray, and nothing else takes water off the tray. No bowl holds less than nothing or more
+  than fits. Pouring into, siphoning, moving or removing one bowl leaves the others as they were.
+- Proved, as time passes: a bowl spills only while its water stands above the rim, and then at a rate
+  that's set by how far. Its drops carry just what it lost. Each drop flies on until it comes down,
+  and goes into the other bowl that's under it, as far as it fits, or else onto the tray. No bowl
+  gains water in any other way. Each frame moves the tray on by that frame's whole length.
+- Only tested: that tilting the tray is what brings water above the rim, where a drop is thrown, and
+  the figures that the page shows.
+
+**A spill never changes how the player tuned the tray.** A bowl's mark is the water that the player
+last left in it.
+
+- Proved: pouring and siphoning set the mark, and neither time, moving a bowl nor Retune changes it.
+  Retune brings each bowl to its mark, and puts any surplus on the tray. Drops that are in the air
+  still land afterward. Neither time nor Retune changes the text that's saved, or put in a link.
+- Checked by the compiler: only the ledger mops, and only it and the keyboard retune.
+- Only tested: reading that text back, storing it, and putting back a bowl that was taken away.
 
 **Each pitch follows where that bowl's water lies.**
 
-- Proved: level water gives one tone, and a dry bowl sings its own note. Water that leans further
+- Proved: a bowl's tones are worked out from its size, its water, and how far that has sloshed in any
+  direction. Level water gives one tone, and a dry bowl sings its own note. Water that leans further
   never raises either tone. In a bowl that's at least a tenth full, a lean of a hundredth of the wall
-  or more splits the note in two.
-- Only tested: how far the tones fall, how the water moves, and that the picture and the samples
-  show those same tones.
+  or more splits the note in two. The lean is proved to match the slosh up to half of the wall.
+- Proved: every bowl's tuning has its seat and both of its tones. Each frame ends by handing the
+  speaker the tunings that were just read, and the synthesizer aims each voice at the one it's given.
+- Only tested: how far the tones fall, how the water moves and that it stays under half of the wall,
+  turning pitches into hertz, the passage from the speaker to the audio thread, the samples
+  themselves, and the picture.
 
 **Adding water to a still bowl never raises its note.**
 
 - Proved: at any given lean, more water never raises either tone. The same is proved of pouring,
-  and of `Bowl.fill`, which a landing drop also uses.
-- Only tested: turning those pitches into hertz, which is tried for every milliliter of every bowl.
+  and of `Bowl.fill`, which a landing drop also uses. Filling doesn't stir the water, and never raises
+  the bowl's resting pitch or the note that's nearest to it.
+- Only tested: that a still bowl on a level tray stays still, and that a higher pitch is always more
+  hertz, which is tried for every pitch that a bowl can have.
 
-**Bowls stay on the tray and never overlap.** That's proved, even for a tray from a link. The two
-formulas that measure it are only tested, and so is the search for a free spot.
+**Bowls stay on the tray and never overlap.**
+
+- Proved, even for a tray from a link: no point is inside two bowls' rims, and every point inside a
+  rim is on the tray. That's stated without the formulas that the tray uses.
+- Only tested: that a bowl is never refused a place that's clear, and the search for a free spot.
+
+The proofs are about calls that return, and those about frames rely on Stet's experimental model of a
+page. Two things are checked at run time: an amount of water is never negative, and a frame is from
+0 to 1 second long. The page counts a longer gap as a quarter of a second.
 
 The physics is a sketch. Water weighs on the wall by the fourth power of its height, as in a wine
 glass, but the sloshing is slowed down and the constants were chosen to make it playable.
 
 ## What the tests do
 
-The synthesizer's tests measure its samples. The page tests drive the page in Chromium, and read back
-its figures and the pixels of both canvases. test/listen.mjs taps a bowl in the built site, and checks
-the frequency that reaches the speakers, level and tilted. No test reads the lettering on the canvases
-or looks at the jug, the siphon and the mallet. The sound has been measured, but not judged by ear.
+The synthesizer's tests measure its samples, and compare them with tones that are worked out by hand.
+The page tests drive the page in Chromium, and read back its figures and the pixels of both canvases.
+test/listen.mjs taps a bowl in the built site, and listens at the speakers for one tone while it's
+level, for a note that bends as it rings, and for both tones once it's tilted. No test reads the
+lettering on the canvases or looks at the jug, the siphon and the mallet. The sound has been measured,
+but not judged by ear.
 
 ## The code
 
@@ -72,6 +101,7 @@ It's all in site/src.
 | For | See |
 |-|-|
 | The rules, with their claims | pitch, bowl and tray |
+| What the tray's claims are stated in | footprint and passing |
 | Motion and music | spring, swing, drop, flow, instrument, score, chords and phrases |
 | Sound | sound/voice and sound/synth, which sound/speaker runs on the audio thread |
 | Pictures | camera and paint/ |
