@@ -1,4 +1,5 @@
-import test_tabs { css, wait }
+import test_tabs { BrowserTab, css, role, wait }
+import ./chords { Chord }
 import ./page_helpers { choose_chord, note_names, open_page, waters }
 
 with test_tabs
@@ -56,4 +57,54 @@ test "a second tab that's only opened doesn't overwrite the first's changes" {
   wait(1s)
   second.reload()
   expect waters(second)[1] == 100
+}
+
+// The water in each tray that the page shows, or can bring back by Undo or from its menu.
+fn trays_on_offer(tab: BrowserTab) -> List<List<Int>> {
+  var found: List<List<Int>> = [waters(tab)]
+  if tab.is_visible("Undo") {
+    tab.click("Undo")
+    found.push(waters(tab))
+  }
+
+  tab.click(css("#chord"))
+  labels = tab.texts(role(:option)).filter(label => not Chord.all.any(it => it.label == label))
+  tab.press("escape")
+  for label in labels {
+    choose_chord(tab, label)
+    found.push(waters(tab))
+  }
+
+  found
+}
+
+test "the player's tuning outlasts a link, and whatever comes after it" {
+  tab = open_page()
+  tab.type("Water in bowl 2", "100")
+  tab.visit("/?tray=3.15.0.0.221")
+  wait(500ms)
+  match each("wait", "reload", "chord") {
+    "wait" => wait(11s)
+    "reload" => tab.reload()
+    else => choose_chord(tab, "A minor")
+  }
+
+  expect trays_on_offer(tab).has([778, 100, 464, 383, 288, 253])
+}
+
+test "Undo doesn't lose what was tuned since" {
+  tab = open_page()
+  tab.type("Water in bowl 2", "100")
+  choose_chord(tab, "D major")
+  tab.type("Water in bowl 3", "7")
+  tab.click("Undo")
+  expect trays_on_offer(tab).has([778, 643, 7, 383, 288, 253])
+}
+
+test "a change in a tab that was left open doesn't lose what was tuned in another" {
+  (first, second) = (open_page(), open_page())
+  first.type("Water in bowl 2", "100")
+  first.close()
+  second.type("Water in bowl 3", "7")
+  expect trays_on_offer(open_page()).has([778, 100, 464, 383, 288, 253])
 }
