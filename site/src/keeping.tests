@@ -1,3 +1,4 @@
+import random
 import test_tabs { BrowserTab, css, role, wait }
 import ./chords { Chord }
 import ./page_helpers { choose_chord, note_names, open_page, waters }
@@ -107,4 +108,38 @@ test "a change in a tab that was left open doesn't lose what was tuned in anothe
   first.close()
   second.type("Water in bowl 3", "7")
   expect trays_on_offer(open_page()).has([778, 100, 464, 383, 288, 253])
+}
+
+type Step = tune | chord | link | undo | reload | linger
+
+// Each step is taken in one of two tabs. The only way to give up a tuning is to change it. A run
+// takes seconds, so this draws from a few seeds, where a parameter would ask for a hundred runs.
+test "whatever the player has tuned is on offer at their next visit" {
+  set_time_limit(4m)
+  tabs = [open_page(), open_page()]
+  for tab in tabs { tab.set_frame_rate(1) }
+
+  var rng = random.new(each(0..5)), tuned = List<List<Int>>()
+  for i in 0..16 {
+    tab = tabs[rng.below(2)]
+    match if rng.chance(0.25) { Step.tune } else { Step.all[rng.below(Step.all.size)] } {
+      :tune => {
+        changed = waters(tab)
+        tab.type("Water in bowl 1", "{10 + i}")
+        tuned = tuned.filter(tuning => tuning != changed) + [waters(tab)]
+      }
+      :chord => choose_chord(tab, "A minor")
+      :link => tab.visit("/?tray=0.15.0.0.{200 + i}")
+      :undo => if tab.is_visible("Undo") { tab.click("Undo") }
+      :reload => tab.reload()
+      :linger => wait(11s)
+    }
+
+    wait(250ms)
+  }
+
+  for tab in tabs { tab.close() }
+
+  offered = trays_on_offer(open_page())
+  expect tuned.filter(tuning => not offered.has(tuning)).is_empty()
 }
