@@ -22,6 +22,8 @@ allows its kind of sound only on https or localhost.
 - **Retune** puts every bowl back as you last left it.
 - Start from a chord, or add, move and take away up to seven bowls. Your tray is kept for your next
   visit as you tuned it, without its spills, and a link passes it on.
+- When a chord, a link, Undo or another tab replaces a tuning of yours, it's put on a shelf. The menu
+  lists it under the chords, on this visit and later ones.
 
 The score beside the tray draws each bowl's two tones. A dotted line marks where the bowl was tuned.
 
@@ -51,6 +53,13 @@ last left in it.
   still land afterward. Neither time nor Retune changes the text that's saved, or put in a link.
 - Checked by the compiler: only the ledger mops, and only it and the keyboard retune.
 - Only tested: reading that text back, storing it, and putting back a bowl that was taken away.
+
+**A tuning is never lost by being replaced.**
+
+- Proved: adding a tray to the shelf puts it there, and pushes no other off.
+- Checked by the compiler: only one function replaces the page's tray.
+- Only tested: that it shelves the old one, that a tab shelves another's save before it overwrites
+  it, and that nothing is overwritten while the browser has no room for the shelf.
 
 **Each pitch follows where that bowl's water lies.**
 
@@ -100,7 +109,7 @@ It's all in site/src.
 
 | For | See |
 |-|-|
-| The rules, with their claims | pitch, bowl and tray |
+| The rules, with their claims | pitch, bowl, tray and shelf |
 | What the tray's claims are stated in | footprint and passing |
 | Motion and music | spring, swing, drop, flow, instrument, score, chords and phrases |
 | Sound | sound/voice and sound/synth, which sound/speaker runs on the audio thread |

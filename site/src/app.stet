@@ -3,6 +3,7 @@ import site
 import widgets/toasts
 import widgets/tooltips
 import ./commands
+import ./cupboard
 import ./hands
 import ./session
 import ./sound/speaker
@@ -23,6 +24,9 @@ claim never uses speaker.play except [session.tell_speaker]
 // Nothing mops or retunes but the ledger's two buttons, and the keyboard.
 claim never uses Tray.mop except [Ledger]
 claim never uses Tray.retune except [Ledger, commands.press]
+
+// A tray is only replaced by the function that puts the old one away.
+claim never uses session.lay_out except [cupboard.swap_tray]
 
 // A hidden tab gets no frames, so a longer gap than this counts as this long.
 const longest_frame = 0.25

@@ -1,10 +1,12 @@
-// Changes which bowls are on the tray, and offers to undo whatever loses the player's work.
+// Changes which bowls are on the tray, and keeps the trays that are put away.
+import storage
 import widgets/toasts
 import ./arrangement
 import ./chords { Chord }
 import ./performer
 import ./pitch
 import ./session
+import ./shelf { Shelf }
 import ./sizes { BowlSize }
 import ./tray { Seat, Tray }
 import ./vector { Vector }
@@ -14,10 +16,31 @@ const written_chords = Chord.all.map(chord => (chord, arrangement.write(chord.tr
 pub live written = arrangement.write(session.instrument.tray)
 
 // This is none once the player has changed anything.
-pub live chord = written_chords.first_where(((_, text)) => text == @written)?.0
+pub live chord = chord_written_as(@written)
 
-pub fn choose(chosen: Chord) {
-  replace_tray(chosen.tray())
+live stored = storage.slot("shelf", Shelf())
+pub live shelved = @stored.value.trays
+
+fn chord_written_as(text: Str) -> Chord? {
+  written_chords.first_where(((_, chord_text)) => chord_text == text)?.0
+}
+
+// A chord needs no keeping, since it can always be chosen again.
+pub fn put_away(text: Text) {
+  if chord_written_as(text) is none { @stored.change(shelf => shelf.add(text)) }
+}
+
+// If the browser had no room for the shelf, this tries again.
+pub fn save_shelf() -> Bool {
+  if @stored.has_failed {
+    @stored.change(_ => {})
+  }
+
+  not @stored.has_failed
+}
+
+pub fn choose(take chosen: Tray) {
+  replace_tray(chosen)
   performer.strike_all()
 }
 
@@ -26,13 +49,20 @@ pub fn replace_tray(take laid: Tray) {
     offer_tray_back(session.instrument.tray)
   }
 
+  swap_tray(laid)
+}
+
+pub fn swap_tray(take laid: Tray) {
+  if arrangement.write(laid) != @written { put_away(@written) }
   session.lay_out(laid)
 }
 
 action offer_tray_back(own: Tray) {
   restart if running
 
-  if await toasts.show_with_button("Your own tuning was put away.", "Undo") { session.lay_out(own) }
+  if await toasts.show_with_button("Your own tuning was put away, under the chords.", "Undo") {
+    swap_tray(own)
+  }
 }
 
 // A new bowl goes toward the front, where it can be seen.

@@ -5,15 +5,18 @@ import storage
 import widgets/toasts
 import ./arrangement
 import ./cupboard
-import ./session
 
 live saved = storage.slot<Text?>("tray", none)
 
 var has_opened = false
 
+// The saved tray that this tab last read or wrote. Any other isn't this tab's to overwrite.
+var last_saved: Text? = none
+
 task open_tray {
   if @saved.value is some(text) and arrangement.read_back(text) is some(own) {
-    session.lay_out(own)
+    cupboard.swap_tray(own)
+    @last_saved = text
   }
 
   if router.query("tray") is some(text) { open_link(text) }
@@ -34,7 +37,17 @@ task save_tray {
   run while @has_opened
   restart on cupboard.written
 
+  // A tab that was asleep may not have heard of another's save.
+  @saved.read_again()
+  if @saved.value is some(text) and text != @last_saved and text != cupboard.written {
+    cupboard.put_away(text)
+  }
+
+  // Until the shelf is saved, what's here may be the only copy of a tray that was put away.
+  if not cupboard.save_shelf() { return }
+
   if @saved.value != cupboard.written { @saved.set(cupboard.written) }
+  @last_saved = cupboard.written
 }
 
 pub action share() {

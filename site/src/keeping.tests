@@ -143,3 +143,56 @@ test "whatever the player has tuned is on offer at their next visit" {
   offered = trays_on_offer(open_page())
   expect tuned.filter(tuning => not offered.has(tuning)).is_empty()
 }
+
+test "each tuning that's put away is listed once under the chords, newest first" {
+  tab = open_page()
+  tab.type("Water in bowl 1", "0")
+  tab.visit("/?tray=3.15.0.0.221")
+  choose_chord(tab, "A minor")
+  choose_chord(tab, "Tuning 1: C4 D4 F♯4 A4 D5 E5")
+  expect waters(tab) == [0, 643, 464, 383, 288, 253]
+  choose_chord(tab, "D major")
+  tab.click(css("#chord"))
+  expect tab.texts(role(:option))[7..] == ["Tuning 2: B4", "Tuning 1: C4 D4 F♯4 A4 D5 E5"]
+}
+
+test "tuning in one tab, or opening another, puts nothing away" {
+  tab = open_page()
+  tab.type("Water in bowl 1", "5")
+  _ = open_page()
+  tab.type("Water in bowl 1", "6")
+  tab.reload()
+  tab.type("Water in bowl 1", "7")
+  expect trays_on_offer(tab) == [[7, 643, 464, 383, 288, 253]]
+}
+
+test "a tab that slept through another's save doesn't lose it" {
+  tab = open_page()
+  tab.store(:local, "tray", `"3.15.0.0.221"`, is_heard: false)
+  tab.type("Water in bowl 1", "5")
+  expect trays_on_offer(open_page()).has([221])
+}
+
+test "a tuning that can't be put away isn't overwritten, until there's room for it" {
+  tab = open_page()
+  tab.type("Water in bowl 2", "100")
+  own = tab.stored(:local, "tray")
+  tab.set_storage_full(true)
+  choose_chord(tab, "Empty tray")
+  expect tab.is_visible("Your changes couldn't be saved on this device.")
+  expect tab.stored(:local, "tray") == own
+
+  tab.set_storage_full(false)
+  choose_chord(tab, "A minor")
+  tab.reload()
+  expect tab.texts(css("#chord")) == ["A minor"]
+  expect trays_on_offer(tab).has([778, 100, 464, 383, 288, 253])
+}
+
+test "a save that can't be read is kept, in case a later version can read it" {
+  tab = open_page()
+  tab.store(:local, "tray", `"0.25.0.0.9"`)
+  tab.reload()
+  expect trays_on_offer(tab).size == 1
+  expect tab.stored(:local, "shelf") == `{"trays":["0.25.0.0.9"]}`
+}

@@ -1,10 +1,14 @@
 // The title, and what applies to the whole tray.
 import icons { Icon }
 import widgets/menus
+import ../arrangement
 import ../chords { Chord }
 import ../commands
 import ../cupboard
 import ../keeping
+import ../notes
+import ../reading
+import ../tray { Tray }
 
 pub view Header() {
   <header>
@@ -12,10 +16,11 @@ pub view Header() {
     <menus.Select id="chord" aria-label="Chord">
       view label() { {cupboard.chord?.label else "Your own tuning"} }
       for chord in Chord.all {
-        <menus.Option selected={cupboard.chord == chord} on.click={choose(chord, value)}>
+        <menus.Option selected={cupboard.chord == chord} on.click={choose(chord.tray(), value)}>
           {chord.label}
         </menus.Option>
       }
+      <ShelvedTrays/>
     </menus.Select>
     <button
       class="ghost icon"
@@ -37,8 +42,18 @@ pub view Header() {
   </header>
 }
 
+view ShelvedTrays() {
+  for i, text in cupboard.shelved.reversed() key text {
+    shelved = arrangement.read_back(text) else continue
+    names = reading.readings(shelved).map(bowl => notes.name(bowl.note))
+    <menus.Option selected={text == cupboard.written} on.click={choose(shelved, value)}>
+      "Tuning {cupboard.shelved.size - i}: {names.join(" ")}"
+    </menus.Option>
+  }
+}
+
 // The menu's button would keep the arrow keys, which only someone who chose by keys would want.
-fn choose(chord: Chord, how: menus.PickedWith) {
-  cupboard.choose(chord)
+fn choose(chosen: Tray, how: menus.PickedWith) {
+  cupboard.choose(chosen)
   if how == :pointer { Window.focus("tray") }
 }
