@@ -1,4 +1,4 @@
-import test_tabs { css, wait }
+import test_tabs { BrowserTab, css, in_row, wait }
 import ./page_helpers { choose_chord, is_far_wall_wet, ledger, note_names, open_page, waters }
 
 with test_tabs
@@ -64,4 +64,38 @@ test "a bowl that has no room is refused, with a reason" {
 
   expect tab.is_visible("There’s no room for that bowl. Move the others, or take one away.")
   expect waters(tab).size < 7
+}
+
+test "a bowl that's put back has its own number, even if an earlier one is free" {
+  tab = open_page(address: "/?tray=2.15.0.0.221")
+  tab.click("Take away bowl 3")
+  tab.click("Put it back")
+  expect tab.texts(css(".strike kbd")) == ["3"]
+}
+
+test "a bowl isn't put back on a tray that it never stood on" {
+  tab = open_page()
+  tab.click("Take away bowl 6")
+  expect tab.is_visible("Put it back")
+  choose_chord(tab, "A minor")
+  expect not tab.is_visible("Put it back")
+}
+
+test "a bowl that can't be put back yet is still on offer once there's room" {
+  tab = open_page()
+  choose_chord(tab, "All on one note")
+  tab.type("Water in bowl 7", "5")
+  tab.click("Take away bowl 7")
+  tab.click("Add a bowl")
+  tab.click("11 cm, tuned to A♭5")
+  tab.click("Put it back")
+  expect tab.is_visible("There’s no room for that bowl. Move the others, or take one away.")
+  expect tab.is_visible("Put it back")
+  tab.click("Take away bowl 1")
+  put_back(tab, 7)
+  expect waters(tab)[0] == 5
+}
+
+fn put_back(tab: BrowserTab, number: Int) {
+  tab.click(in_row("Bowl {number} was emptied onto the tray.", "Put it back"))
 }
