@@ -1,3 +1,4 @@
+import random
 import test_tabs { BrowserTab, css, in_row, wait }
 import ./page_helpers { choose_chord, is_far_wall_wet, ledger, note_names, open_page, waters }
 
@@ -98,4 +99,29 @@ test "a bowl that can't be put back yet is still on offer once there's room" {
 
 fn put_back(tab: BrowserTab, number: Int) {
   tab.click(in_row("Bowl {number} was emptied onto the tray.", "Put it back"))
+}
+
+// Putting a bowl back undoes taking it away, whatever has been taken or put back in between.
+test "the cards are always those of the bowls that haven't been taken away, or were put back" {
+  set_time_limit(2m)
+  tab = open_page()
+  var rng = random.new(each(0..3)), cards = tab.texts(css(".strike")), taken = Set<Int>()
+  for _ in 0..20 {
+    number = 1 + rng.below(cards.size)
+    if rng.chance(0.1) {
+      choose_chord(tab, ["A minor", "Stacked fourths"][rng.below(2)])
+      cards = tab.texts(css(".strike"))
+      taken = Set<Int>()
+    } else if taken.has(number) {
+      put_back(tab, number)
+      taken.swap_remove(number)
+    } else {
+      tab.click("Take away bowl {number}")
+      taken.add(number)
+    }
+
+    expect tab.texts(css(".strike"))
+      == cards.filter(card => not taken.any(gone => card.starts_with("{gone} ")))
+    expect tab.count(css("button", text: "Put it back")) == taken.size
+  }
 }
