@@ -55,6 +55,9 @@ pub fn replace_tray(take laid: Tray) {
 pub fn swap_tray(take laid: Tray) {
   if arrangement.write(laid) != @written { put_away(@written) }
   session.lay_out(laid)
+
+  // A bowl can only be put back on the tray that it came from.
+  take_away.stop()
 }
 
 action offer_tray_back(own: Tray) {
@@ -67,13 +70,14 @@ action offer_tray_back(own: Tray) {
 
 // A new bowl goes toward the front, where it can be seen.
 pub fn add(size: BowlSize) {
-  set_down(size, Vector { y: 170.0 }, pitch.water_for(size, chords.usual_note(size)))
+  _ = set_down(size, Vector { y: 170.0 }, pitch.water_for(size, chords.usual_note(size)), none)
 }
 
-fn set_down(size: BowlSize, wish: Vector, water: Int) {
-  if not session.add_bowl(size, wish, water) {
-    toasts.show("There’s no room for that bowl. Move the others, or take one away.", kind: :warning)
-  }
+fn set_down(size: BowlSize, wish: Vector, water: Int, own_seat: Seat?) -> Bool {
+  if session.add_bowl(size, wish, water, own_seat) { return true }
+
+  toasts.show("There’s no room for that bowl. Move the others, or take one away.", kind: :warning)
+  false
 }
 
 pub action take_away(seat: Seat) {
@@ -81,7 +85,7 @@ pub action take_away(seat: Seat) {
 
   bowl = copy (session.instrument.tray.bowls.get(seat) else return)
   session.take_away(seat)
-  if await toasts.show_with_button("Bowl {seat + 1} was emptied onto the tray.", "Put it back") {
-    set_down(bowl.size, bowl.spot.vector(), bowl.mark)
+  while await toasts.show_with_button("Bowl {seat + 1} was emptied onto the tray.", "Put it back") {
+    if set_down(bowl.size, bowl.spot.vector(), bowl.mark, seat) { return }
   }
 }

@@ -1,5 +1,5 @@
 import random
-import test_tabs { BrowserTab, css, in_row, wait }
+import test_tabs { BrowserTab, css, wait }
 import ./page_helpers { choose_chord, is_far_wall_wet, ledger, note_names, open_page, waters }
 
 with test_tabs
@@ -98,7 +98,9 @@ test "a bowl that can't be put back yet is still on offer once there's room" {
 }
 
 fn put_back(tab: BrowserTab, number: Int) {
-  tab.click(in_row("Bowl {number} was emptied onto the tray.", "Put it back"))
+  at = tab.texts(css(".toast")).find_where(text => text.starts_with("Bowl {number} "))
+    else panic("it's on offer")
+  tab.click(css(".toast:nth-child({at + 1} of .toast) button", text: "Put it back"))
 }
 
 // Putting a bowl back undoes taking it away, whatever has been taken or put back in between.

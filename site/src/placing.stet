@@ -23,9 +23,10 @@ pub fn room_near(on: Tray, seat: Seat, size: BowlSize, wish: Vector) -> Spot? {
   none
 }
 
-// Sets down a dry bowl as close to `wish` as it fits. Returns none if the tray has no room for it.
-pub fn add_bowl(edit on: Tray, size: BowlSize, wish: Vector) -> Seat? {
-  seat = try on.free_seat()
+// Sets down a dry bowl as close to `wish` as it fits, in `own_seat` if that's free. Returns none if
+// the tray has no room for it.
+pub fn add_bowl(edit on: Tray, size: BowlSize, wish: Vector, own_seat: Seat? = none) -> Seat? {
+  seat = if own_seat is some(own) and not on.bowls.has(own) { own } else { try on.free_seat() }
   spot = try room_near(on, seat, size, wish)
   if on.set_down(seat, size, spot) { seat } else { none }
 }

@@ -71,8 +71,8 @@ pub fn slide(seat: Seat, wish: Vector) {
 pub fn lay_out(take laid: Tray) { @instrument.tray = laid }
 
 // Returns false if there's no room.
-pub fn add_bowl(size: BowlSize, wish: Vector, water: Int) -> Bool {
-  seat = placing.add_bowl(edit @instrument.tray, size, wish) else return false
+pub fn add_bowl(size: BowlSize, wish: Vector, water: Int, own_seat: Seat?) -> Bool {
+  seat = placing.add_bowl(edit @instrument.tray, size, wish, own_seat: own_seat) else return false
   fill_to(seat, water)
   true
 }
