@@ -1,3 +1,5 @@
+import ./arrangement
+
 test "a bowl goes where it's wished, or else beside whatever is there" {
   var on = Tray()
   expect add_bowl(edit on, :cm15, Vector { x: 30.0, y: -20.0 }) == 0
@@ -24,4 +26,13 @@ test "a bowl is refused when the others leave no gap for it" {
   }
 
   expect add_bowl(edit on, :cm19, Vector {}) is none and on.bowls.size == 4
+}
+
+// A 16 cm bowl fits at (197, 56), in a gap that the rings round the front of the tray step over.
+test "a bowl is found a gap that only just fits it" {
+  var on = arrangement.read_back(
+    "0.16.40.25.0_1.19.-44.-137.0_2.18.142.-116.0_3.19.-30.187.0_4.19.-139.31.0"
+  ) else panic("this is a fair tray")
+  expect on.has_room(5, :cm16, Spot { x: 197, y: 56 })
+  expect add_bowl(edit on, :cm16, Vector { y: 170.0 }) == 5
 }
