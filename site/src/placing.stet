@@ -10,6 +10,7 @@ const ring_spacing = 3
 // A free spot that's close to `wish`, found by trying wider and wider rings round it.
 pub fn room_near(on: Tray, seat: Seat, size: BowlSize, wish: Vector) -> Spot? {
   claim if result is some(spot) { on.has_room(seat, size, spot) }
+  claim if result is none { every spot: Spot { not on.has_room(seat, size, spot) } }
 
   middle = wish.limited_to(F64(tray.radius - size.radius))
   for ring in 0..2 * tray.radius / ring_spacing {
