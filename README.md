@@ -85,7 +85,8 @@ last left in it.
 
 - Proved, even for a tray from a link: no point is inside two bowls' rims, and every point inside a
   rim is on the tray. That's stated without the formulas that the tray uses.
-- Only tested: that a bowl is never refused a place that's clear, and the search for a free spot.
+- Proved: the search for a free spot only gives up when the tray would refuse every spot.
+- Only tested: that the tray never refuses a spot that's clear, and how near the one that's found is.
 
 The proofs are about calls that return, and those about frames rely on Stet's experimental model of a
 page. Two things are checked at run time: an amount of water is never negative, and a frame is from

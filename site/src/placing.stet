@@ -10,7 +10,9 @@ const ring_spacing = 3
 // A free spot that's close to `wish`, found by trying wider and wider rings round it.
 pub fn room_near(on: Tray, seat: Seat, size: BowlSize, wish: Vector) -> Spot? {
   claim if result is some(spot) { on.has_room(seat, size, spot) }
-  claim if result is none { every spot: Spot { not on.has_room(seat, size, spot) } }
+  claim if result is none {
+    every spot: Spot { not on.has_room(seat, size, spot) }
+  }
 
   middle = wish.limited_to(F64(tray.radius - size.radius))
   for ring in 0..2 * tray.radius / ring_spacing {
@@ -21,7 +23,33 @@ pub fn room_near(on: Tray, seat: Seat, size: BowlSize, wish: Vector) -> Spot? {
     }
   }
 
-  none
+  // The rings can step over a gap that's only just wide enough.
+  nearest_of_all(on, seat, size, middle)
+}
+
+// Tries every millimeter of the tray, which is too slow to begin with.
+fn nearest_of_all(on: Tray, seat: Seat, size: BowlSize, wish: Vector) -> Spot? {
+  reach = tray.radius - size.radius
+  var clear = List<Spot>()
+  for x in -reach..=reach {
+    invariant every spot in clear { on.has_room(seat, size, spot) }
+    invariant if clear.is_empty() {
+      every spot: Spot { spot.x >= x or not on.has_room(seat, size, spot) }
+    }
+
+    for y in -reach..=reach {
+      invariant every spot in clear { on.has_room(seat, size, spot) }
+      invariant if clear.is_empty() {
+        every spot: Spot {
+          spot.x > x or (spot.x == x and spot.y >= y) or not on.has_room(seat, size, spot)
+        }
+      }
+
+      if on.has_room(seat, size, Spot { x, y }) { clear.push(Spot { x, y }) }
+    }
+  }
+
+  clear.min_by(spot => (spot.vector() - wish).length())
 }
 
 // Sets down a dry bowl as close to `wish` as it fits, in `own_seat` if that's free. Returns none if

@@ -4,7 +4,9 @@ import json { Json }
 
 pub type Shelf { pub readonly trays: List<Text> = [] }
   // Nothing is ever pushed off the shelf.
-  claim every method { every tray in old @trays { @trays.has(tray) } }
+  claim every method {
+    every tray in old @trays { @trays.has(tray) }
+  }
 
 pub Shelf is Json
 
