@@ -50,3 +50,28 @@ test "R retunes" {
   tab.press("r")
   expect waters(tab) == [884]
 }
+
+test "a bowl is moved by its number and the arrow keys" {
+  tab = open_page(address: "/?tray=2.15.0.0.221")
+  tab.press("v")
+  tab.press("3")
+  tab.key_down("right")
+  tab.key_repeat("right")
+  tab.key_up("right")
+  tab.press("up")
+  tab.press("shift+left")
+  expect tab.stored(:local, "tray") == `"2.15.9.-5.221"`
+}
+
+// A full tilt throws this bowl's water over its rim, and a quarter of one doesn't.
+test "Shift and an arrow hold the tray at a slight tilt" {
+  set_time_limit(2m)
+  tab = open_page(address: "/?tray=0.15.0.0.640")
+  tab.key_down("shift")
+  tab.key_down("left")
+  wait(3s)
+  expect waters(tab) == [640]
+  tab.key_up("shift")
+  wait(3s)
+  expect waters(tab)[0] < 640
+}
