@@ -1,4 +1,4 @@
-import test_tabs { css, wait }
+import test_tabs { BrowserTab, css, wait }
 import ./page_helpers {
   canvas, color_at, hold, is_far_wall_wet, is_water, ledger, open_page, pixel, point_at, waters,
 }
@@ -81,4 +81,34 @@ test "a press that strikes a bowl goes on to tilt the tray" {
   point_at(tab, 0.0, -180.0, height: 95.0)
   wait(4s)
   expect is_far_wall_wet(tab)
+}
+
+// Presses the first bowl with a tool, and drags it 20 mm to the right.
+fn use_by_pointer(tab: BrowserTab, held: Tool) {
+  tab.click(held.label)
+  point_at(tab, 0.0, 0.0, height: 75.0)
+  tab.pointer_down()
+  point_at(tab, 20.0, 0.0, height: 75.0)
+  tab.pointer_up()
+}
+
+// A new tool doesn't compile until it has its keys here.
+fn use_by_keys(tab: BrowserTab, held: Tool) {
+  match held {
+    :mallet => tab.press("1")
+    :jug => tab.press_in("Water in bowl 1", "right")
+    :siphon => tab.press_in("Water in bowl 1", "left")
+    :move => for key in ["v", "1", "right", "right", "right", "right"] { tab.press(key) }
+  }
+}
+
+test "whatever a tool does under a pointer, the keyboard can do too" {
+  held = Tool.all[each(0..Tool.all.size)]
+  link = "/?tray=0.15.0.0.221"
+  (pointed, keyed) = (open_page(address: link), open_page(address: link, browser: "keys"))
+  use_by_pointer(pointed, held)
+  use_by_keys(keyed, held)
+  expect keyed.stored(:local, "tray") == pointed.stored(:local, "tray")
+  expect ledger(keyed) == ledger(pointed)
+  expect keyed.count(css(".ringing")) >= pointed.count(css(".ringing"))
 }
