@@ -15,7 +15,8 @@ allows its kind of sound only on https or localhost.
 ## Playing
 
 - **Tap a bowl** to strike it, and **drag** to tilt the tray. Or use the keys 1 to 7 and the arrows.
-  **Play for me** does both.
+  **Play for me** does both. With Shift, an arrow tilts it just a little.
+- With **Move**, drag a bowl, or press its number and then the arrows.
 - **Hold a bowl** with the jug to lower its note, or with the siphon to raise it. Its card does the
   same by the milliliter or by the note.
 - **Rock** and **Swirl** move the tray for you. Match a bowl's own rate to make it spill.

@@ -31,7 +31,7 @@ pub fn press(event: KeyEvent) {
 
   act = @listener.press(event, strikes + general) else return
   match act {
-    :strike(seat) => session.strike(seat)
+    :strike(seat) => hands.press_number(seat)
     :strike_all => performer.strike_all()
     :play => performer.toggle()
     :pick_up(tool) => hands.pick_up(tool)

@@ -75,3 +75,16 @@ test "Shift and an arrow hold the tray at a slight tilt" {
   wait(3s)
   expect waters(tab)[0] < 640
 }
+
+test "a bowl takes the arrows from a slider, and gives them to the tray when it's put down" {
+  set_time_limit(2m)
+  tab = open_page(address: "/?tray=0.19.0.0.778")
+  tab.focus("Water in bowl 1")
+  for key in ["v", "1", "right"] { tab.press(key) }
+
+  expect tab.is_visible("The arrow keys move bowl 1. Press M to put it down.")
+  tab.press("m")
+  tab.key_down("up")
+  wait(4s)
+  expect is_far_wall_wet(tab) and tab.stored(:local, "tray") == `"0.19.5.0.778"`
+}

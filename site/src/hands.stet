@@ -14,6 +14,11 @@ const slack = 6.0
 // Dragging this many of the tray's millimeters tilts it as far as it goes.
 const full_drag = 150.0
 
+// An arrow key pushes a bowl this many millimeters, or one with Shift. It tilts the tray all the
+// way, or this part of it with Shift.
+const key_step = 5
+const slight_tilt = 0.25
+
 // These keep their own arrow keys while they have the focus.
 const arrow_key_users = "input, [aria-haspopup], [role=menu], [role=listbox]"
 
@@ -36,6 +41,15 @@ pub var is_over_bowl = false
 // Each finger has its own grip.
 var grips = Map<Int, Grip>()
 var held_keys = Set<Text>()
+var is_shift_held = false
+var picked: Seat? = none
+
+// The bowl that the arrow keys are moving. Without one, they tilt the tray.
+pub live keyed_bowl: Seat? = if @picked is some(seat) and session.instrument.tray.bowls.has(seat) {
+  seat
+} else {
+  none
+}
 
 // The tilt that the player is holding, if they are.
 pub live tilt: Vector? = dragged_tilt() else keyed_tilt()
@@ -43,7 +57,19 @@ pub live tilt: Vector? = dragged_tilt() else keyed_tilt()
 pub live flows =
   @grips.values().filter_map(grip => if grip is :flowing(flow) { flow } else { none })
 
-pub fn pick_up(chosen: Tool) { @tool = chosen }
+pub fn pick_up(chosen: Tool) {
+  @tool = chosen
+  @picked = none
+}
+
+// With Move in the hand, a bowl's number also gives it the arrow keys.
+pub fn press_number(seat: Seat) {
+  session.strike(seat)
+  if @tool == :move and session.instrument.tray.bowls.has(seat) {
+    @picked = seat
+    Window.focus("tray")
+  }
+}
 
 fn dragged_tilt() -> Vector? {
   for _, grip in @grips {
@@ -55,12 +81,19 @@ fn dragged_tilt() -> Vector? {
 
 fn keyed_tilt() -> Vector? {
   if @held_keys.is_empty() { return none }
-  Vector { x: axis("ArrowLeft", "ArrowRight"), y: axis("ArrowUp", "ArrowDown") }
+
+  var held = Vector {}
+  for key in @held_keys { held += direction_of(key) }
+
+  if @is_shift_held { held * slight_tilt } else { held }
 }
 
-fn axis(backward: Str, forward: Str) -> F64 {
-  (if @held_keys.has(forward) { 1.0 } else { 0.0 })
-    - (if @held_keys.has(backward) { 1.0 } else { 0.0 })
+table direction_of(key: Str) -> Vector {
+  "ArrowLeft"  => Vector { x: -1.0 }
+  "ArrowRight" => Vector { x: 1.0 }
+  "ArrowUp"    => Vector { y: -1.0 }
+  "ArrowDown"  => Vector { y: 1.0 }
+  else         => Vector {}
 }
 
 fn camera_for(event: PointerEvent) -> Camera {
@@ -139,14 +172,22 @@ pub fn lift(event: PointerEvent) {
 }
 
 pub fn hold_key(event: KeyEvent) {
+  @is_shift_held = event.shift
   is_taken = document.active_element?.closest(arrow_key_users) is not none
   if not event.key.starts_with("Arrow") or is_taken or event.alt or event.meta { return }
 
   event.prevent_default()
-  @held_keys.add(event.key)
+  if @keyed_bowl is some(seat) {
+    session.push(seat, direction_of(event.key), if event.shift { 1 } else { key_step })
+  } else {
+    @held_keys.add(event.key)
+  }
 }
 
-pub fn release_key(event: KeyEvent) { @held_keys.swap_remove(event.key) }
+pub fn release_key(event: KeyEvent) {
+  @is_shift_held = event.shift
+  @held_keys.swap_remove(event.key)
+}
 
 pub fn let_go() {
   @held_keys = Set<Text>()

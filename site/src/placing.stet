@@ -52,6 +52,16 @@ fn nearest_of_all(on: Tray, seat: Seat, size: BowlSize, wish: Vector) -> Spot? {
   clear.min_by(spot => (spot.vector() - wish).length())
 }
 
+// Where a push takes a bowl: up to `step` millimeters in a direction that's 1 long. If it can't
+// move at all, it's lifted over whatever is in the way, so that no bowl is ever fenced in.
+pub fn room_along(on: Tray, seat: Seat, direction: Vector, step: Int) -> Spot? {
+  bowl = try on.bowls.get(seat)
+  ahead =
+    List.filled_by(2 * tray.radius, i => Spot.near(bowl.spot.vector() + direction * F64(i + 1)))
+  ahead[..step].last_where(spot => on.has_room(seat, bowl.size, spot))
+    else ahead[step..].first_where(spot => on.has_room(seat, bowl.size, spot))
+}
+
 // Sets down a dry bowl as close to `wish` as it fits, in `own_seat` if that's free. Returns none if
 // the tray has no room for it.
 pub fn add_bowl(edit on: Tray, size: BowlSize, wish: Vector, own_seat: Seat? = none) -> Seat? {

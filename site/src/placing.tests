@@ -36,3 +36,14 @@ test "a bowl is found a gap that only just fits it" {
   expect on.has_room(5, :cm16, Spot { x: 197, y: 56 })
   expect add_bowl(edit on, :cm16, Vector { y: 170.0 }) == 5
 }
+
+test "a bowl is pushed up to its neighbor, then over it, and stops at the tray's edge" {
+  var on = arrangement.read_back("0.11.-113.0.0_1.11.0.0.0") else panic("this is a fair tray")
+  for (from, to) in [(-118, -113), (-113, -110), (-110, 110), (228, 230)] {
+    on.slide(0, Spot { x: from, y: 0 })
+    expect room_along(on, 0, Vector { x: 1.0 }, 5) == Spot { x: to, y: 0 }
+  }
+
+  on.slide(0, Spot { x: 230, y: 0 })
+  expect room_along(on, 0, Vector { x: 1.0 }, 5) is none
+}

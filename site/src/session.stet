@@ -67,6 +67,11 @@ pub fn slide(seat: Seat, wish: Vector) {
   @instrument.tray.slide(seat, spot)
 }
 
+pub fn push(seat: Seat, direction: Vector, step: Int) {
+  spot = placing.room_along(@instrument.tray, seat, direction, step) else return
+  @instrument.tray.slide(seat, spot)
+}
+
 // Notes that are still ringing carry on, and glide to the new bowls' pitches.
 pub fn lay_out(take laid: Tray) { @instrument.tray = laid }
 

@@ -22,6 +22,8 @@ pub view Help(on.close) {
       <h3>"Keys"</h3>
       <p>
         <kbd>"1"</kbd>" to "<kbd>"7"</kbd>" strike the bowls, and the arrow keys tilt the tray."
+        " With Move in your hand, press a bowl’s number, and the arrows move that bowl."
+        " Hold "<kbd>"Shift"</kbd>" to do either by just a little."
       </p>
       <shortcuts.Sheet class="keys" commands={commands.general}/>
     </div>

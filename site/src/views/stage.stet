@@ -27,6 +27,8 @@ pub view Stage() {
         "This browser can’t make the sound here. It needs Web Audio, and an https address."
       } else if session.readings.is_empty() {
         "The tray is empty. Add a bowl, or choose a chord."
+      } else if hands.keyed_bowl is some(seat) {
+        "The arrow keys move bowl {seat + 1}. Press M to put it down."
       } else {
         {hands.tool.hint}
       }
