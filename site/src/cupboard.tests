@@ -127,3 +127,13 @@ test "the cards are always those of the bowls that haven't been taken away, or w
     expect tab.count(css("button", text: "Put it back")) == taken.size
   }
 }
+
+test "the arrow keys tilt the tray straight after a bowl is added with the pointer" {
+  set_time_limit(2m)
+  tab = open_page(address: "/?tray=0.19.0.0.778")
+  tab.click("Add a bowl")
+  tab.click("11 cm, tuned to A♭5")
+  tab.key_down("up")
+  wait(4s)
+  expect is_far_wall_wet(tab)
+}
