@@ -117,3 +117,13 @@ test "a spill is seen to fall as drops" {
   wait(750ms)
   expect shows_drop(tab)
 }
+
+test "after a pointer has picked from any menu, nothing keeps the arrow keys from the tray" {
+  tab = open_page(address: "/?tray=0.19.0.0.778")
+  menus = tab.texts(css("[aria-haspopup]"))
+  tab.click(css("[aria-haspopup]", text: menus[each(0..menus.size)]))
+  tab.click(css("[role=option]:nth-of-type(1), [role=menuitem]:nth-of-type(1)"))
+  tab.key_down("left")
+  wait(1s)
+  expect color_at(tab, -200.0, 250.0).a == 255 and color_at(tab, 190.0, 200.0).a < 200
+}
