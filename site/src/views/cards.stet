@@ -12,7 +12,7 @@ import ../sizes { BowlSize }
 import ../tray
 
 pub view Cards() {
-  <ul class="cards" aria-label="Bowls" tabindex="-1">
+  <ul id="cards" class="cards" aria-label="Bowls" tabindex="-1">
     for bowl in session.readings { <Card bowl={bowl}/> }
     if session.readings.size < tray.max_bowls { <AddBowl/> }
   </ul>
@@ -82,10 +82,16 @@ view AddBowl() {
     <menus.Menu class="ghost" placement={floating.Placement { side: :top }}>
       view label() { <Icon name={icons.plus}/>"Add a bowl" }
       for size in BowlSize.all {
-        <menus.MenuItem on.click={cupboard.add(size)}>
+        <menus.MenuItem on.click={add(size, value)}>
           "{size.centimeters()} cm, tuned to {notes.name(chords.usual_note(size))}"
         </menus.MenuItem>
       }
     </menus.Menu>
   </li>
+}
+
+// The menu's button would keep the arrow keys, which only someone who chose by keys would want.
+fn add(size: BowlSize, how: menus.PickedWith) {
+  cupboard.add(size)
+  if how == :pointer { Window.focus("cards") }
 }
