@@ -47,3 +47,12 @@ test "a very fast screen doesn't crowd the score" {
 
   expect 240 < score.columns.size < 320
 }
+
+test "the lowest bowl stays on the score while it's rocked at its own rate" {
+  var score = Score {}, played = Instrument { tray: Chord.fourths.tray() }
+  for _ in 0..100 {
+    played.advance(0.1, none, Sway { pattern: :rock, per_minute: 53 })
+    score.record(0.1, played)
+    expect score.depth_of(played.tray.bowls[0].tones().lower) < 1.0
+  }
+}
