@@ -1,5 +1,8 @@
+import ./bowl { Spot }
 import ./chords { Chord }
+import ./sizes { BowlSize }
 import ./swing { Sway }
+import ./tray { Tray }
 import ./vector { Vector }
 
 fn record(edit score: Score, edit played: Instrument, hand: Vector?, tenths: Int) {
@@ -54,5 +57,23 @@ test "the lowest bowl stays on the score while it's rocked at its own rate" {
     played.advance(0.1, none, Sway { pattern: :rock, per_minute: 53 })
     score.record(0.1, played)
     expect score.depth_of(played.tray.bowls[0].tones().lower) < 1.0
+  }
+}
+
+test "both tones of any bowl are on the score, however the tray is thrown about" (
+  size: BowlSize,
+  fullness: u8,
+  jolts: List<(i8, i8)>,
+) {
+  var tray = Tray()
+  expect tray.set_down(0, size, Spot { x: 0, y: 0 })
+  tray.pour(0, size.capacity * fullness / 255)
+  var score = Score {}, played = Instrument { tray }
+  for (x, y) in jolts {
+    for _ in 0..5 {
+      record(edit score, edit played, Vector { x: F64(x), y: F64(y) } / 50.0, 1)
+      tones = played.tray.bowls[0].tones()
+      expect 0.0 < score.depth_of(tones.upper) and score.depth_of(tones.lower) < 1.0
+    }
   }
 }
