@@ -88,6 +88,11 @@ pub fn Bowl.tones(self) -> Tones {
 pub fn Bowl.resting_pitch(self) -> Int { pitch.at_rest(@size, @water) }
 pub fn Bowl.marked_pitch(self) -> Int { pitch.at_rest(@size, @mark) }
 
+// The lowest that this much water can take it, by being thrown as far as it goes.
+pub fn Bowl.deepest_pitch(self) -> Int {
+  pitch.tones(@size, @water, (furthest_lean * F64(rim)).to_int_clamped(0, rim)).lower
+}
+
 // The note that's nearest to its resting pitch.
 pub fn Bowl.note(self) -> Int { notes.nearest(@resting_pitch()) }
 

@@ -9,8 +9,8 @@ pub const span_seconds = 5.0
 // Columns are kept at least this many seconds apart, so that a fast screen has no more to draw.
 const spacing = 0.016
 
-// Room is left below the lowest bowl for its swoops, and a little above the highest.
-const room_below = 5 * semitone
+// A little room is left below the deepest swoop, and above the highest bowl.
+const room_below = 1 * semitone
 const room_above = 2 * semitone
 
 pub data Sung { tones: Tones, strength: F64 }
@@ -47,7 +47,8 @@ pub fn Score.record(edit self, seconds: F64, played: Instrument) {
 
 // Moves the score's edges a part of the way to where they'd hold every bowl.
 fn Score.fit(edit self, played: Instrument, part: F64) {
-  pitches = played.tray.bowls.values().flat_map(bowl => [bowl.resting_pitch(), bowl.marked_pitch()])
+  pitches = played.tray.bowls.values()
+    .flat_map(bowl => [bowl.resting_pitch(), bowl.marked_pitch(), bowl.deepest_pitch()])
   lowest = notes.nearest(pitches.min() else return) * semitone
   highest = notes.nearest(pitches.max() else return) * semitone
   @low = eased(@low, lowest - room_below, part)

@@ -12,14 +12,15 @@ fn record(edit score: Score, edit played: Instrument, hand: Vector?, tenths: Int
   }
 }
 
+// At a lean of 0.46, the first chord's A3 swoops to 51.2, and the unison's G4 to 59.6.
 test "the score spans the chord, and follows it when it changes" {
   var score = Score {}, played = Instrument { tray: Chord.major.tray() }
   record(edit score, edit played, none, 1)
-  expect (score.low, score.high) == (52_000, 78_000) and score.depth_of(71_500) == 0.25
+  expect (score.low, score.high) == (50_000, 78_000) and score.depth_of(71_000) == 0.25
 
   played.tray = Chord.unison.tray()
   record(edit score, edit played, none, 20)
-  expect (score.low, score.high) == (62_000, 69_000)
+  expect (score.low, score.high) == (59_000, 69_000)
 }
 
 test "it keeps five seconds of what the bowls sang" {

@@ -3,11 +3,11 @@ import ../page_helpers { open_page }
 
 with test_tabs
 
-// The first chord's score runs from E3, which is note 52, to F♯5, which is 78. This looks near its
+// The first chord's score runs from D3, which is note 50, to F♯5, which is 78. This looks near its
 // right edge for the color of the first bowl.
 fn is_inked(tab: BrowserTab, note: F64) -> Bool {
   box = tab.bounding_box(css("#score"))
-  color = tab.color_at(css("#score"), box.width - 43.0, box.height * (78.0 - note) / 26.0)
+  color = tab.color_at(css("#score"), box.width - 43.0, box.height * (78.0 - note) / 28.0)
   color.a > 120 and color.r > color.b + 60
 }
 
@@ -30,7 +30,7 @@ test "the score draws a note as one line, and as two lower ones once the tray is
 // Whether a dotted line in the first bowl's color is at this note.
 fn is_dotted(tab: BrowserTab, note: F64) -> Bool {
   box = tab.bounding_box(css("#score"))
-  y = box.height * (78.0 - note) / 26.0
+  y = box.height * (78.0 - note) / 28.0
   colors = List.filled_by(6, i => tab.color_at(css("#score"), 100.0 + F64(i), y))
   colors.any(color => color.a > 40 and color.r > color.b + 60) and colors.any(color => color.a < 20)
 }
