@@ -12,6 +12,19 @@ wanders out of tune. The page makes its sound itself, sample by sample, and uses
 It's written in Stet, whose pages are experimental. It has only been tried in Chromium. A browser
 allows its kind of sound only on https or localhost.
 
+## Open questions
+
+The spec doesn't settle these.
+
+- **Should Retune also still the water?** It doesn't, so drops that are in the air still land, and
+  water that's still sloshing spills again. Just after a hard swirl, the drops alone left a bowl up to
+  10 cents off, and both together 20. It could instead level the water and put the drops on the tray.
+- **Should tuning a bowl that has spilled start from its mark?** It starts from the water that's
+  there, so one touch of the jug makes the spill part of the tuning, and Retune no longer undoes it.
+- **Should the count of water carry over to another tray?** A chord, a link or a reload starts a new
+  one, with a dry tray. The old bowls could instead be emptied onto it.
+- **Should a tuning ever leave the shelf?** None does, so the menu only grows.
+
 ## Playing
 
 - **Tap a bowl** to strike it, and **drag** to tilt the tray. Or use the keys 1 to 7 and the arrows.
@@ -25,6 +38,8 @@ allows its kind of sound only on https or localhost.
   visit as you tuned it, without its spills, and a link passes it on.
 - When a chord, a link, Undo or another tab replaces a tuning of yours, it's put on a shelf. The menu
   lists it under the chords, on this visit and later ones.
+- A bowl that's taken away can be put back for ten seconds, on the same tray. It has its old number
+  and place, unless another bowl has taken them.
 
 The score beside the tray draws each bowl's two tones. A dotted line marks where the bowl was tuned.
 
@@ -32,7 +47,7 @@ The score beside the tray draws each bowl's two tones. A dotted line marks where
 
 **Water is counted in whole milliliters, and whatever leaves a bowl arrives in another or on the tray.**
 Siphoning, retuning and taking a bowl away all put the water on the tray. So does a drop that doesn't
-get clear of its own bowl, as at the tray's edge. Choosing a chord, opening a link or undoing either
+get clear of its own bowl, as at the tray's edge. A chord, a link, a shelved tuning or Undo
 brings another tray, with a count of its own. The proofs are about one tray at a time.
 
 - Proved: the water in the bowls, in the air and on the tray always adds up to the total. Only
@@ -42,9 +57,10 @@ brings another tray, with a count of its own. The proofs are about one tray at a
 - Proved, as time passes: a bowl spills only while its water stands above the rim, and then at a rate
   that's set by how far. Its drops carry just what it lost. Each drop flies on until it comes down,
   and goes into the other bowl that's under it, as far as it fits, or else onto the tray. No bowl
-  gains water in any other way. Each frame moves the tray on by that frame's whole length.
-- Only tested: that tilting the tray is what brings water above the rim, where a drop is thrown, and
-  the figures that the page shows.
+  gains water in any other way. A frame moves the tray on by all the time that it's given.
+- Only tested: measuring that time, how high the water stands when a spill is worked out, that
+  tilting the tray is what brings it above the rim, where a drop is thrown, and the figures that the
+  page shows.
 
 **A spill never changes how the player tuned the tray.** A bowl's mark is the water that the player
 last left in it.
@@ -58,7 +74,7 @@ last left in it.
 **A tuning is never lost by being replaced.**
 
 - Proved: adding a tray to the shelf puts it there, and pushes no other off.
-- Checked by the compiler: only one function replaces the page's tray.
+- Checked by the compiler: only one function asks the session to replace its tray.
 - Only tested: that it shelves the old one, that a tab shelves another's save before it overwrites
   it, and that nothing is overwritten while the browser has no room for the shelf.
 
@@ -79,8 +95,9 @@ last left in it.
 - Proved: at any given lean, more water never raises either tone. The same is proved of pouring,
   and of `Bowl.fill`, which a landing drop also uses. Filling doesn't stir the water, and never raises
   the bowl's resting pitch or the note that's nearest to it.
-- Only tested: that a still bowl on a level tray stays still, and that a higher pitch is always more
-  hertz, which is tried for every pitch that a bowl can have.
+- Only tested: that the jug and the cards pour when they say so, that a still bowl on a level tray
+  stays still, and that a higher pitch is always more hertz, which is tried for every pitch that a
+  bowl can have.
 
 **Bowls stay on the tray and never overlap.**
 
