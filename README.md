@@ -12,19 +12,6 @@ wanders out of tune. The page makes its sound itself, sample by sample, and uses
 It's written in Stet, whose pages are experimental. It has only been tried in Chromium. A browser
 allows its kind of sound only on https or localhost.
 
-## Open questions
-
-The spec doesn't settle these.
-
-- **Should Retune also still the water?** It doesn't, so drops that are in the air still land, and
-  water that's still sloshing spills again. Just after a hard swirl, the drops alone left a bowl up to
-  10 cents off, and both together 20. It could instead level the water and put the drops on the tray.
-- **Should tuning a bowl that has spilled start from its mark?** It starts from the water that's
-  there, so one touch of the jug makes the spill part of the tuning, and Retune no longer undoes it.
-- **Should the count of water carry over to another tray?** A chord, a link or a reload starts a new
-  one, with a dry tray. The old bowls could instead be emptied onto it.
-- **Should a tuning ever leave the shelf?** None does, so the menu only grows.
-
 ## Playing
 
 - **Tap a bowl** to strike it, and **drag** to tilt the tray. Or use the keys 1 to 7 and the arrows.
@@ -33,15 +20,63 @@ The spec doesn't settle these.
 - **Hold a bowl** with the jug to lower its note, or with the siphon to raise it. Its card does the
   same by the milliliter or by the note.
 - **Rock** and **Swirl** move the tray for you. Match a bowl's own rate to make it spill.
-- **Retune** puts every bowl back as you last left it.
+- **Retune** puts every bowl back as you last left it. It doesn't still the water, so drops that are
+  in the air still land, and water that's still sloshing can spill again.
+- Tuning starts from the water that's there. So one touch of the jug makes a spill part of the
+  tuning, and Retune no longer undoes it.
 - Start from a chord, or add, move and take away up to seven bowls. Your tray is kept for your next
   visit as you tuned it, without its spills, and a link passes it on.
 - When a chord, a link, Undo or another tab replaces a tuning of yours, it's put on a shelf. The menu
-  lists it under the chords, on this visit and later ones.
+  lists it under the chords, on this visit and later ones. Nothing ever leaves the shelf.
+- A chord, a link, a shelved tuning or a reload starts its own count of water, with a dry tray. Undo
+  brings back the count that its tray had.
 - A bowl that's taken away can be put back for ten seconds, on the same tray. It has its old number
   and place, unless another bowl has taken them.
 
 The score beside the tray draws each bowl's two tones. A dotted line marks where the bowl was tuned.
+
+## Looping
+
+**Record** (L) waits for your first blow or tilt, and the loop starts there. A second press sets its
+length, and it repeats at once. Pressing again before you've played anything cancels.
+
+- A loop lasts 1 to 30 seconds, and closes itself at 30. A press before 1 ends the recording there
+  and then, and the loop comes round when its second is up.
+- It records your blows by tap, key, card or Strike them all, by bowl number and to the millisecond.
+  It records the tilts that you hold, twenty times a second and in 28 steps each way. A tilt that
+  you're already holding starts it at once.
+- It records nothing else: not Play for me, Rock or Swirl, the taps that come with tuning or choosing
+  a tray, or a number key that has no bowl.
+
+**With a loop there, Record adds a layer,** and starts the loop if it's paused. The layer closes one
+round after its first blow or tilt, or at your next press. Its blows first repeat a round after you
+played them.
+
+- There are four layers at most, and each keeps its first 100 blows. The page says when you meet
+  either limit.
+- Any layer can be muted or removed. Removing the last leaves no loop. If another is being recorded
+  just then, that's closed first, and stays.
+- A removal can be undone for ten seconds, and the layer goes back in its old place. If four are
+  there or on their way, the offer stays. If you've begun a new loop since, that one is shelved. The
+  offer goes when a link, a shelved tuning or Undo brings another tray.
+
+**The loop strikes the real bowls and tilts the real tray,** so its notes follow the water, and its
+tilts can spill. A blow for a missing bowl is silent, but kept.
+
+- A tilt that you hold overrides the loop's. Otherwise the newest unmuted layer that holds a tilt at
+  that moment wins. Rock and Swirl add to it.
+- K pauses the loop, or plays it from its start. Pausing, or choosing another tray, first closes any
+  recording.
+- The loop keeps the water's time, so it waits in a hidden tab, and never catches up in a burst.
+
+**The loop, with its mutes, is saved, linked and shelved with the tray,** and comes back paused. A
+layer is saved once it has closed. A link has at most 8,000 characters.
+
+- Choosing a chord keeps the loop going on the new bowls. A link, a shelved tuning or Undo brings
+  its own loop, or none.
+- A loop that's replaced, also by another tab, goes on the shelf with its tray, even a plain chord.
+  A loop that gives way to the very same loop hasn't been replaced. The menu shows which entries have
+  a loop.
 
 ## The rules
 
