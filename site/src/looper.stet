@@ -1,0 +1,105 @@
+// Records the player, and goes round what they played.
+import ./layer { Blow, Force, Layer, Length, Position, longest, shortest }
+import ./tray { Seat }
+
+pub const max_layers = 4
+
+// A layer that's being recorded, from `start` until that comes round again.
+pub data Draft { start: Position, layer: Layer = Layer {} }
+
+pub type Recording = off | waiting | running(Draft)
+
+// The first layer is recorded over an empty round of the longest length, which closing it cuts
+// short.
+pub type Looper {
+  pub readonly layers: List<Layer> = [],  // Oldest first.
+  pub readonly length: Length = longest,
+  pub readonly position: Position = 0,  // The blows at this moment have been played already.
+  pub readonly is_running: Bool = false,
+  pub readonly recording: Recording = :off,
+}
+
+pub fn Looper.new() -> Looper { Looper {} }
+
+pub fn Looper.has_room(self) -> Bool { @layers.size < max_layers }
+
+// Presses Record. Like every method here that returns blows, it gives those to be struck now.
+pub fn Looper.record(edit self) -> List<Blow> {
+  if @recording is not :off { return @close() }
+  if not @has_room() { return [] }
+
+  @recording = :waiting
+  @play()
+}
+
+// Ends any recording, and keeps what was played in it.
+pub fn Looper.close(edit self) -> List<Blow> {
+  :running(Draft { layer, .. }) = replace(edit @recording, :off) else return []
+  if not @layers.is_empty() {
+    @layers.push(layer)
+    return []
+  }
+
+  @length = max(@position, shortest)
+
+  // A blow that came with the very press that ends the round belongs to the start of the next.
+  blows = layer.blows.map(blow => if blow.at < @length { blow } else { Blow { ..blow, at: 0 } })
+  @layers.push(Layer { ..layer, blows })
+  if @position < @length { return [] }
+
+  @position = 0
+  @due()
+}
+
+// Plays a paused loop from its start.
+pub fn Looper.play(edit self) -> List<Blow> {
+  if @is_running or @layers.is_empty() { return [] }
+
+  @is_running = true
+  @due()
+}
+
+pub fn Looper.pause(edit self) {
+  _ = @close()
+  @is_running = false
+  @position = 0
+}
+
+// The player has struck a bowl.
+pub fn Looper.hear(edit self, seat: Seat, force: Force) {
+  @begin_draft()
+  if edit @recording is :running(draft) and not draft.layer.is_full() {
+    draft.layer.blows.push(Blow { at: @position, seat, force })
+  }
+}
+
+fn Looper.begin_draft(edit self) {
+  if @recording is not :waiting { return }
+
+  @recording = :running(Draft { start: @position })
+  @is_running = true
+}
+
+// Time passes a millisecond at a time, so it makes no difference how it's cut into frames.
+pub fn Looper.advance(edit self, milliseconds: Size) -> List<Blow> {
+  var blows = List<Blow>()
+  if not @is_running { return blows }
+
+  for _ in 0..milliseconds { blows.append(@tick()) }
+
+  blows
+}
+
+fn Looper.tick(edit self) -> List<Blow> {
+  @position = if @position + 1 < @length { @position + 1 } else { 0 }
+  if @recording is :running(draft) and draft.start == @position {
+    @layers.push(draft.layer)
+    @recording = :off
+  }
+
+  @due()
+}
+
+fn Looper.due(self) -> List<Blow> {
+  @layers.flat_map(layer => layer.blows.filter(blow => blow.at == @position))
+}

@@ -1,0 +1,123 @@
+// Lets time pass, and gives each blow that was played as (milliseconds from now, bowl number).
+fn listen(edit looper: Looper, milliseconds: Int) -> List<(Int, Int)> {
+  var heard = List<(Int, Int)>()
+  for now in 1..=milliseconds {
+    for blow in looper.advance(1) { heard.push((now, blow.seat + 1)) }
+  }
+
+  heard
+}
+
+fn numbers(blows: [Blow]) -> List<Int> { blows.map(blow => blow.seat + 1) }
+
+fn strike(edit looper: Looper, number: Int) { looper.hear(number - 1, 17) }
+
+// Bowls 1, 3 and 4, half a second apart, with two seconds gone since the first.
+fn open_phrase() -> Looper {
+  var looper = Looper()
+  _ = looper.record()
+  _ = looper.advance(3000)
+  for (number, rest) in [(1, 500), (3, 500), (4, 1000)] {
+    strike(edit looper, number)
+    _ = looper.advance(rest)
+  }
+
+  looper
+}
+
+fn phrase() -> Looper {
+  var looper = open_phrase()
+  _ = looper.record()
+  looper
+}
+
+test "a loop starts at the first blow, and repeats at once on the second press" {
+  var looper = open_phrase()
+  expect numbers(looper.record()) == [1] and looper.length == 2000
+  expect listen(edit looper, 3000) == [(500, 3), (1000, 4), (2000, 1), (2500, 3), (3000, 4)]
+}
+
+test "a second press before anything is played cancels" {
+  var empty = Looper(), looper = phrase()
+  for _ in 0..2 {
+    _ = empty.record()
+    _ = looper.record()
+  }
+
+  expect empty == Looper() and looper == phrase()
+}
+
+test "an early press makes a loop of one second" {
+  var looper = Looper()
+  _ = looper.record()
+  strike(edit looper, 2)
+  _ = looper.advance(300)
+  expect looper.record().is_empty() and looper.length == 1000
+  strike(edit looper, 5)
+  expect listen(edit looper, 1700) == [(700, 2), (1700, 2)]
+}
+
+test "a loop closes itself at 30 seconds" {
+  var looper = Looper()
+  _ = looper.record()
+  strike(edit looper, 2)
+  expect listen(edit looper, 29_999).is_empty() and looper.layers.is_empty()
+  expect listen(edit looper, 1) == [(1, 2)] and looper.length == 30_000
+  expect looper.recording == :off
+}
+
+test "a blow that comes with the closing press is on the loop's first beat" {
+  var looper = open_phrase()
+  strike(edit looper, 6)
+  _ = looper.record()
+  expect listen(edit looper, 2000) == [(500, 3), (1000, 4), (2000, 1), (2000, 6)]
+}
+
+test "a layer's blows first repeat a round after they were played, however it closes" {
+  var looper = phrase()
+  _ = looper.record()
+  _ = looper.advance(1900)
+  strike(edit looper, 5)
+  _ = looper.advance(200)
+  strike(edit looper, 6)
+  if each(true, false) { expect looper.record().is_empty() }
+
+  expect listen(edit looper, 2000) == [(400, 3), (900, 4), (1800, 5), (1900, 1), (2000, 6)]
+  expect looper.layers.size == 2 and looper.recording == :off and looper.length == 2000
+}
+
+test "a fifth layer isn't started" {
+  var looper = phrase()
+  for _ in 0..4 {
+    _ = looper.record()
+    strike(edit looper, 2)
+    _ = looper.advance(2000)
+  }
+
+  expect looper.layers.size == 4
+  _ = looper.record()
+  expect looper.recording == :off
+}
+
+test "a layer keeps its first hundred blows" {
+  var looper = Looper()
+  _ = looper.record()
+  for i in 0..120 {
+    strike(edit looper, if i < 100 { 1 } else { 2 })
+    _ = looper.advance(10)
+  }
+
+  _ = looper.record()
+  expect numbers(looper.advance(1200)) == List.filled(100, 1)
+}
+
+test "a pause closes a recording, and both Play and Record go on from the start" {
+  var looper = phrase()
+  _ = looper.record()
+  _ = looper.advance(700)
+  strike(edit looper, 2)
+  looper.pause()
+  expect looper.recording == :off and listen(edit looper, 5000).is_empty()
+  expect numbers(if each(true, false) { looper.play() } else { looper.record() }) == [1]
+  expect listen(edit looper, 1000) == [(500, 3), (700, 2), (1000, 4)]
+}
