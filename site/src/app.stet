@@ -28,17 +28,11 @@ claim never uses Tray.retune except [Ledger, commands.press]
 // A tray is only replaced by the function that puts the old one away.
 claim never uses session.lay_out except [cupboard.swap_tray]
 
-// A hidden tab gets no frames, so a longer gap than this counts as this long.
-const longest_frame = 0.25
-
 task keep_time {
-  var last_frame = await Window.next_frame()
   loop {
-    now = await Window.next_frame()
-    seconds = ((now - last_frame) / 1000.0).clamp(0.0, longest_frame)
+    seconds = session.begin_frame(await Window.next_frame())
     hands.run_flows(seconds)
     session.advance(seconds, hands.tilt)
-    last_frame = now
   }
 }
 

@@ -5,7 +5,15 @@ import ./performer
 import ./session
 import ./tray { Seat }
 
-pub type Act = strike(Seat) | strike_all | play | pick_up(Tool) | retune | help
+pub type Act =
+  | strike(Seat)
+  | strike_all
+  | play
+  | record
+  | pause_or_play
+  | pick_up(Tool)
+  | retune
+  | help
 
 pub var shows_help = false
 var listener = shortcuts.Listener()
@@ -13,6 +21,8 @@ var listener = shortcuts.Listener()
 pub const general: List<Command<Act>> = [
   Command { id: :strike_all, label: "Strike them all", keys: "a" },
   Command { id: :play, label: "Play for me, or stop", keys: "p" },
+  Command { id: :record, label: "Record a loop or a layer", keys: "l" },
+  Command { id: :pause_or_play, label: "Pause or play the loop", keys: "k" },
   Command { id: :retune, label: "Retune", keys: "r" },
   Command { id: :pick_up(:mallet), label: "Mallet", keys: "m" },
   Command { id: :pick_up(:jug), label: "Jug", keys: "j" },
@@ -32,8 +42,10 @@ pub fn press(event: KeyEvent) {
   act = @listener.press(event, strikes + general) else return
   match act {
     :strike(seat) => hands.press_number(seat)
-    :strike_all => performer.strike_all()
+    :strike_all => performer.strike_all(:player)
     :play => performer.toggle()
+    :record => session.record()
+    :pause_or_play => session.pause_or_play()
     :pick_up(tool) => hands.pick_up(tool)
     :retune => session.retune()
     :help => show_help(true)

@@ -41,7 +41,7 @@ pub fn save_shelf() -> Bool {
 
 pub fn choose(take chosen: Tray) {
   replace_tray(chosen)
-  performer.strike_all()
+  performer.strike_all(:page)
 }
 
 pub fn replace_tray(take laid: Tray) {

@@ -64,7 +64,7 @@ pub fn pick_up(chosen: Tool) {
 
 // With Move in the hand, a bowl's number also gives it the arrow keys.
 pub fn press_number(seat: Seat) {
-  session.strike(seat)
+  session.strike_by_hand(seat)
   if @tool == :move and session.instrument.tray.bowls.has(seat) {
     @picked = seat
     Window.focus("tray")
@@ -115,7 +115,7 @@ pub fn press(event: PointerEvent) {
   @grips[event.id] = :pressed(point_of(event))
   seat = seat_under(event) else return
   match @tool {
-    :mallet => session.strike(seat)
+    :mallet => session.strike_by_hand(seat)
     :jug => start_flow(event, Flow { seat, way: :jug })
     :siphon => start_flow(event, Flow { seat, way: :siphon })
     :move => {

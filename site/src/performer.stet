@@ -5,6 +5,9 @@ import ./phrases { Blow }
 import ./session
 import ./sound/speaker
 
+// Whose blows they are. Only the player's are recorded.
+pub type Striker = player | page
+
 pub var is_playing = false
 
 pub fn toggle() {
@@ -19,24 +22,28 @@ task perform {
 
   var rng = random.new(Random.below(1_000_000))
   loop {
-    await play(phrases.roll(session.instrument.tray))
+    await play(phrases.roll(session.instrument.tray), :page)
     await sleep(2400ms)
     for _ in 0..3 {
-      await play(phrases.tune(session.instrument.tray, edit rng))
+      await play(phrases.tune(session.instrument.tray, edit rng), :page)
       await sleep(960ms)
     }
   }
 }
 
-fn play(blows: [Blow]) {
+fn play(blows: [Blow], striker: Striker) {
   for blow in blows {
-    session.strike(blow.seat, force: blow.force)
+    match striker {
+      :player => session.strike_by_hand(blow.seat, force: blow.force)
+      :page => session.strike(blow.seat, blow.force)
+    }
+
     await sleep(blow.rest)
   }
 }
 
-pub action strike_all() {
+pub action strike_all(striker: Striker) {
   restart if running
 
-  await play(phrases.roll(session.instrument.tray))
+  await play(phrases.roll(session.instrument.tray), striker)
 }

@@ -1,21 +1,47 @@
 // The instrument that's being played, and everything that can be done to it.
+import browser
 import ./chords { Chord }
 import ./flow
 import ./instrument { Instrument }
+import ./layer { Blow }
+import ./looper { Looper }
 import ./placing
+import ./playback
 import ./reading
 import ./score { Score }
 import ./sizes { BowlSize }
 import ./sound/speaker
+import ./stopwatch { Stopwatch }
 import ./swing { Pattern, Sway }
 import ./tray { Seat, Tray }
 import ./vector { Vector }
 
+// A hidden tab gets no frames, so a longer gap than this counts as this long.
+const longest_frame = 0.25
+
+const usual_force = 0.85
+
 pub var instrument = Instrument { tray: Chord.major.tray() }
 pub var score = Score {}
 pub var sway = Sway {}
+pub var looper = Looper()
+
+var watch = Stopwatch()
+var last_frame: F64? = none
 
 pub live readings = reading.readings(@instrument.tray)
+
+// Times are the browser's, in milliseconds.
+fn seconds_since_frame(now: F64) -> F64 {
+  ((now - (@last_frame else now)) / 1000.0).clamp(0.0, longest_frame)
+}
+
+// Starts a frame, and gives the seconds that it stands for.
+pub fn begin_frame(now: F64) -> F64 {
+  seconds = seconds_since_frame(now)
+  @last_frame = now
+  seconds
+}
 
 pub fn advance(seconds: F64, hand: Vector?) {
   // Every frame moves the water once, and then tells the speaker of it.
@@ -23,7 +49,7 @@ pub fn advance(seconds: F64, hand: Vector?) {
   claim after Instrument.advance(_) returned _ { speaker.play called }
   claim before Instrument.advance(_, passed, _, _) { identical(passed, seconds) }
 
-  @instrument.advance(seconds, hand, @sway)
+  playback.play_frame(edit @instrument, edit @looper, edit @watch, seconds, hand, @sway)
   @score.record(seconds, @instrument)
   tell_speaker()
 }
@@ -35,15 +61,51 @@ fn tell_speaker() {
 }
 
 // A blow is sent at once, since it would feel late if it waited for the next frame.
-pub fn strike(seat: Seat, force: F64 = 0.85) {
+pub fn strike(seat: Seat, force: F64) {
   speaker.wake()
   @instrument.strike(seat, force)
   tell_speaker()
 }
 
+// A blow of the player's own, which is the only kind that's recorded.
+pub fn strike_by_hand(seat: Seat, force: F64 = usual_force) {
+  if @instrument.tray.bowls.has(seat) {
+    catch_up()
+    @looper.hear(seat, layer.force_of(force))
+  }
+
+  strike(seat, force)
+}
+
+// Brings the loop up to this moment, so that what the player does isn't timed by the last frame.
+fn catch_up() {
+  play_looped(@looper.advance(@watch.reach(seconds_since_frame(window.performance.now()))))
+}
+
+fn play_looped(blows: [Blow]) {
+  playback.strike_each(edit @instrument, blows)
+  tell_speaker()
+}
+
+pub fn record() {
+  speaker.wake()
+  catch_up()
+  play_looped(@looper.record())
+}
+
+pub fn pause_or_play() {
+  speaker.wake()
+  catch_up()
+  if @looper.is_running or @looper.layers.is_empty() {
+    @looper.pause()
+  } else {
+    play_looped(@looper.play())
+  }
+}
+
 // A bowl that's being tuned is tapped lightly now and then, so that the change can be heard.
 fn keep_ringing(seat: Seat) {
-  if (@instrument.ringing.get(seat)?.strength else 0.0) < 0.3 { strike(seat, force: 0.5) }
+  if (@instrument.ringing.get(seat)?.strength else 0.0) < 0.3 { strike(seat, 0.5) }
 }
 
 pub fn fill_to(seat: Seat, water: Int) {

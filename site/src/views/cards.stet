@@ -27,7 +27,7 @@ view Card(bowl: Reading) {
     <button
       class="plain strike"
       aria-label="Strike bowl {number}"
-      on.click={session.strike(bowl.seat)}
+      on.click={session.strike_by_hand(bowl.seat)}
     >
       <kbd>"{number}"</kbd>
       <strong>{notes.name(bowl.note)}</strong>

@@ -46,7 +46,9 @@ view Playing() {
         <Icon name={icons.play}/>"Play for me"
       }
     </button>
-    <button on.click={performer.strike_all()}><Icon name={icons.music}/>"Strike them all"</button>
+    <button on.click={performer.strike_all(:player)}>
+      <Icon name={icons.music}/>"Strike them all"
+    </button>
   </section>
 }
 
