@@ -9,10 +9,12 @@
 }
 
 main {
+  --stage-height: 400px;
   display: grid;
   grid-template:
     "header   header header" auto
-    "controls stage  score" minmax(400px, 1fr)
+    "controls stage  loop" auto
+    "controls stage  score" 1fr
     "cards    cards  cards" auto
     "ledger   ledger ledger" auto
     / 190px minmax(0, 1fr) clamp(240px, 26vw, 460px);
@@ -29,9 +31,11 @@ h1 { margin: 0 auto 0 0; font-size: 1.5rem; font-weight: 500; color: #f3e3c0 }
 /* On a tablet, the controls go under the tray and its score. */
 @media (max-width: 999px) {
   main {
+    --stage-height: min(60vw, 80dvh);
     grid-template:
       "header   header" auto
-      "stage    score" minmax(min(60vw, 80dvh), 1fr)
+      "stage    loop" auto
+      "stage    score" 1fr
       "controls controls" auto
       "cards    cards" auto
       "ledger   ledger" auto
@@ -41,9 +45,12 @@ h1 { margin: 0 auto 0 0; font-size: 1.5rem; font-weight: 500; color: #f3e3c0 }
 
 @media (max-width: 639px) {
   main {
+    /* Record is under the tray, and stays in view with it. */
+    --stage-height: min(100vw, 100dvh - 8rem);
     grid-template:
       "header" auto
-      "stage" 100vw
+      "stage" var(--stage-height)
+      "loop" auto
       "controls" auto
       "ledger" auto
       "score" 360px

@@ -13,6 +13,7 @@ import ./views/controls { Controls }
 import ./views/header { Header }
 import ./views/help { Help }
 import ./views/ledger { Ledger }
+import ./views/loop_panel { LoopPanel }
 import ./views/stage { ScoreSheet, Stage }
 
 // The site works in any folder.
@@ -41,6 +42,7 @@ view Page() {
     <Header/>
     <Controls/>
     <Stage/>
+    <LoopPanel/>
     <ScoreSheet/>
     <Cards/>
     <Ledger/>

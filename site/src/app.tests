@@ -127,3 +127,12 @@ test "after a pointer has picked from any menu, nothing keeps the arrow keys fro
   wait(1s)
   expect color_at(tab, -200.0, 250.0).a == 255 and color_at(tab, 190.0, 200.0).a < 200
 }
+
+test "on a phone, either way up, Record and the whole tray are in view together" {
+  tab = open_page()
+  (width, height) = each((320, 568), (390, 700), (568, 320), (667, 375), (844, 390))
+  tab.resize(width, height)
+  for box in [tab.bounding_box("Record"), tab.bounding_box(canvas())] {
+    expect box.y >= 0.0 and box.y + box.height <= F64(height) and box.x + box.width <= F64(width)
+  }
+}

@@ -1,6 +1,7 @@
 // The keyboard's shortcuts, which the help lists too.
 import widgets/shortcuts { Command }
 import ./hands { Tool }
+import ./looping
 import ./performer
 import ./session
 import ./tray { Seat }
@@ -44,7 +45,7 @@ pub fn press(event: KeyEvent) {
     :strike(seat) => hands.press_number(seat)
     :strike_all => performer.strike_all(:player)
     :play => performer.toggle()
-    :record => session.record()
+    :record => looping.record()
     :pause_or_play => session.pause_or_play()
     :pick_up(tool) => hands.pick_up(tool)
     :retune => session.retune()

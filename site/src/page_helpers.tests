@@ -61,3 +61,23 @@ pub fn choose_chord(tab: BrowserTab, label: Str) {
 pub fn waters(tab: BrowserTab) -> List<Int> {
   tab.texts(css(".water")).filter_map(text => text.replace(",", "").replace(" ml", "").to_int())
 }
+
+pub fn ringing(tab: BrowserTab) -> List<Text> { tab.texts(css(".ringing strong")) }
+
+pub fn loop_status(tab: BrowserTab) -> Text { tab.texts(css("#loop [role=status]")).join("") }
+
+// Loops bowls 1, 3 and 4, half a second apart, in a round of two seconds.
+pub fn record_phrase(tab: BrowserTab) {
+  tab.press("l")
+  for (key, rest) in [("1", 500ms), ("3", 500ms), ("4", 1s)] {
+    tab.press(key)
+    wait(rest)
+  }
+
+  tab.press("l")
+}
+
+// Adds a layer of one blow.
+pub fn record_layer(tab: BrowserTab, key: Str) {
+  for pressed in ["l", key, "l"] { tab.press(pressed) }
+}

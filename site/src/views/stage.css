@@ -1,7 +1,7 @@
 /* A canvas is sized by the box round it, and never the other way. */
 canvas { position: absolute; inset: 0; width: 100%; height: 100% }
 
-.stage { grid-area: stage; position: relative }
+.stage { grid-area: stage; position: relative; min-height: var(--stage-height) }
 
 #tray {
   /* The cords fade into the dark above. */

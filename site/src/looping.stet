@@ -1,0 +1,21 @@
+// What the page says about the loop as it's recorded and changed.
+import widgets/toasts
+import ./session
+
+pub fn record() {
+  if session.looper.recording == :off and not session.looper.has_room() {
+    say_no_room()
+  } else {
+    session.record()
+  }
+}
+
+fn say_no_room() {
+  toasts.show("Four layers is the most. Remove one to make room.", kind: :warning)
+}
+
+task say_when_full {
+  run while session.looper.recording is :running(draft) and draft.layer.is_full()
+
+  toasts.show("This layer is full. It keeps its first 100 blows.", kind: :warning)
+}

@@ -1,0 +1,132 @@
+import test_tabs { css, wait }
+import ../page_helpers {
+  choose_chord, hold, loop_status, open_page, record_layer, record_phrase, ringing,
+}
+
+with test_tabs
+
+const empty = "Record a phrase, and it goes round."
+const waiting = "Waiting for your first blow or tilt…"
+const recording = "Recording. Press again to close the loop."
+
+test "Record waits, records and plays, and the loop can be paused, by keys or by buttons" {
+  set_time_limit(2m)
+  tab = open_page()
+  is_keyed = each(true, false)
+  expect loop_status(tab) == empty and tab.is_disabled("Play loop")
+  if is_keyed { tab.press("l") } else { tab.click("Record") }
+
+  wait(3s)
+  expect loop_status(tab) == waiting
+  tab.press("6")
+  expect loop_status(tab) == recording
+
+  // This falls between two frames.
+  wait(2100ms)
+  if is_keyed { tab.press("l") } else { tab.click("Record") }
+
+  expect loop_status(tab) == "Playing a loop of 2.1 seconds."
+  wait(10s)
+  expect ringing(tab) == ["E5"]
+  if is_keyed { tab.press("k") } else { tab.click("Pause") }
+
+  wait(10s)
+  expect loop_status(tab) == "Paused. The loop lasts 2.1 seconds." and ringing(tab).is_empty()
+  if is_keyed { tab.press("k") } else { tab.click("Play loop") }
+
+  expect ringing(tab) == ["E5"]
+}
+
+test "a second press before anything is played leaves no loop" {
+  tab = open_page()
+  tab.press("l")
+  tab.press("l")
+  tab.press("1")
+  expect loop_status(tab) == empty
+}
+
+test "a blow by tap, key, card or Strike them all starts a recording" {
+  tab = open_page()
+  tab.press("l")
+  match each("tap", "key", "card", "all by key", "all by button") {
+    "tap" => hold(tab, 0.0, 0.0, 95.0, 0s)
+    "key" => tab.press("1")
+    "card" => tab.click("Strike bowl 1")
+    "all by key" => tab.press("a")
+    else => tab.click("Strike them all")
+  }
+
+  expect loop_status(tab) == recording
+}
+
+test "nothing else starts one" {
+  set_time_limit(2m)
+  tab = open_page()
+  tab.press("l")
+  tab.click("Lower bowl 1 to the next note")
+  tab.type("Water in bowl 2", "100")
+  tab.click("Jug")
+  hold(tab, 0.0, 0.0, 95.0, 250ms)
+  tab.press("7")
+  tab.click("Swirl")
+  wait(1s)
+  tab.click("Play for me")
+  wait(10s)
+  expect loop_status(tab) == waiting
+
+  tab.click("Stop")
+  tab.press("2")
+  wait(300ms)
+  tab.press("l")
+  expect loop_status(tab) == "Playing a loop of 1.0 seconds."
+}
+
+test "the roll that comes with a chord isn't recorded" {
+  tab = open_page()
+  choose_chord(tab, "A minor")
+  tab.press("l")
+  wait(1s)
+  expect loop_status(tab) == waiting and ringing(tab).size == 6
+}
+
+test "the page says that four layers is the most" {
+  set_time_limit(2m)
+  tab = open_page()
+  record_phrase(tab)
+  for key in ["2", "5", "6"] { record_layer(tab, key) }
+
+  expect tab.count(css(".toast")) == 0
+  tab.press("l")
+  expect tab.is_visible("Four layers is the most. Remove one to make room.")
+  expect loop_status(tab) == "Playing a loop of 2.0 seconds."
+}
+
+test "the page says when a layer has its hundred blows" {
+  set_time_limit(2m)
+  tab = open_page()
+  tab.press("l")
+  for _ in 0..99 { tab.press("1") }
+
+  expect tab.count(css(".toast")) == 0
+  for _ in 0..2 {
+    tab.press("1")
+    expect tab.is_visible("This layer is full. It keeps its first 100 blows.")
+    expect tab.count(css(".toast")) == 1
+  }
+}
+
+test "the loop waits in a hidden tab, and goes on from where it was" {
+  set_time_limit(2m)
+  tab = open_page()
+  record_phrase(tab)
+  tab.press("k")
+  wait(14s)
+  tab.press("k")
+  tab.hide()
+  wait(1m)
+  tab.show()
+  wait(250ms)
+  expect not ringing(tab).has("A4")
+  wait(750ms)
+  expect ringing(tab) == ["A3", "F♯4", "A4"]
+}
