@@ -194,6 +194,13 @@ pub fn let_go() {
   @grips.clear()
 }
 
+// The loop hears of a tilt as it changes, and not at the next frame.
+task report_tilt {
+  restart on @tilt
+
+  session.hold(@tilt)
+}
+
 // A key or a button that's let go in another window is never reported.
 task let_go_on_leaving {
   loop {

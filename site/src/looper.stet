@@ -1,5 +1,5 @@
 // Records the player, and goes round what they played.
-import ./layer { Blow, Force, Layer, Length, Position, longest, shortest }
+import ./layer { Blow, Force, Layer, Length, Position, Tilt, longest, shortest }
 import ./tray { Seat }
 
 pub const max_layers = 4
@@ -17,6 +17,7 @@ pub type Looper {
   pub readonly position: Position = 0,  // The blows at this moment have been played already.
   pub readonly is_running: Bool = false,
   pub readonly recording: Recording = :off,
+  held: Tilt? = none,  // What the player is holding now.
 }
 
 pub fn Looper.new() -> Looper { Looper {} }
@@ -28,23 +29,26 @@ pub fn Looper.record(edit self) -> List<Blow> {
   if @recording is not :off { return @close() }
   if not @has_room() { return [] }
 
+  blows = @play()
   @recording = :waiting
-  @play()
+  @hold(@held)
+  blows
 }
 
 // Ends any recording, and keeps what was played in it.
 pub fn Looper.close(edit self) -> List<Blow> {
-  :running(Draft { layer, .. }) = replace(edit @recording, :off) else return []
+  :running(draft) = replace(edit @recording, :off) else return []
   if not @layers.is_empty() {
-    @layers.push(layer)
+    @layers.push(draft.layer)
     return []
   }
 
   @length = max(@position, shortest)
 
   // A blow that came with the very press that ends the round belongs to the start of the next.
-  blows = layer.blows.map(blow => if blow.at < @length { blow } else { Blow { ..blow, at: 0 } })
-  @layers.push(Layer { ..layer, blows })
+  blows =
+    draft.layer.blows.map(blow => if blow.at < @length { blow } else { Blow { ..blow, at: 0 } })
+  @layers.push(Layer { ..draft.layer, blows })
   if @position < @length { return [] }
 
   @position = 0
@@ -73,6 +77,30 @@ pub fn Looper.hear(edit self, seat: Seat, force: Force) {
   }
 }
 
+// The player has taken hold of the tray, moved it or let go.
+pub fn Looper.hold(edit self, tilt: Tilt?) {
+  @held = tilt
+  if tilt is none or @recording is not :waiting { return }
+
+  // The tilt that starts a layer is kept however short it is, so that no layer is empty.
+  @begin_draft()
+  @write_tilt()
+}
+
+fn Looper.write_tilt(edit self) {
+  tilt = @held else return
+  slot = layer.slot_at(@position, @length)
+  if edit @recording is :running(draft) { draft.layer.set_tilt(slot, tilt) }
+}
+
+// The tilt that the loop holds at this moment.
+pub fn Looper.tilt(self) -> Tilt? {
+  if not @is_running { return none }
+
+  slot = layer.slot_at(@position, @length)
+  (try @layers.last_where(it => it.tilt_in(slot) is not none)).tilt_in(slot)
+}
+
 fn Looper.begin_draft(edit self) {
   if @recording is not :waiting { return }
 
@@ -91,6 +119,8 @@ pub fn Looper.advance(edit self, milliseconds: Size) -> List<Blow> {
 }
 
 fn Looper.tick(edit self) -> List<Blow> {
+  if layer.is_mid_slot(@position) { @write_tilt() }
+
   @position = if @position + 1 < @length { @position + 1 } else { 0 }
   if @recording is :running(draft) and draft.start == @position {
     @layers.push(draft.layer)
@@ -101,5 +131,5 @@ fn Looper.tick(edit self) -> List<Blow> {
 }
 
 fn Looper.due(self) -> List<Blow> {
-  @layers.flat_map(layer => layer.blows.filter(blow => blow.at == @position))
+  @layers.flat_map(it => it.blows.filter(blow => blow.at == @position))
 }

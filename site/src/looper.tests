@@ -121,3 +121,68 @@ test "a pause closes a recording, and both Play and Record go on from the start"
   expect numbers(if each(true, false) { looper.play() } else { looper.record() }) == [1]
   expect listen(edit looper, 1000) == [(500, 3), (700, 2), (1000, 4)]
 }
+
+const left = Tilt { x: -28, y: 0 }
+const right = Tilt { x: 28, y: 0 }
+
+fn hold_for(edit looper: Looper, tilt: Tilt, milliseconds: Size) {
+  looper.hold(tilt)
+  _ = looper.advance(milliseconds)
+  looper.hold(none)
+}
+
+// Goes round once, and gives each place where the loop's tilt changes.
+fn tilt_changes(edit looper: Looper) -> List<(Int, Tilt?)> {
+  var changes = List<(Int, Tilt?)>()
+  for _ in 0..looper.length {
+    before = looper.tilt()
+    _ = looper.advance(1)
+    if looper.tilt() != before { changes.push((looper.position, looper.tilt())) }
+  }
+
+  changes.sorted_by(change => change.0)
+}
+
+test "a layer that starts with a tilt closes a round later, and tilts there in every round" {
+  var looper = phrase()
+  _ = looper.record()
+  _ = looper.advance(1200)
+  hold_for(edit looper, left, 500)
+  _ = looper.advance(1499)
+  expect looper.recording is :running(_) and looper.tilt() is none
+  _ = looper.advance(1)
+  expect looper.recording == :off and looper.position == 1200
+  for _ in 0..3 {
+    expect tilt_changes(edit looper) == [(1200, left), (1700, none)]
+  }
+}
+
+test "the newest layer that holds a tilt wins, and doesn't record the older one's" {
+  var looper = phrase()
+  for (tilt, start, time) in [(left, 200, 1000), (right, 500, 300)] {
+    _ = looper.record()
+    _ = looper.advance(start)
+    hold_for(edit looper, tilt, time)
+    _ = looper.advance(4000 - start - time)
+  }
+
+  expect tilt_changes(edit looper) == [(200, left), (500, right), (800, left), (1200, none)]
+  expect looper.layers[2].tilts.count(tilt => tilt is not none) == 6
+}
+
+test "a tilt that's held throughout has no gap, whatever the loop's length" {
+  length = each(1000, 1024, 1025, 1026, 1049)
+  var looper = Looper()
+  looper.hold(left)
+  for tilt in [left, right] {
+    looper.hold(tilt)
+    _ = looper.record()
+    _ = looper.advance(length)
+    if looper.layers.is_empty() { _ = looper.record() }
+
+    expect looper.tilt() == tilt and tilt_changes(edit looper).is_empty()
+  }
+
+  looper.pause()
+  expect looper.tilt() is none
+}

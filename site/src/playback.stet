@@ -16,7 +16,7 @@ pub fn play_frame(
   sway: Sway,
 ) {
   blows = looper.advance(watch.end_frame(seconds))
-  played.advance(seconds, hand, sway)
+  played.advance(seconds, hand else looper.tilt()?.vector(), sway)
   strike_each(edit played, blows)
 }
 

@@ -1,4 +1,5 @@
 import ./chords { Chord }
+import ./layer { Tilt }
 import ./notes
 import ./reading
 
@@ -9,6 +10,8 @@ data Visit {
   played: Instrument = Instrument { tray: Chord.major.tray() },
   looper: Looper = Looper(),
   watch: Stopwatch = Stopwatch(),
+  hand: Vector? = none,
+  sway: Sway = Sway {},
   now: Int = 0,
   framed_at: Int = 0,
   frames_done: Int = 0,
@@ -25,7 +28,7 @@ fn Visit.wait(edit self, milliseconds: Int) {
     frame = @frames[@frames_done % @frames.size]
     if @framed_at + frame > end { break }
 
-    play_frame(edit @played, edit @looper, edit @watch, F64(frame) / 1000.0, none, Sway {})
+    play_frame(edit @played, edit @looper, edit @watch, F64(frame) / 1000.0, @hand, @sway)
     @frames_done += 1
     @framed_at += frame
     @now = @framed_at
@@ -57,6 +60,16 @@ fn Visit.record(edit self) {
 fn Visit.strike(edit self, number: Int) {
   @catch_up()
   @looper.hear(number - 1, 17)
+}
+
+fn Visit.hold(edit self, x: F64, milliseconds: Int) {
+  @catch_up()
+  @hand = Vector { x }
+  @looper.hold(Tilt.near(Vector { x }))
+  @wait(milliseconds)
+  @catch_up()
+  @hand = none
+  @looper.hold(none)
 }
 
 fn with_phrase(frames: [Int]) -> Visit {
@@ -108,4 +121,60 @@ test "the phrase follows the bowls as they're tuned, taken away and put back" {
   expect visit.played.tray.set_down(2, third.size, third.spot)
   visit.played.tray.fill_to(2, third.mark)
   expect visit.round() == ["A♭3", "F♯4", "A4"] and (visit.heard[1].at - 5000) % 2000 == 500
+}
+
+// The phrase, with the left arrow held from 1.2 to 1.7 seconds. It's at the start of a round.
+fn with_tilt() -> Visit {
+  var visit = with_phrase([10])
+  visit.record()
+  visit.wait(1200)
+  visit.hold(-1.0, 500)
+  visit.wait(2300)
+  visit
+}
+
+fn Visit.lean(self) -> F64 { @played.swing.tilt().x }
+
+test "the loop tilts the tray in every round, unless the player holds it" {
+  var visit = with_tilt()
+  for _ in 0..3 {
+    visit.wait(1650)
+    expect visit.lean().is_near(-1.0, 0.02)
+    visit.wait(350)
+  }
+
+  visit.hold(1.0, 1650)
+  expect visit.lean().is_near(1.0, 0.02)
+}
+
+test "Rock and Swirl add to the loop's tilt just as they do to a hand's" {
+  sway = Sway { pattern: each(:rock, :swirl) }
+  var looped = Visit { frames: [10] }
+  looped.record()
+  looped.hold(0.25, 1000)
+  looped.record()
+  looped.sway = sway
+  var held = Visit { frames: [10], played: looped.played, sway }
+  looped.wait(3000)
+  held.hold(0.25, 3000)
+  expect looped.played == held.played and not looped.lean().is_near(0.25, 0.05)
+}
+
+test "a loop of tilts spills, and changes neither itself, the tuning nor the total" {
+  var visit = Visit { frames: frame_mixes[each(0..3)] }
+  visit.record()
+  visit.hold(-1.0, 500)
+  visit.hold(1.0, 500)
+  visit.record()
+  layers = copy visit.looper.layers
+  visit.wait(20_000)
+  tray = copy visit.played.tray
+  expect tray.puddle > 0 and reading.readings(tray)[1].cents > 0 and tray.total == 2809
+  expect visit.looper.layers == layers and visit.looper.length == 1000
+
+  visit.looper.pause()
+  visit.wait(20_000)
+  visit.played.tray.retune()
+  waters = reading.readings(visit.played.tray).map(bowl => bowl.water)
+  expect waters == [778, 643, 464, 383, 288, 253]
 }

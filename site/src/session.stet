@@ -3,7 +3,7 @@ import browser
 import ./chords { Chord }
 import ./flow
 import ./instrument { Instrument }
-import ./layer { Blow }
+import ./layer { Blow, Tilt }
 import ./looper { Looper }
 import ./placing
 import ./playback
@@ -75,6 +75,11 @@ pub fn strike_by_hand(seat: Seat, force: F64 = usual_force) {
   }
 
   strike(seat, force)
+}
+
+pub fn hold(hand: Vector?) {
+  catch_up()
+  @looper.hold(hand.map(held => Tilt.near(held)))
 }
 
 // Brings the loop up to this moment, so that what the player does isn't timed by the last frame.

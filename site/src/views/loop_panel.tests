@@ -1,6 +1,7 @@
 import test_tabs { css, wait }
 import ../page_helpers {
-  choose_chord, hold, loop_status, open_page, record_layer, record_phrase, ringing,
+  choose_chord, hold, is_far_wall_wet, loop_status, open_page, point_at, record_layer,
+  record_phrase, ringing,
 }
 
 with test_tabs
@@ -129,4 +130,29 @@ test "the loop waits in a hidden tab, and goes on from where it was" {
   expect not ringing(tab).has("A4")
   wait(750ms)
   expect ringing(tab) == ["A3", "F♯4", "A4"]
+}
+
+test "a tilt that's held by a drag or an arrow is looped, and the pause lets go of it" {
+  set_time_limit(2m)
+  tab = open_page()
+  is_dragged = each(true, false)
+  tab.press("l")
+  if is_dragged {
+    point_at(tab, 0.0, 220.0)
+    tab.pointer_down()
+    point_at(tab, 0.0, 0.0)
+  } else {
+    tab.key_down("up")
+  }
+
+  expect loop_status(tab) == recording
+  wait(1s)
+  tab.press("l")
+  if is_dragged { tab.pointer_up() } else { tab.key_up("up") }
+
+  wait(12s)
+  expect is_far_wall_wet(tab)
+  tab.press("k")
+  wait(12s)
+  expect not is_far_wall_wet(tab)
 }
