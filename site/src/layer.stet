@@ -53,7 +53,7 @@ pub fn slot_at(position: Position, length: Length) -> Size {
 }
 
 // The blows are in the order in which they were played. The tilts stop at the last one that's held.
-pub data Layer { blows: List<Blow> = [], tilts: List<Tilt?> = [] }
+pub data Layer { blows: List<Blow> = [], tilts: List<Tilt?> = [], is_muted: Bool = false }
 
 pub fn Layer.tilt_in(self, slot: Size) -> Tilt? {
   if slot < @tilts.size { @tilts[slot] } else { none }

@@ -9,6 +9,9 @@ pub data Draft { start: Position, layer: Layer = Layer {} }
 
 pub type Recording = off | waiting | running(Draft)
 
+// A layer that has been removed, with all that it takes to put it back.
+pub type Removed { layer: Layer, serial: Int, loop_serial: Int, length: Length, was_running: Bool }
+
 // The first layer is recorded over an empty round of the longest length, which closing it cuts
 // short.
 pub type Looper {
@@ -18,6 +21,12 @@ pub type Looper {
   pub readonly is_running: Bool = false,
   pub readonly recording: Recording = :off,
   held: Tilt? = none,  // What the player is holding now.
+
+  // Each layer and each loop has a serial, and a newer one's is higher. They show where a layer
+  // that was removed belongs, whatever has come and gone since.
+  serials: List<Int> = [],
+  loop_serial: Int = 0,
+  last_serial: Int = 0,
 }
 
 pub fn Looper.new() -> Looper { Looper {} }
@@ -39,7 +48,7 @@ pub fn Looper.record(edit self) -> List<Blow> {
 pub fn Looper.close(edit self) -> List<Blow> {
   :running(draft) = replace(edit @recording, :off) else return []
   if not @layers.is_empty() {
-    @layers.push(draft.layer)
+    @add(draft.layer)
     return []
   }
 
@@ -48,11 +57,17 @@ pub fn Looper.close(edit self) -> List<Blow> {
   // A blow that came with the very press that ends the round belongs to the start of the next.
   blows =
     draft.layer.blows.map(blow => if blow.at < @length { blow } else { Blow { ..blow, at: 0 } })
-  @layers.push(Layer { ..draft.layer, blows })
+  @add(Layer { ..draft.layer, blows })
   if @position < @length { return [] }
 
   @position = 0
   @due()
+}
+
+fn Looper.add(edit self, take added: Layer) {
+  @last_serial += 1
+  @serials.push(@last_serial)
+  @layers.push(added)
 }
 
 // Plays a paused loop from its start.
@@ -67,6 +82,56 @@ pub fn Looper.pause(edit self) {
   _ = @close()
   @is_running = false
   @position = 0
+}
+
+pub fn Looper.toggle_mute(edit self, index: Size) {
+  @layers[index].is_muted = not @layers[index].is_muted
+}
+
+pub fn Looper.remove(edit self, index: Size) -> Removed {
+  // A recording can't go on without the loop that it's played over.
+  if @layers.size == 1 { _ = @close() }
+
+  removed = Removed {
+    layer: @layers.remove(index),
+    serial: @serials.remove(index),
+    loop_serial: @loop_serial,
+    length: @length,
+    was_running: @is_running,
+  }
+
+  if @layers.is_empty() { @clear() }
+
+  removed
+}
+
+fn Looper.clear(edit self) {
+  self = Looper { held: @held, loop_serial: @last_serial + 1, last_serial: @last_serial + 1 }
+}
+
+// False once the layer's own loop has gone.
+pub fn Looper.has_loop_of(self, removed: Removed) -> Bool { removed.loop_serial == @loop_serial }
+
+// A layer that's being recorded needs a place too.
+pub fn Looper.has_room_for(self, removed: Removed) -> Bool {
+  not @has_loop_of(removed) or @layers.size + (if @recording == :off { 0 } else { 1 }) < max_layers
+}
+
+// If its own loop has gone, that comes back in place of any other.
+pub fn Looper.put_back(edit self, removed: Removed) -> List<Blow> {
+  require @has_room_for(removed)
+
+  has_gone = not @has_loop_of(removed)
+  if has_gone {
+    @clear()
+    @loop_serial = removed.loop_serial
+    @length = removed.length
+  }
+
+  index = @serials.count(serial => serial < removed.serial)
+  @serials.insert(index, removed.serial)
+  @layers.insert(index, removed.layer)
+  if has_gone and removed.was_running { @play() } else { [] }
 }
 
 // The player has struck a bowl.
@@ -98,7 +163,7 @@ pub fn Looper.tilt(self) -> Tilt? {
   if not @is_running { return none }
 
   slot = layer.slot_at(@position, @length)
-  (try @layers.last_where(it => it.tilt_in(slot) is not none)).tilt_in(slot)
+  (try @layers.last_where(it => not it.is_muted and it.tilt_in(slot) is not none)).tilt_in(slot)
 }
 
 fn Looper.begin_draft(edit self) {
@@ -123,13 +188,14 @@ fn Looper.tick(edit self) -> List<Blow> {
 
   @position = if @position + 1 < @length { @position + 1 } else { 0 }
   if @recording is :running(draft) and draft.start == @position {
-    @layers.push(draft.layer)
+    finished = draft.layer
     @recording = :off
+    @add(finished)
   }
 
   @due()
 }
 
 fn Looper.due(self) -> List<Blow> {
-  @layers.flat_map(it => it.blows.filter(blow => blow.at == @position))
+  @layers.flat_map(it => it.blows.filter(blow => blow.at == @position and not it.is_muted))
 }

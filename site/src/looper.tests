@@ -186,3 +186,58 @@ test "a tilt that's held throughout has no gap, whatever the loop's length" {
   looper.pause()
   expect looper.tilt() is none
 }
+
+fn add_layer(edit looper: Looper, number: Int) {
+  _ = looper.record()
+  strike(edit looper, number)
+  _ = looper.record()
+}
+
+fn first_numbers(looper: Looper) -> List<Int> { looper.layers.map(it => it.blows[0].seat + 1) }
+
+test "a muted layer neither strikes nor tilts, and the others go on" {
+  var looper = phrase()
+  _ = looper.record()
+  strike(edit looper, 2)
+  hold_for(edit looper, left, 500)
+  _ = looper.advance(1500)
+  looper.toggle_mute(1)
+  expect tilt_changes(edit looper).is_empty() and numbers(looper.advance(2000)) == [3, 4, 1]
+  looper.toggle_mute(1)
+  looper.toggle_mute(0)
+  expect tilt_changes(edit looper).size == 2 and numbers(looper.advance(2000)) == [2]
+}
+
+test "layers go back in their own order, whichever is removed or put back first" {
+  var looper = phrase()
+  for number in [2, 5, 6] { add_layer(edit looper, number) }
+
+  var removed = List<Removed>()
+  for index in [each(0..4), each(0..3), each(0..2), 0] { removed.push(looper.remove(index)) }
+
+  expect looper.layers.is_empty() and not looper.is_running
+  for index in [each(0..4), each(0..3), each(0..2), 0] {
+    _ = looper.put_back(removed.remove(index))
+  }
+
+  expect first_numbers(looper) == [1, 2, 5, 6] and looper.length == 2000 and looper.is_running
+}
+
+test "a removed layer can't take the place of a fourth that's on its way" {
+  var looper = phrase()
+  for number in [2, 5, 6] { add_layer(edit looper, number) }
+
+  removed = looper.remove(1)
+  _ = looper.record()
+  expect not looper.has_room_for(removed)
+  _ = looper.record()
+  expect looper.has_room_for(removed)
+}
+
+test "removing the only layer keeps one that's being recorded over it" {
+  var looper = phrase()
+  _ = looper.record()
+  strike(edit looper, 2)
+  _ = looper.remove(0)
+  expect first_numbers(looper) == [2] and looper.length == 2000 and looper.recording == :off
+}

@@ -10,6 +10,20 @@ pub fn record() {
   }
 }
 
+pub action remove(index: Size) {
+  overlap if running
+
+  removed = session.remove_layer(index)
+  while await toasts.show_with_button("Layer {index + 1} was removed.", "Undo") {
+    if session.looper.has_room_for(removed) {
+      session.put_layer_back(removed)
+      return
+    }
+
+    say_no_room()
+  }
+}
+
 fn say_no_room() {
   toasts.show("Four layers is the most. Remove one to make room.", kind: :warning)
 }

@@ -178,3 +178,21 @@ test "a loop of tilts spills, and changes neither itself, the tuning nor the tot
   waters = reading.readings(visit.played.tray).map(bowl => bowl.water)
   expect waters == [778, 643, 464, 383, 288, 253]
 }
+
+test "with its tilts muted the tray settles, and with its blows removed it goes on tilting" {
+  var visit = with_tilt()
+  visit.looper.toggle_mute(1)
+  visit.wait(30_000)
+  expect visit.round() == ["F♯4", "A4", "A3"] and visit.lean() == 0.0
+
+  _ = visit.looper.remove(0)
+  visit.looper.toggle_mute(0)
+  visit.heard.clear()
+  for _ in 0..3 {
+    visit.wait(1650)
+    expect visit.lean().is_near(-1.0, 0.02)
+    visit.wait(350)
+  }
+
+  expect visit.heard.is_empty()
+}

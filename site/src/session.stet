@@ -4,7 +4,7 @@ import ./chords { Chord }
 import ./flow
 import ./instrument { Instrument }
 import ./layer { Blow, Tilt }
-import ./looper { Looper }
+import ./looper { Looper, Removed }
 import ./placing
 import ./playback
 import ./reading
@@ -106,6 +106,14 @@ pub fn pause_or_play() {
   } else {
     play_looped(@looper.play())
   }
+}
+
+pub fn toggle_mute(index: Size) { @looper.toggle_mute(index) }
+pub fn remove_layer(index: Size) -> Removed { @looper.remove(index) }
+
+pub fn put_layer_back(removed: Removed) {
+  catch_up()
+  play_looped(@looper.put_back(removed))
 }
 
 // A bowl that's being tuned is tapped lightly now and then, so that the change can be heard.

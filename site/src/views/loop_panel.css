@@ -24,3 +24,9 @@ section {
 .loop-recording .record :global(svg) { color: inherit }
 
 p { margin: 0; font-size: 0.8rem; color: var(--state) }
+
+ol { display: grid; gap: 4px; margin: 0; padding: 0; list-style: none }
+ol:empty { display: none }
+
+li { display: grid; grid-template-columns: 1.5ch 1fr 28px 28px; align-items: center; gap: 2px; margin: 0 }
+li > span { font-size: 0.75rem; color: var(--muted-foreground) }

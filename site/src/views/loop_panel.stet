@@ -1,11 +1,13 @@
 // The loop's buttons, and what it's doing.
 import icons { Icon }
+import ../layer { Layer }
 import ../looping
 import ../session
 
 type State = empty | waiting | recording | playing | paused
 
-live has_loop = not session.looper.layers.is_empty()
+live layers = session.looper.layers
+live has_loop = not @layers.is_empty()
 live seconds = (F64(session.looper.length) / 1000.0).to_fixed(1)
 
 live state: State = match session.looper.recording {
@@ -48,5 +50,33 @@ pub view LoopPanel() {
         :paused => "Paused. The loop lasts {@seconds} seconds."
       }
     </p>
+    <ol aria-label="Layers">
+      for index, layer in @layers key index { <LayerRow index={index} layer={layer}/> }
+    </ol>
   </section>
+}
+
+view LayerRow(index: Size, layer: Layer) {
+  number = index + 1
+
+  <li class.silent={layer.is_muted}>
+    <span>"{number}"</span>
+    <button
+      class="ghost icon small"
+      aria-label="Mute layer {number}"
+      aria-pressed={layer.is_muted}
+      data-tip={if layer.is_muted { "Unmute it" } else { "Mute it" }}
+      on.click={session.toggle_mute(index)}
+    >
+      <Icon name={if layer.is_muted { icons.volume_x } else { icons.volume_2 }}/>
+    </button>
+    <button
+      class="ghost icon small"
+      aria-label="Remove layer {number}"
+      data-tip="Remove it"
+      on.click={looping.remove(index)}
+    >
+      <Icon name={icons.x}/>
+    </button>
+  </li>
 }

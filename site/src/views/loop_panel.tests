@@ -156,3 +156,42 @@ test "a tilt that's held by a drag or an arrow is looped, and the pause lets go 
   wait(12s)
   expect not is_far_wall_wet(tab)
 }
+
+test "a muted layer falls silent, by the keyboard too" {
+  set_time_limit(2m)
+  tab = open_page()
+  record_layer(tab, "5")
+  record_layer(tab, "6")
+  tab.press_in("Mute layer 1", "enter")
+  wait(10s)
+  expect ringing(tab) == ["E5"] and tab.attribute("Mute layer 1", "aria-pressed") == "true"
+  tab.press("space")
+  wait(1s)
+  expect ringing(tab) == ["D5", "E5"]
+}
+
+test "removing the last layer leaves no loop, and can be undone for ten seconds" {
+  set_time_limit(2m)
+  tab = open_page()
+  record_phrase(tab)
+  tab.press_in("Remove layer 1", "enter")
+  wait(9s)
+  expect loop_status(tab) == empty
+  tab.press_in("Undo", "enter")
+  expect loop_status(tab) == "Playing a loop of 2.0 seconds."
+  tab.press_in("Remove layer 1", "enter")
+  wait(11s)
+  expect not tab.is_visible("Undo")
+}
+
+test "a removal stays on offer while there are four layers" {
+  set_time_limit(2m)
+  tab = open_page()
+  for key in ["1", "2", "3", "4"] { record_layer(tab, key) }
+
+  tab.click("Remove layer 2")
+  record_layer(tab, "5")
+  tab.click("Undo")
+  expect tab.is_visible("Four layers is the most. Remove one to make room.")
+  expect tab.is_visible("Undo") and tab.count(css("#loop li")) == 4
+}
