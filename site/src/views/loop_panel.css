@@ -28,5 +28,9 @@ p { margin: 0; font-size: 0.8rem; color: var(--state) }
 ol { display: grid; gap: 4px; margin: 0; padding: 0; list-style: none }
 ol:empty { display: none }
 
-li { display: grid; grid-template-columns: 1.5ch 1fr 28px 28px; align-items: center; gap: 2px; margin: 0 }
+li { display: grid; grid-template-columns: 1.5ch minmax(0, 1fr) 28px 28px; align-items: center; gap: 2px; margin: 0 }
 li > span { font-size: 0.75rem; color: var(--muted-foreground) }
+
+.draft :global(.strip) { background: rgb(255 107 107 / 0.16) }
+.silent :global(.strip) { opacity: 0.35 }
+.loop-paused :global(.strip) { filter: saturate(0.5) brightness(0.8) }

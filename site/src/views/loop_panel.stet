@@ -3,12 +3,15 @@ import icons { Icon }
 import ../layer { Layer }
 import ../looping
 import ../session
+import ./strip { Strip }
 
 type State = empty | waiting | recording | playing | paused
 
 live layers = session.looper.layers
 live has_loop = not @layers.is_empty()
-live seconds = (F64(session.looper.length) / 1000.0).to_fixed(1)
+live length = session.looper.length
+live draft: Layer? = if session.looper.recording is :running(running) { running.layer } else { none }
+live seconds = (F64(@length) / 1000.0).to_fixed(1)
 
 live state: State = match session.looper.recording {
   :waiting => :waiting
@@ -52,6 +55,12 @@ pub view LoopPanel() {
     </p>
     <ol aria-label="Layers">
       for index, layer in @layers key index { <LayerRow index={index} layer={layer}/> }
+      if @draft is some(draft) {
+        <li class="draft">
+          <span>"{@layers.size + 1}"</span>
+          <Strip name="New layer" shown={draft} length={@length}/>
+        </li>
+      }
     </ol>
   </section>
 }
@@ -61,6 +70,7 @@ view LayerRow(index: Size, layer: Layer) {
 
   <li class.silent={layer.is_muted}>
     <span>"{number}"</span>
+    <Strip name="Layer {number}" shown={layer} length={@length}/>
     <button
       class="ghost icon small"
       aria-label="Mute layer {number}"
