@@ -13,8 +13,8 @@ main {
   display: grid;
   grid-template:
     "header   header header" auto
-    "controls stage  loop" auto
     "controls stage  score" 1fr
+    "controls stage  loop" auto
     "cards    cards  cards" auto
     "ledger   ledger ledger" auto
     / 190px minmax(0, 1fr) clamp(240px, 26vw, 460px);
@@ -34,8 +34,8 @@ h1 { margin: 0 auto 0 0; font-size: 1.5rem; font-weight: 500; color: #f3e3c0 }
     --stage-height: min(60vw, 80dvh);
     grid-template:
       "header   header" auto
-      "stage    loop" auto
       "stage    score" 1fr
+      "stage    loop" auto
       "controls controls" auto
       "cards    cards" auto
       "ledger   ledger" auto

@@ -1,6 +1,7 @@
 import test_tabs { BrowserTab, css, wait }
 import ./page_helpers {
   canvas, color_at, is_far_wall_wet, is_middle_ringing, is_water, open_page, pixel, point_at,
+  record_layer,
 }
 
 with test_tabs
@@ -135,4 +136,17 @@ test "on a phone, either way up, Record and the whole tray are in view together"
   for box in [tab.bounding_box("Record"), tab.bounding_box(canvas())] {
     expect box.y >= 0.0 and box.y + box.height <= F64(height) and box.x + box.width <= F64(width)
   }
+}
+
+test "adding layers moves neither Record nor the tray, and a notice doesn't cover Record" {
+  set_time_limit(2m)
+  tab = open_page()
+  (width, height) = each((390, 700), (844, 390), (1280, 720))
+  tab.resize(width, height)
+  before = [tab.bounding_box("Record"), tab.bounding_box(canvas())]
+  for key in ["1", "2", "3", "4", "5"] { record_layer(tab, key) }
+
+  expect [tab.bounding_box("Record"), tab.bounding_box(canvas())] == before
+  expect not tab.bounding_boxes(css(".toast")).any(box => box.overlaps(before[0]))
+  expect not tab.overflows_horizontally(css("html"))
 }

@@ -15,7 +15,7 @@ section {
 .loop-playing { --state: #8fe3b0 }
 
 .buttons { display: grid; grid-template-columns: 1fr 1fr; gap: 8px }
-.buttons button { min-width: 0; padding-inline: 4px }
+.buttons button { min-width: 0; gap: 4px; padding-inline: 2px; font-size: 0.8rem }
 
 .record :global(svg) { color: #ff6b6b; fill: currentColor }
 .record[aria-pressed="true"] { background: #3a2f18; color: var(--state) }
@@ -34,3 +34,9 @@ li > span { font-size: 0.75rem; color: var(--muted-foreground) }
 .draft :global(.strip) { background: rgb(255 107 107 / 0.16) }
 .silent :global(.strip) { opacity: 0.35 }
 .loop-paused :global(.strip) { filter: saturate(0.5) brightness(0.8) }
+
+/* Beside the tray, the panel grows upward, so its buttons go last and stay where they are. */
+@media (min-width: 640px) {
+  .buttons { order: 1 }
+  ol { order: -1 }
+}

@@ -29,9 +29,10 @@ canvas { position: absolute; inset: 0; width: 100%; height: 100% }
 .score {
   grid-area: score;
   display: grid;
-  grid-template-rows: 1fr auto;
+  grid-template-rows: minmax(70px, 1fr) auto;
   margin: 0;
   overflow: hidden;
+  contain: size; /* It gives way to the loop's layers, so that the tray stays put. */
   border-radius: 10px;
   background: var(--panel);
 }
