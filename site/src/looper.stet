@@ -4,6 +4,15 @@ import ./tray { Seat }
 
 pub const max_layers = 4
 
+// All that's kept of a loop. Its oldest layer is first.
+pub type Loop { pub readonly length: Length, pub readonly layers: List<Layer> }
+
+pub fn Loop.of(length: Length, take layers: List<Layer>) -> Loop? {
+  if not (1 <= layers.size <= max_layers and layers.all(it => it.fits(length))) { return none }
+
+  Loop { length, layers }
+}
+
 // A layer that's being recorded, from `start` until that comes round again.
 pub data Draft { start: Position, layer: Layer = Layer {} }
 
