@@ -5,6 +5,7 @@ import widgets/tooltips
 import ./commands
 import ./cupboard
 import ./hands
+import ./looper { Looper }
 import ./session
 import ./sound/speaker
 import ./tray { Tray }
@@ -26,8 +27,10 @@ claim never uses speaker.play except [session.tell_speaker]
 claim never uses Tray.mop except [Ledger]
 claim never uses Tray.retune except [Ledger, commands.press]
 
-// A tray is only replaced by the function that puts the old one away.
+// A tray or a loop is only replaced by the functions that put the old one away.
 claim never uses session.lay_out except [cupboard.swap_tray]
+claim never uses Looper.load except [cupboard.swap_tray]
+claim never uses Looper.put_back except [cupboard.put_layer_back]
 
 task keep_time {
   loop {

@@ -2,32 +2,34 @@
 import storage
 import widgets/toasts
 import ./arrangement
-import ./chords { Chord }
+import ./chords
+import ./looper { Removed }
+import ./looping
 import ./performer
 import ./pitch
-import ./session
+import ./session { TrayLoop }
+import ./setup { Setup }
 import ./shelf { Shelf }
 import ./sizes { BowlSize }
 import ./tray { Seat, Tray }
 import ./vector { Vector }
 
-const written_chords = Chord.all.map(chord => (chord, arrangement.write(chord.tray())))
+live written_tray = arrangement.write(session.instrument.tray)
+live written_loop = setup.loop_suffix(session.looped)
+pub live written = @written_tray + @written_loop
 
-pub live written = arrangement.write(session.instrument.tray)
-
-// This is none once the player has changed anything.
-pub live chord = chord_written_as(@written)
+// This is none once the player has changed any bowl.
+pub live chord = setup.chord_written_as(@written_tray)
 
 live stored = storage.slot("shelf", Shelf())
 pub live shelved = @stored.value.trays
 
-fn chord_written_as(text: Str) -> Chord? {
-  written_chords.first_where(((_, chord_text)) => chord_text == text)?.0
-}
+// Shelves a tray that this one has replaced. Returns false if it has nothing that would be lost.
+pub fn put_away(text: Text) -> Bool {
+  if not setup.needs_keeping(text, @written) { return false }
 
-// A chord needs no keeping, since it can always be chosen again.
-pub fn put_away(text: Text) {
-  if chord_written_as(text) is none { @stored.change(shelf => shelf.add(text)) }
+  @stored.change(shelf => shelf.add(text))
+  true
 }
 
 // If the browser had no room for the shelf, this tries again.
@@ -39,32 +41,49 @@ pub fn save_shelf() -> Bool {
   not @stored.has_failed
 }
 
-pub fn choose(take chosen: Tray) {
-  replace_tray(chosen)
+pub fn choose(take chosen: Tray, tray_loop: TrayLoop) {
+  replace_tray(chosen, tray_loop)
   performer.strike_all(:page)
 }
 
-pub fn replace_tray(take laid: Tray) {
-  if @chord is none and arrangement.write(laid) != @written {
-    offer_tray_back(session.instrument.tray)
-  }
-
-  swap_tray(laid)
+pub fn replace_tray(take laid: Tray, tray_loop: TrayLoop) {
+  if swap_tray(laid, tray_loop) is some(own) { offer_back(own) }
 }
 
-pub fn swap_tray(take laid: Tray) {
-  if arrangement.write(laid) != @written { put_away(@written) }
-  session.lay_out(laid)
+// Returns what was put away, if anything was.
+pub fn swap_tray(take laid: Tray, tray_loop: TrayLoop) -> Setup? {
+  (own, text) = finish_setup()
+  session.lay_out(laid, tray_loop)
 
-  // A bowl can only be put back on the tray that it came from.
+  // A bowl can only be put back on the tray that it came from, and a layer in its own loop.
   take_away.stop()
+  if tray_loop is :own(_) { looping.remove.stop() }
+
+  if put_away(text) { own } else { none }
 }
 
-action offer_tray_back(own: Tray) {
+// A layer whose loop has gone brings that back, and so replaces any that was begun since.
+pub fn put_layer_back(removed: Removed) {
+  if session.looper.has_loop_of(removed) { return session.put_layer_back(removed) }
+
+  (own, text) = finish_setup()
+  session.put_layer_back(removed)
+  if put_away(text) { offer_back(own) }
+}
+
+// What's about to be replaced, and its text, with all that was being recorded.
+fn finish_setup() -> (Setup, Text) {
+  session.close_recording()
+  (Setup { tray: session.instrument.tray, looped: session.looped }, @written)
+}
+
+action offer_back(own: Setup) {
   restart if running
 
-  if await toasts.show_with_button("Your own tuning was put away, under the chords.", "Undo") {
-    swap_tray(own)
+  is_chord = setup.chord_written_as(arrangement.write(own.tray)) is not none
+  what = if is_chord { "loop" } else { "own tuning" }
+  if await toasts.show_with_button("Your {what} was put away, under the chords.", "Undo") {
+    _ = swap_tray(own.tray, :own(own.looped))
   }
 }
 

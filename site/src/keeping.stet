@@ -1,10 +1,10 @@
-// Keeps the player's tray for their next visit, and passes trays on by links.
+// Keeps the player's tray and loop for their next visit, and passes trays on by links.
 import browser
 import router
 import storage
 import widgets/toasts
-import ./arrangement
 import ./cupboard
+import ./setup
 
 live saved = storage.slot<Text?>("tray", none)
 
@@ -14,8 +14,8 @@ var has_opened = false
 var last_saved: Text? = none
 
 task open_tray {
-  if @saved.value is some(text) and arrangement.read_back(text) is some(own) {
-    cupboard.swap_tray(own)
+  if @saved.value is some(text) and setup.read_back(text) is some(own) {
+    _ = cupboard.swap_tray(own.tray, :own(own.looped))
     @last_saved = text
   }
 
@@ -26,8 +26,8 @@ task open_tray {
 // The address is cleared, so that a reload shows what the player has done since.
 fn open_link(text: Str) {
   router.replace("?")
-  if arrangement.read_back(text) is some(shared) {
-    cupboard.replace_tray(shared)
+  if setup.read_back(text) is some(shared) {
+    cupboard.replace_tray(shared.tray, :own(shared.looped))
   } else {
     toasts.show("That link’s tray couldn’t be read.", kind: :warning)
   }
@@ -39,9 +39,7 @@ task save_tray {
 
   // A tab that was asleep may not have heard of another's save.
   @saved.read_again()
-  if @saved.value is some(text) and text != @last_saved and text != cupboard.written {
-    cupboard.put_away(text)
-  }
+  if @saved.value is some(text) and text != @last_saved { _ = cupboard.put_away(text) }
 
   // Until the shelf is saved, what's here may be the only copy of a tray that was put away.
   if not cupboard.save_shelf() { return }

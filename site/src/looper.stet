@@ -40,6 +40,18 @@ pub type Looper {
 
 pub fn Looper.new() -> Looper { Looper {} }
 
+pub fn Looper.kept(self) -> Loop? {
+  if @layers.is_empty() { none } else { Loop { length: @length, layers: @layers } }
+}
+
+// Replaces the loop with one that's paused, or with none.
+pub fn Looper.load(edit self, loaded: Loop?) {
+  @clear()
+  looped = loaded else return
+  @length = looped.length
+  for added in looped.layers { @add(added) }
+}
+
 pub fn Looper.has_room(self) -> Bool { @layers.size < max_layers }
 
 // Presses Record. Like every method here that returns blows, it gives those to be struck now.

@@ -1,5 +1,6 @@
 // What the page says about the loop as it's recorded and changed.
 import widgets/toasts
+import ./cupboard
 import ./session
 
 pub fn record() {
@@ -16,7 +17,7 @@ pub action remove(index: Size) {
   removed = session.remove_layer(index)
   while await toasts.show_with_button("Layer {index + 1} was removed.", "Undo") {
     if session.looper.has_room_for(removed) {
-      session.put_layer_back(removed)
+      cupboard.put_layer_back(removed)
       return
     }
 

@@ -4,7 +4,7 @@ import ./chords { Chord }
 import ./flow
 import ./instrument { Instrument }
 import ./layer { Blow, Tilt }
-import ./looper { Looper, Removed }
+import ./looper { Loop, Looper, Removed }
 import ./placing
 import ./playback
 import ./reading
@@ -30,6 +30,7 @@ var watch = Stopwatch()
 var last_frame: F64? = none
 
 pub live readings = reading.readings(@instrument.tray)
+pub live looped = @looper.kept()
 
 // Times are the browser's, in milliseconds.
 fn seconds_since_frame(now: F64) -> F64 {
@@ -108,6 +109,11 @@ pub fn pause_or_play() {
   }
 }
 
+pub fn close_recording() {
+  catch_up()
+  play_looped(@looper.close())
+}
+
 pub fn toggle_mute(index: Size) { @looper.toggle_mute(index) }
 pub fn remove_layer(index: Size) -> Removed { @looper.remove(index) }
 
@@ -147,8 +153,14 @@ pub fn push(seat: Seat, direction: Vector, step: Int) {
   @instrument.tray.slide(seat, spot)
 }
 
+// A chord is played by the loop that's there. Any other tray brings its own, or none.
+pub type TrayLoop = goes_on | own(Loop?)
+
 // Notes that are still ringing carry on, and glide to the new bowls' pitches.
-pub fn lay_out(take laid: Tray) { @instrument.tray = laid }
+pub fn lay_out(take laid: Tray, tray_loop: TrayLoop) {
+  @instrument.tray = laid
+  if tray_loop is :own(loaded) { @looper.load(loaded) }
+}
 
 // Returns false if there's no room.
 pub fn add_bowl(size: BowlSize, wish: Vector, water: Int, own_seat: Seat?) -> Bool {

@@ -1,5 +1,5 @@
-// The trays that have been put away to make room for another, oldest first, as `arrangement`
-// writes them.
+// The trays that have been put away to make room for another, oldest first, as `setup`
+// has them.
 import json { Json }
 
 pub type Shelf { pub readonly trays: List<Text> = [] }

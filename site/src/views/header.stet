@@ -1,13 +1,14 @@
 // The title, and what applies to the whole tray.
 import icons { Icon }
 import widgets/menus
-import ../arrangement
 import ../chords { Chord }
 import ../commands
 import ../cupboard
 import ../keeping
 import ../notes
 import ../reading
+import ../session { TrayLoop }
+import ../setup
 import ../tray { Tray }
 
 pub view Header() {
@@ -16,7 +17,7 @@ pub view Header() {
     <menus.Select id="chord" aria-label="Chord">
       view label() { {cupboard.chord?.label else "Your own tuning"} }
       for chord in Chord.all {
-        <menus.Option selected={cupboard.chord == chord} on.click={choose(chord.tray(), value)}>
+        <menus.Option selected={cupboard.chord == chord and not cupboard.shelved.has(cupboard.written)} on.click={choose(chord.tray(), :goes_on, value)}>
           {chord.label}
         </menus.Option>
       }
@@ -44,16 +45,17 @@ pub view Header() {
 
 view ShelvedTrays() {
   for i, text in cupboard.shelved.reversed() key text {
-    shelved = arrangement.read_back(text) else continue
-    names = reading.readings(shelved).map(bowl => notes.name(bowl.note))
-    <menus.Option selected={text == cupboard.written} on.click={choose(shelved, value)}>
-      "Tuning {cupboard.shelved.size - i}: {names.join(" ")}"
+    shelved = setup.read_back(text) else continue
+    names = reading.readings(shelved.tray).map(bowl => notes.name(bowl.note))
+    <menus.Option selected={text == cupboard.written} on.click={choose(shelved.tray, :own(shelved.looped), value)}>
+      "Tuning {cupboard.shelved.size - i}: {if names.is_empty() { "no bowls" } else { names.join(" ") }}"
+      if shelved.looped is not none { ", with a loop" }
     </menus.Option>
   }
 }
 
 // The menu's button would keep the arrow keys, which only someone who chose by keys would want.
-fn choose(chosen: Tray, how: menus.PickedWith) {
-  cupboard.choose(chosen)
+fn choose(chosen: Tray, tray_loop: TrayLoop, how: menus.PickedWith) {
+  cupboard.choose(chosen, tray_loop)
   if how == :pointer { Window.focus("tray") }
 }

@@ -1,0 +1,159 @@
+import test_tabs { BrowserTab, css, role, wait }
+import ./page_helpers {
+  choose_chord, loop_status, note_names, open_page, record_layer, record_phrase, ringing, waters,
+}
+
+with test_tabs
+
+const playing = "Playing a loop of 2.0 seconds."
+const paused = "Paused. The loop lasts 2.0 seconds."
+const no_loop = "Record a phrase, and it goes round."
+
+// Bowls 1, 3 and 4 at 0, 500 and 1000 milliseconds, in a round of 2000.
+const phrase = "p0000H0842H0G83H._2000"
+
+fn shelf(tab: BrowserTab) -> List<Text> {
+  tab.click(css("#chord"))
+  labels = tab.texts(role(:option))[7..].list()
+  tab.press("escape")
+  labels
+}
+
+// The part of the page's link that follows the site's address.
+fn link(tab: BrowserTab) -> Text {
+  tab.click("Copy a link to this tray")
+  "/?{(tab.copied() else "").cut('?').1 else ""}"
+}
+
+fn linked_loop(tab: BrowserTab) -> Text? { link(tab).cut('~').1 }
+
+test "a chord keeps the loop going, and a reload brings both back, paused" {
+  set_time_limit(2m)
+  tab = open_page()
+  record_phrase(tab)
+  wait(750ms)
+  now = tab.attribute(css(".now"), "d")
+  choose_chord(tab, "A minor")
+  expect tab.attribute(css(".now"), "d") == now and loop_status(tab) == playing
+  wait(14s)
+  expect ringing(tab) == ["A3", "E4", "A4"]
+  expect tab.texts(css("#chord")) == ["A minor"] and shelf(tab).is_empty()
+
+  tab.reload()
+  wait(1s)
+  expect tab.texts(css("#chord")) == ["A minor"] and loop_status(tab) == paused
+  expect ringing(tab).is_empty() and linked_loop(tab) == phrase
+  tab.press("k")
+  expect ringing(tab) == ["A3"]
+}
+
+test "a link shelves a chord that has a loop, and that comes back, and can be passed on" {
+  set_time_limit(2m)
+  tab = open_page()
+  record_phrase(tab)
+  choose_chord(tab, "A minor")
+  tab.visit("/?tray=0.15.0.0.221")
+  wait(500ms)
+  expect note_names(tab) == ["B4"] and loop_status(tab) == no_loop
+  expect tab.is_visible("Your loop was put away, under the chords.")
+  expect shelf(tab) == ["Tuning 1: A3 C4 E4 A4 B4 E5, with a loop"]
+
+  choose_chord(tab, "Tuning 1: A3 C4 E4 A4 B4 E5, with a loop")
+  friend = open_page(address: link(tab), browser: "friend")
+  for it in [tab, friend] {
+    expect note_names(it) == ["A3", "C4", "E4", "A4", "B4", "E5"]
+    expect loop_status(it) == paused and linked_loop(it) == phrase
+  }
+}
+
+test "mutes and tilts are kept, and playing doesn't change the link" {
+  set_time_limit(2m)
+  tab = open_page()
+  tab.press("l")
+  for key in ["left", "right"] {
+    tab.key_down(key)
+    wait(500ms)
+    tab.key_up(key)
+  }
+
+  tab.press("l")
+  record_layer(tab, "a")
+  tab.click("Mute layer 2")
+  closed = link(tab)
+  expect closed.ends_with("~p.{"0S".repeat(10)}{"uS".repeat(10)}_m0000E._1000")
+  wait(20s)
+  expect waters(tab)[1] < 643 and link(tab) == closed
+  tab.reload()
+  expect link(tab) == closed and tab.attribute("Mute layer 2", "aria-pressed") == "true"
+}
+
+test "choosing a chord closes a recording, which then plays on the new bowls" {
+  tab = open_page()
+  tab.press("l")
+  tab.press("1")
+  wait(2s)
+  choose_chord(tab, "A minor")
+  wait(1s)
+  expect loop_status(tab) == playing and linked_loop(tab) == "p0000H._2000"
+}
+
+test "Undo brings its own loop or none, and shelves one that's still being recorded" {
+  set_time_limit(2m)
+  tab = open_page(address: "/?tray=0.15.0.0.221{each("", "~{phrase}")}")
+  before = link(tab)
+  choose_chord(tab, "Empty tray")
+  tab.press("l")
+  tab.key_down("left")
+  tab.click("Undo")
+  expect link(tab) == before and loop_status(tab) != playing
+  expect shelf(tab)[0] == "Tuning 2: no bowls, with a loop"
+}
+
+test "a loop that another tab replaces goes on the shelf, even with a plain chord" {
+  set_time_limit(2m)
+  (first, second) = (open_page(), open_page())
+  record_phrase(first)
+  first.close()
+  if each(true, false) { record_layer(second, "2") } else { choose_chord(second, "A minor") }
+
+  later = open_page()
+  choose_chord(later, "Tuning 1: A3 D4 F♯4 A4 D5 E5, with a loop")
+  expect linked_loop(later) == phrase
+}
+
+test "undoing the removal of a whole loop shelves one that was begun since" {
+  set_time_limit(2m)
+  tab = open_page()
+  record_phrase(tab)
+  tab.click("Remove layer 1")
+  tab.press("l")
+  tab.press("2")
+  tab.click("Undo")
+  expect loop_status(tab) == playing and linked_loop(tab) == phrase
+  choose_chord(tab, "Tuning 1: A3 D4 F♯4 A4 D5 E5, with a loop")
+  expect linked_loop(tab) == "p0001H._1000"
+}
+
+test "a removed layer is on offer after a chord, but not in another tray's loop" {
+  set_time_limit(2m)
+  tab = open_page(address: "/?tray=0.15.0.0.221~{phrase}")
+  choose_chord(tab, "A minor")
+  tab.click("Remove layer 1")
+  choose_chord(tab, "D major")
+  expect tab.is_visible("Layer 1 was removed.")
+  choose_chord(tab, "Tuning 1: B4, with a loop")
+  expect not tab.is_visible("Layer 1 was removed.")
+}
+
+test "the fullest loop, on seven bowls, fits a link and comes back from it" {
+  set_time_limit(2m)
+  bowls = [
+    "0.11.-150.-150.348", "1.11.-200.-10.348", "2.11.-150.150.348", "3.11.-10.-200.348",
+    "4.11.150.-150.348", "5.11.150.150.348", "6.19.-10.-10.1796",
+  ]
+  layers = "p{"7nr6H".repeat(100)}.{"0u".repeat(600)}_".repeat(4)
+  fullest = "/?tray={bowls.join("_")}~{layers}30000"
+  tab = open_page(address: fullest)
+  tab.reload()
+  expect link(tab) == fullest and (tab.copied() else "").size <= 8000
+}
