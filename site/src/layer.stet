@@ -68,7 +68,9 @@ pub fn Layer.is_full(self) -> Bool { @blows.size >= max_blows }
 
 // Whether it keeps to a layer's limits, in a loop of this length.
 pub fn Layer.fits(self, length: Length) -> Bool {
-  @blows.size <= max_blows and @blows.all(blow => blow.at < length) and @tilts.size <= slots_in(length)
+  @blows.size <= max_blows
+    and @blows.all(blow => blow.at < length)
+    and @tilts.size <= slots_in(length)
 }
 
 expect Blow { at: 0, seat: 0, force: force_of(0.85) }.strength() == 0.85

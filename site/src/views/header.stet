@@ -17,7 +17,10 @@ pub view Header() {
     <menus.Select id="chord" aria-label="Chord">
       view label() { {cupboard.chord?.label else "Your own tuning"} }
       for chord in Chord.all {
-        <menus.Option selected={cupboard.chord == chord and not cupboard.shelved.has(cupboard.written)} on.click={choose(chord.tray(), :goes_on, value)}>
+        <menus.Option
+          selected={cupboard.chord == chord and not cupboard.shelved.has(cupboard.written)}
+          on.click={choose(chord.tray(), :goes_on, value)}
+        >
           {chord.label}
         </menus.Option>
       }
@@ -47,7 +50,10 @@ view ShelvedTrays() {
   for i, text in cupboard.shelved.reversed() key text {
     shelved = setup.read_back(text) else continue
     names = reading.readings(shelved.tray).map(bowl => notes.name(bowl.note))
-    <menus.Option selected={text == cupboard.written} on.click={choose(shelved.tray, :own(shelved.looped), value)}>
+    <menus.Option
+      selected={text == cupboard.written}
+      on.click={choose(shelved.tray, :own(shelved.looped), value)}
+    >
       "Tuning {cupboard.shelved.size - i}: {if names.is_empty() { "no bowls" } else { names.join(" ") }}"
       if shelved.looped is not none { ", with a loop" }
     </menus.Option>

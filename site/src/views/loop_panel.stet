@@ -10,7 +10,13 @@ type State = empty | waiting | recording | playing | paused
 live layers = session.looper.layers
 live has_loop = not @layers.is_empty()
 live length = session.looper.length
-live draft: Layer? = if session.looper.recording is :running(running) { running.layer } else { none }
+
+live draft: Layer? = if session.looper.recording is :running(running) {
+  running.layer
+} else {
+  none
+}
+
 live seconds = (F64(@length) / 1000.0).to_fixed(1)
 
 live state: State = match session.looper.recording {
