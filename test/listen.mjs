@@ -98,10 +98,10 @@ const noteIs = (...wanted) => tones => {
   return note.length === wanted.length && note.every((hertz, i) => Math.abs(hertz - wanted[i]) < 1.5)
 }
 
-async function expectToHear(what, isRight) {
+async function expectToHear(what, isRight, play = tapMiddleBowl) {
   const heard = []
   for (let tries = 0; tries < 20; tries++) {
-    await tapMiddleBowl()
+    await play()
     await sleep(1000)
     heard.push(await inPage("tonesHeard()"))
     if (heard.length > 1 && heard.slice(-2).every(isRight)) {
@@ -132,6 +132,7 @@ async function open(address) {
 }
 
 const leftArrow = type => send("Input.dispatchKeyEvent", { type, key: "ArrowLeft", code: "ArrowLeft" })
+const pressK = () => send("Input.dispatchKeyEvent", { type: "keyDown", key: "k", code: "KeyK" })
 
 try {
   const { targetId } = await send("Target.createTarget", { url: "about:blank" })
@@ -157,6 +158,13 @@ try {
   await leftArrow("keyDown")
   await expectToSagBelow("B5 as the tray tilts under it", 975)
   await expectToHear("B5 split in two", noteIs(944.5, 954.1))
+
+  // This is the busiest frame that a loop can have. Only the first of its 400 blows has any force,
+  // so the bowl is silent if the speaker drops any of the older ones.
+  const layers = `p0000H${"00000".repeat(99)}._` + `p${"00000".repeat(100)}._`.repeat(3)
+  await open(`/?tray=0.11.0.0.87~${layers}1000`)
+  await pressK()
+  await expectToHear("B5 from a full loop, with no hand on it", noteIs(987.8), () => {})
 } finally {
   browser.kill()
   await closed

@@ -5,11 +5,13 @@ import sound
 import ./synth { Cue, Synth }
 import ./voice { Tuning }
 
-// Cues wait here while the audio thread starts, and only the newest are worth playing late.
+// Cues wait here while the sound starts, and only the newest are worth playing late. Once it runs,
+// none is dropped, since one frame of a loop can have hundreds.
 const most_waiting_cues = 24
 
 // A browser allows sound only after a click or a key press, so this is made at the first one.
 var context: AudioContext? = none
+var is_connected = false
 pub var is_unavailable = false
 
 var tunings: List<Tuning>? = none
@@ -34,10 +36,11 @@ action resume(audio: AudioContext) {
 }
 
 pub fn play(take newest: List<Tuning>, new_cues: [Cue]) {
-  if @context is none { return }
-
+  audio = @context else return
   @tunings = newest
   @cues.extend(new_cues)
+  if @is_connected and audio.state == :running { return }
+
   if @cues.size > most_waiting_cues { @cues.remove_range(0, @cues.size - most_waiting_cues) }
 }
 
@@ -52,6 +55,7 @@ task feed_synth {
   }
 
   connect(audio, node)
+  @is_connected = true
   loop {
     await until @tunings is not none
     sent_tunings = @tunings.take() else continue
