@@ -88,3 +88,11 @@ test "a bowl takes the arrows from a slider, and gives them to the tray when it'
   wait(4s)
   expect is_far_wall_wet(tab) and tab.stored(:local, "tray") == `"0.19.5.0.778"`
 }
+
+test "the help explains the loop, and lists its keys" {
+  tab = open_page()
+  tab.press("?")
+  for words in ["Loop what you play", "Record a loop or a layer", "Pause or play the loop"] {
+    expect tab.has_text(role(:dialog), words)
+  }
+}

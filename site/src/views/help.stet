@@ -12,6 +12,13 @@ pub view Help(on.close) {
     <p>
       "Every bowl sloshes at its own rate. Rock in time with one and it spills, going sharp while any neighbor that catches the water goes flat. Retune puts each bowl back as you left it. A cent, ¢, is a hundredth of a semitone."
     </p>
+    <h3>"Loop what you play"</h3>
+    <p>
+      "Record waits for your first blow or tilt. Press it again, and what you played goes round, for 1 to 30 seconds a time. The loop strikes the real bowls and tilts the real tray, so it follows as you pour, and it can spill. A tilt that you hold overrides it."
+    </p>
+    <p>
+      "Press Record once more to add a layer, which closes after one round. There can be four, of 100 blows each. A layer’s strip has a dot for each blow and a blue band for each tilt, and buttons to mute or remove it. The loop is saved and linked with your tray, and plays on when you choose a chord."
+    </p>
     <h3>"Things to try"</h3>
     <ul>
       <li>"Press a bowl and drag at once, to strike it and bend its note in one move."</li>
@@ -24,6 +31,7 @@ pub view Help(on.close) {
         <kbd>"1"</kbd>" to "<kbd>"7"</kbd>" strike the bowls, and the arrow keys tilt the tray."
         " With Move in your hand, press a bowl’s number, and the arrows move that bowl."
         " Hold "<kbd>"Shift"</kbd>" to do either by just a little."
+        " "<kbd>"Tab"</kbd>" reaches each layer’s buttons, and "<kbd>"F8"</kbd>" reaches Undo."
       </p>
       <shortcuts.Sheet class="keys" commands={commands.general}/>
     </div>

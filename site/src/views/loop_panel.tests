@@ -177,7 +177,8 @@ test "removing the last layer leaves no loop, and can be undone for ten seconds"
   tab.press_in("Remove layer 1", "enter")
   wait(9s)
   expect loop_status(tab) == empty
-  tab.press_in("Undo", "enter")
+  tab.press("f8")
+  tab.press("enter")
   expect loop_status(tab) == "Playing a loop of 2.0 seconds."
   tab.press_in("Remove layer 1", "enter")
   wait(11s)
