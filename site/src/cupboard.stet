@@ -80,9 +80,15 @@ fn finish_setup() -> (Setup, Text) {
 action offer_back(own: Setup) {
   restart if running
 
-  is_chord = setup.chord_written_as(arrangement.write(own.tray)) is not none
-  what = if is_chord { "loop" } else { "own tuning" }
-  if await toasts.show_with_button("Your {what} was put away, under the chords.", "Undo") {
+  what = if own.looped is none {
+    "own tuning was"
+  } else if setup.chord_written_as(arrangement.write(own.tray)) is none {
+    "tuning and its loop were"
+  } else {
+    "loop was"
+  }
+
+  if await toasts.show_with_button("Your {what} put away, under the chords.", "Undo") {
     _ = swap_tray(own.tray, :own(own.looped))
   }
 }

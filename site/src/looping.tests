@@ -138,6 +138,7 @@ test "a removed layer is on offer after a chord, but not in another tray's loop"
   set_time_limit(2m)
   tab = open_page(address: "/?tray=0.15.0.0.221~{phrase}")
   choose_chord(tab, "A minor")
+  expect tab.is_visible("Your tuning and its loop were put away, under the chords.")
   tab.click("Remove layer 1")
   choose_chord(tab, "D major")
   expect tab.is_visible("Layer 1 was removed.")
