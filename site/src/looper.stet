@@ -1,5 +1,6 @@
 // Records the player, and goes round what they played.
 import ./layer { Blow, Force, Layer, Length, Position, Tilt, longest, shortest }
+import ./ranks { Rank, Ranks }
 import ./tray { Seat }
 
 pub const max_layers = 4
@@ -19,7 +20,7 @@ pub data Draft { start: Position, layer: Layer = Layer {} }
 pub type Recording = off | waiting | running(Draft)
 
 // A layer that has been removed, with all that it takes to put it back.
-pub type Removed { layer: Layer, serial: Int, loop_serial: Int, length: Length, was_running: Bool }
+pub type Removed { layer: Layer, rank: Rank, length: Length, was_running: Bool }
 
 // The first layer is recorded over an empty round of the longest length, which closing it cuts
 // short.
@@ -30,12 +31,7 @@ pub type Looper {
   pub readonly is_running: Bool = false,
   pub readonly recording: Recording = :off,
   held: Tilt? = none,  // What the player is holding now.
-
-  // Each layer and each loop has a serial, and a newer one's is higher. They show where a layer
-  // that was removed belongs, whatever has come and gone since.
-  serials: List<Int> = [],
-  loop_serial: Int = 0,
-  last_serial: Int = 0,
+  ranks: Ranks = Ranks(),
 }
 
 pub fn Looper.new() -> Looper { Looper {} }
@@ -46,10 +42,11 @@ pub fn Looper.kept(self) -> Loop? {
 
 // Replaces the loop with one that's paused, or with none.
 pub fn Looper.load(edit self, loaded: Loop?) {
-  @clear()
+  self = Looper { held: @held, ranks: @ranks.for_new_loop() }
   looped = loaded else return
   @length = looped.length
-  for added in looped.layers { @add(added) }
+  @layers = looped.layers
+  for _ in looped.layers { @ranks.add() }
 }
 
 pub fn Looper.has_room(self) -> Bool { @layers.size < max_layers }
@@ -68,8 +65,9 @@ pub fn Looper.record(edit self) -> List<Blow> {
 // Ends any recording, and keeps what was played in it.
 pub fn Looper.close(edit self) -> List<Blow> {
   :running(draft) = replace(edit @recording, :off) else return []
+  @ranks.add()
   if not @layers.is_empty() {
-    @add(draft.layer)
+    @layers.push(draft.layer)
     return []
   }
 
@@ -78,17 +76,11 @@ pub fn Looper.close(edit self) -> List<Blow> {
   // A blow that came with the very press that ends the round belongs to the start of the next.
   blows =
     draft.layer.blows.map(blow => if blow.at < @length { blow } else { Blow { ..blow, at: 0 } })
-  @add(Layer { ..draft.layer, blows })
+  @layers.push(Layer { ..draft.layer, blows })
   if @position < @length { return [] }
 
   @position = 0
   @due()
-}
-
-fn Looper.add(edit self, take added: Layer) {
-  @last_serial += 1
-  @serials.push(@last_serial)
-  @layers.push(added)
 }
 
 // Plays a paused loop from its start.
@@ -115,23 +107,18 @@ pub fn Looper.remove(edit self, index: Size) -> Removed {
 
   removed = Removed {
     layer: @layers.remove(index),
-    serial: @serials.remove(index),
-    loop_serial: @loop_serial,
+    rank: @ranks.remove(index),
     length: @length,
     was_running: @is_running,
   }
 
-  if @layers.is_empty() { @clear() }
+  if @layers.is_empty() { self = Looper { held: @held, ranks: @ranks.for_new_loop() } }
 
   removed
 }
 
-fn Looper.clear(edit self) {
-  self = Looper { held: @held, loop_serial: @last_serial + 1, last_serial: @last_serial + 1 }
-}
-
 // False once the layer's own loop has gone.
-pub fn Looper.has_loop_of(self, removed: Removed) -> Bool { removed.loop_serial == @loop_serial }
+pub fn Looper.has_loop_of(self, removed: Removed) -> Bool { @ranks.has_loop_of(removed.rank) }
 
 // A layer that's being recorded needs a place too.
 pub fn Looper.has_room_for(self, removed: Removed) -> Bool {
@@ -142,17 +129,14 @@ pub fn Looper.has_room_for(self, removed: Removed) -> Bool {
 pub fn Looper.put_back(edit self, removed: Removed) -> List<Blow> {
   require @has_room_for(removed)
 
-  has_gone = not @has_loop_of(removed)
-  if has_gone {
-    @clear()
-    @loop_serial = removed.loop_serial
-    @length = removed.length
+  if @has_loop_of(removed) {
+    @layers.insert(@ranks.put_back(removed.rank), removed.layer)
+    return []
   }
 
-  index = @serials.count(serial => serial < removed.serial)
-  @serials.insert(index, removed.serial)
-  @layers.insert(index, removed.layer)
-  if has_gone and removed.was_running { @play() } else { [] }
+  _ = @ranks.put_back(removed.rank)
+  self = Looper { layers: [removed.layer], length: removed.length, held: @held, ranks: @ranks }
+  if removed.was_running { @play() } else { [] }
 }
 
 // The player has struck a bowl.
@@ -209,9 +193,9 @@ fn Looper.tick(edit self) -> List<Blow> {
 
   @position = if @position + 1 < @length { @position + 1 } else { 0 }
   if @recording is :running(draft) and draft.start == @position {
-    finished = draft.layer
+    @layers.push(draft.layer)
+    @ranks.add()
     @recording = :off
-    @add(finished)
   }
 
   @due()

@@ -1,0 +1,34 @@
+// Remembers where a layer belongs, whatever comes and goes while it's removed. Each layer and each
+// loop has a serial, and a newer one's is higher.
+
+pub type Rank { serial: Int, loop_serial: Int }
+
+// `serials` has one for each layer that's in the loop.
+pub type Ranks { pub readonly serials: List<Int> = [], loop_serial: Int = 0, last_serial: Int = 0 }
+
+pub fn Ranks.new() -> Ranks { Ranks {} }
+
+pub fn Ranks.for_new_loop(self) -> Ranks {
+  Ranks { loop_serial: @last_serial + 1, last_serial: @last_serial + 1 }
+}
+
+pub fn Ranks.add(edit self) {
+  @last_serial += 1
+  @serials.push(@last_serial)
+}
+
+pub fn Ranks.remove(edit self, index: Size) -> Rank {
+  Rank { serial: @serials.remove(index), loop_serial: @loop_serial }
+}
+
+pub fn Ranks.has_loop_of(self, rank: Rank) -> Bool { rank.loop_serial == @loop_serial }
+
+// Gives the layer's index. If it's from another loop, that takes this one's place.
+pub fn Ranks.put_back(edit self, rank: Rank) -> Size {
+  if not @has_loop_of(rank) { @serials.clear() }
+
+  @loop_serial = rank.loop_serial
+  index = @serials.count(serial => serial < rank.serial)
+  @serials.insert(index, rank.serial)
+  index
+}
