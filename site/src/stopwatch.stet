@@ -4,12 +4,16 @@ import ./bowl { Seconds }
 
 // `ahead` is how many milliseconds have been counted beyond the last frame. Each rounding is
 // carried in it, so they never add up.
-pub type Stopwatch { ahead: F64 = 0.0 }
+pub type Stopwatch { pub readonly ahead: F64 = 0.0 }
+  claim -0.501 <= @ahead <= 1000.501
 
 pub fn Stopwatch.new() -> Stopwatch { Stopwatch {} }
 
 // The milliseconds that haven't been counted yet, up to this long after the last frame.
 pub fn Stopwatch.reach(edit self, seconds: Seconds) -> Size {
+  claim (@ahead - old @ahead - F64(result)).abs() <= 1e-9
+  claim @ahead >= seconds * 1000.0 - 0.5001 and (result == 0 or @ahead <= seconds * 1000.0 + 0.5001)
+
   passed = (seconds * 1000.0 - @ahead).round().to_int_clamped(0, 1001)
   @ahead += F64(passed)
   passed
@@ -17,6 +21,10 @@ pub fn Stopwatch.reach(edit self, seconds: Seconds) -> Size {
 
 // The same, for a new frame.
 pub fn Stopwatch.end_frame(edit self, seconds: Seconds) -> Size {
+  // All that's counted is the frames' time, and what it's ahead by.
+  claim (F64(result) - seconds * 1000.0 - (@ahead - old @ahead)).abs() <= 1e-8
+  claim result == 0 or @ahead <= 0.501
+
   passed = @reach(seconds)
   @ahead -= seconds * 1000.0
   passed
