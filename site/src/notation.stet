@@ -31,7 +31,12 @@ fn digit_of(byte: u8) -> Digit? {
   }
 }
 
+// It has neither of the separators.
+spec fn is_plain(text: [u8]) -> Bool { not text.has('.') and not text.has('_') }
+
 fn write_blow(blow: Blow) -> Text {
+  claim result.size == 5 and is_plain(result) and read_blow(result) == blow
+
   var text = ""
   text.push(letter(blow.at / (base * base)))
   text.push(letter(blow.at / base % base))
@@ -51,7 +56,13 @@ fn read_blow(text: [u8]) -> Blow? {
   }
 }
 
+spec fn spells_tilt(text: [u8], held: Tilt?) -> Bool {
+  (text == "--") == (held is none) and read_tilt(text) == held
+}
+
 fn write_tilt(held: Tilt?) -> Text {
+  claim result.size == 2 and is_plain(result) and spells_tilt(result, held)
+
   tilt = held else return "--"
   var text = ""
   text.push(letter(tilt.x + full_tilt))
@@ -67,30 +78,73 @@ fn read_tilt(text: [u8]) -> Tilt? {
   }
 }
 
+spec fn spells_blows(text: [u8], blows: [Blow]) -> Bool {
+  text.size == 5 * blows.size
+    and every i, blow in blows { read_blow(text[5 * i..5 * i + 5]) == blow }
+}
+
 fn write_blows(blows: [Blow]) -> Text {
+  claim is_plain(result) and spells_blows(result, blows)
+
   var text = ""
-  for blow in blows { text.add(write_blow(blow)) }
+  for done, blow in blows {
+    invariant is_plain(text) and spells_blows(text, blows[..done])
+
+    text.add(write_blow(blow))
+  }
 
   text
 }
 
 fn read_blows(text: [u8]) -> List<Blow>? {
+  claim every wanted: List<Blow> {
+    if spells_blows(text, wanted) { result == wanted }
+  }
+
+  if text.size % 5 != 0 { return none }
+
   var blows = List<Blow>()
-  for part in text.chunks(5) { blows.push(try read_blow(part)) }
+  for i in 0..text.size / 5 {
+    invariant blows.size == i
+      and every j, blow in blows { read_blow(text[5 * j..5 * j + 5]) == blow }
+
+    blows.push(try read_blow(text[5 * i..5 * i + 5]))
+  }
 
   blows
 }
 
+spec fn spells_tilts(text: [u8], tilts: [Tilt?]) -> Bool {
+  text.size == 2 * tilts.size
+    and every i, held in tilts { spells_tilt(text[2 * i..2 * i + 2], held) }
+}
+
 fn write_tilts(tilts: [Tilt?]) -> Text {
+  claim is_plain(result) and spells_tilts(result, tilts)
+
   var text = ""
-  for tilt in tilts { text.add(write_tilt(tilt)) }
+  for done, tilt in tilts {
+    invariant is_plain(text) and spells_tilts(text, tilts[..done])
+
+    text.add(write_tilt(tilt))
+  }
 
   text
 }
 
 fn read_tilts(text: [u8]) -> List<Tilt?>? {
+  claim every wanted: List<Tilt?> {
+    if spells_tilts(text, wanted) { result == wanted }
+  }
+
+  if text.size % 2 != 0 { return none }
+
   var tilts = List<Tilt?>()
-  for part in text.chunks(2) {
+  for i in 0..text.size / 2 {
+    invariant tilts.size == i
+      and every j, held in tilts { spells_tilt(text[2 * j..2 * j + 2], held) }
+
+    part = text[2 * i..2 * i + 2]
     tilts.push(if part == "--" { none } else { try read_tilt(part) })
   }
 
@@ -98,6 +152,9 @@ fn read_tilts(text: [u8]) -> List<Tilt?>? {
 }
 
 fn write_layer(written: Layer) -> Text {
+  claim not result.has('_') and read_layer(result) == written
+  claim result.size == 2 + 5 * written.blows.size + 2 * written.tilts.size
+
   state = if written.is_muted { "m" } else { "p" }
   "{state}{write_blows(written.blows)}.{write_tilts(written.tilts)}"
 }
@@ -111,17 +168,48 @@ fn read_layer(text: [u8]) -> Layer? {
 }
 
 pub fn write(looped: Loop) -> Text {
-  var text = ""
-  for written in looped.layers { text.add("{write_layer(written)}_") }
+  claim read_back(result) == looped
 
-  "{text}{looped.length}"
+  // That leaves over a thousand of a link's 8,000 characters for the bowls and the address.
+  claim result.size <= 6817
+
+  parts = looped.layers.map(write_layer) + ["{looped.length}"]
+  prove every it in looped.layers { write_layer(it).size <= 1702 }
+  prove parts[parts.size - 1].size <= 5
+  prove every i in 0..parts.size - 1 { parts[i].size <= 1702 }
+  proof joined_size(parts, 1702)
+  text = parts.join("_")
+  prove text.parts('_').size == parts.size and every i, part in parts { text.parts('_')[i] == part }
+  text
+}
+
+proof fn joined_size(parts: [Text], most: Int) {
+  require parts.size >= 1 and every i in 0..parts.size - 1 { parts[i].size <= most }
+  claim parts.join("_").size <= (parts.size - 1) * (most + 1) + parts[parts.size - 1].size
+
+  if parts.size > 1 { joined_size(parts[1..], most) }
+}
+
+fn read_layers(parts: [Str]) -> List<Layer>? {
+  claim every wanted: List<Layer> {
+    if wanted.size == parts.size and every i, it in wanted { read_layer(parts[i]) == it } {
+      result == wanted
+    }
+  }
+
+  var layers = List<Layer>()
+  for done, part in parts {
+    invariant layers.size == done and every i, it in layers { read_layer(parts[i]) == it }
+
+    layers.push(try read_layer(part))
+  }
+
+  layers
 }
 
 // The text may come from anyone. It's refused unless it keeps to all of a loop's limits.
 pub fn read_back(text: Str) -> Loop? {
-  var parts = text.split('_').list(), layers = List<Layer>()
-  length = try Length.of(try (try parts.pop()).to_int())
-  for part in parts { layers.push(try read_layer(part)) }
-
-  Loop.of(length, layers)
+  parts = text.split('_').list()
+  length = try Length.of(try (try parts.last()).to_int())
+  Loop.of(length, try read_layers(parts[..parts.size - 1]))
 }
