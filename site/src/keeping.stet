@@ -4,6 +4,7 @@ import router
 import storage
 import widgets/toasts
 import ./cupboard
+import ./session
 import ./setup
 
 live saved = storage.slot<Text?>("tray", none)
@@ -46,6 +47,14 @@ task save_tray {
 
   if @saved.value != cupboard.written { @saved.set(cupboard.written) }
   @last_saved = cupboard.written
+}
+
+// A link or a reload takes the page away, and only a layer that has closed is saved.
+task close_recording_on_leaving {
+  loop {
+    await Window.wait_for(["pagehide"])
+    session.close_recording()
+  }
 }
 
 pub action share() {

@@ -158,3 +158,14 @@ test "the fullest loop, on seven bowls, fits a link and comes back from it" {
   tab.reload()
   expect link(tab) == fullest and (tab.copied() else "").size <= 8000
 }
+
+test "a link that's opened during a recording closes it, and shelves it" {
+  tab = open_page()
+  tab.press("l")
+  tab.press("1")
+  wait(2s)
+  tab.visit("/?tray=0.15.0.0.221")
+  wait(500ms)
+  choose_chord(tab, "Tuning 1: A3 D4 F♯4 A4 D5 E5, with a loop")
+  expect linked_loop(tab) == "p0000H._2000"
+}
