@@ -1,3 +1,4 @@
+import random
 import test_tabs { BrowserTab, css, role, wait }
 import ./page_helpers {
   choose_chord, loop_status, note_names, open_page, record_layer, record_phrase, ringing, waters,
@@ -168,4 +169,37 @@ test "a link that's opened during a recording closes it, and shelves it" {
   wait(500ms)
   choose_chord(tab, "Tuning 1: A3 D4 F♯4 A4 D5 E5, with a loop")
   expect linked_loop(tab) == "p0000H._2000"
+}
+
+type Step = record | chord | link | undo | reload
+
+// Each step is taken in one of two tabs. The only way to give up a loop is to add to it. A run
+// takes seconds, so this draws from a few seeds.
+test "whatever the player has looped is saved or shelved, after every step" {
+  set_time_limit(4m)
+  tabs = [open_page(), open_page()]
+  var rng = random.new(each(0..3)), loops = List<Text>()
+  for i in 0..16 {
+    tab = tabs[rng.below(2)]
+    match if rng.chance(0.25) { Step.record } else { Step.all[rng.below(Step.all.size)] } {
+      :record => {
+        changed = linked_loop(tab)
+        tab.press("l")
+        tab.press("1")
+        wait(10ms * (i + 1))
+        tab.press("1")
+        tab.press("l")
+        made = linked_loop(tab) else panic("a loop was recorded")
+        loops = loops.filter(it => it != changed) + [made]
+      }
+      :chord => choose_chord(tab, "A minor")
+      :link => tab.visit("/?tray=0.15.0.0.{200 + i}")
+      :undo => if tab.is_visible("Undo") { tab.click("Undo") }
+      :reload => tab.reload()
+    }
+
+    wait(250ms)
+    kept = (tab.stored(:local, "tray") else "") + (tab.stored(:local, "shelf") else "")
+    expect loops.filter(it => not kept.contains("~{it}\"")).is_empty()
+  }
 }
