@@ -67,4 +67,4 @@ h1 { margin: 0 auto 0 0; font-size: 1.5rem; font-weight: 500; color: #f3e3c0 }
 .toasts { --toasts-inset: 3.8rem 1.5rem auto auto; overflow-wrap: anywhere }
 
 /* A link that has to be copied by hand can run to thousands of characters. */
-.toast { max-height: 50dvh }
+.toast { max-height: 50dvh; overflow-y: auto; align-items: safe center }
