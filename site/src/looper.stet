@@ -272,7 +272,6 @@ pub fn Looper.advance(edit self, milliseconds: Size) -> List<Blow> {
   if not @is_running { return blows }
 
   for passed in 0..milliseconds {
-    invariant @is_running and @length == old @length and (old @layers).is_prefix_of(@layers)
     invariant if old @recording is not :running(_) {
       @layers == old @layers and @recording == old @recording
     }

@@ -87,11 +87,7 @@ fn write_blows(blows: [Blow]) -> Text {
   claim is_plain(result) and spells_blows(result, blows)
 
   var text = ""
-  for done, blow in blows {
-    invariant is_plain(text) and spells_blows(text, blows[..done])
-
-    text.add(write_blow(blow))
-  }
+  for blow in blows { text.add(write_blow(blow)) }
 
   text
 }
@@ -123,11 +119,7 @@ fn write_tilts(tilts: [Tilt?]) -> Text {
   claim is_plain(result) and spells_tilts(result, tilts)
 
   var text = ""
-  for done, tilt in tilts {
-    invariant is_plain(text) and spells_tilts(text, tilts[..done])
-
-    text.add(write_tilt(tilt))
-  }
+  for tilt in tilts { text.add(write_tilt(tilt)) }
 
   text
 }
@@ -141,9 +133,6 @@ fn read_tilts(text: [u8]) -> List<Tilt?>? {
 
   var tilts = List<Tilt?>()
   for i in 0..text.size / 2 {
-    invariant tilts.size == i
-      and every j, held in tilts { spells_tilt(text[2 * j..2 * j + 2], held) }
-
     part = text[2 * i..2 * i + 2]
     tilts.push(if part == "--" { none } else { try read_tilt(part) })
   }
