@@ -2,7 +2,8 @@
 
 Steel bowls of water stand on a hanging tray. Strike them, then rock the tray, and their notes swoop,
 beat and sag. Each bowl sloshes at its own rate and spills into its neighbors, so a clean chord slowly
-wanders out of tune. The page makes its sound itself, sample by sample, and uses no recordings.
+wanders out of tune. Loop a phrase, and it goes round while your hands are free. The page makes its
+sound itself, sample by sample, and uses no recorded sounds.
 
     stet run --watch       # serves it at http://127.0.0.1:8080
     stet prove
@@ -64,13 +65,15 @@ played them.
 tilts can spill. A blow for a missing bowl is silent, but kept.
 
 - A tilt that you hold overrides the loop's. Otherwise the newest unmuted layer that holds a tilt at
-  that moment wins. Rock and Swirl add to it.
+  that moment wins. Rock and Swirl add to it. The tray takes one tilt in each frame, as it does from
+  your hand.
 - K pauses the loop, or plays it from its start. Pausing, or choosing another tray, first closes any
   recording.
 - The loop keeps the water's time, so it waits in a hidden tab, and never catches up in a burst.
 
 **The loop, with its mutes, is saved, linked and shelved with the tray,** and comes back paused. A
-layer is saved once it has closed. A link has at most 8,000 characters.
+layer is saved once it has closed, and leaving the page closes it. A link has at most 8,000
+characters, if the site's own address has under a thousand.
 
 - Choosing a chord keeps the loop going on the new bowls. A link, a shelved tuning or Undo brings
   its own loop, or none.
@@ -106,11 +109,40 @@ last left in it.
 - Checked by the compiler: only the ledger mops, and only it and the keyboard retune.
 - Only tested: reading that text back, storing it, and putting back a bowl that was taken away.
 
-**A tuning is never lost by being replaced.**
+**Each round plays every blow of every unmuted layer exactly once, within a frame of its moment, and
+never drifts.**
+
+- Proved: in any frame of up to a second, a running loop moves on by just the time that it's given,
+  plays each unmuted blow whose moment falls in that time once, and plays no other. That includes a
+  layer that closes itself during the frame. A loop that's started plays its first moment's blows,
+  and a paused one plays nothing.
+- Proved: each frame gives the loop its time once, and what's lost in rounding that to milliseconds
+  is carried to the next. Each blow that comes back is cued for the speaker, unless its bowl is
+  missing.
+- Proved: a loop lasts 1 to 30 seconds, and has at most four layers of at most 100 blows. Its tilt is
+  that of the newest unmuted layer that holds one, and the player's hand overrides it.
+- Only tested: what's recorded and when, catching up between frames when the player does something,
+  muting, removing and putting back, that the loop's tilt reaches the tray, the strips, and the
+  passage to the speakers. While the sound is still starting, as just after a reload, only the newest
+  24 blows and drips wait for it.
+
+**Playing a loop changes neither the loop, the tuning, nor the total of water.**
+
+- Proved: a frame changes none of them, unless it closes a recording and so adds a layer. Neither
+  recording, pausing nor playing changes a layer that's there, or the loop's length.
+
+**A loop that's saved, linked or shelved comes back exactly as it was.**
+
+- Proved: every loop reads back from its text just as it was, with its mutes and tilts, and that text
+  has at most 6,817 characters. A loop that's loaded is the one that was given, and is paused.
+- Only tested: joining that text to the tray's, storing it, and the length of the whole link.
+
+**A tuning or a loop is never lost by being replaced.**
 
 - Proved: adding a tray to the shelf puts it there, and pushes no other off.
-- Checked by the compiler: only one function asks the session to replace its tray.
-- Only tested: that it shelves the old one, that a tab shelves another's save before it overwrites
+- Checked by the compiler: only one function asks the session to replace its tray or to load a loop,
+  and only one puts back a layer, which can bring its old loop with it.
+- Only tested: that those shelve the old one, that a tab shelves another's save before it overwrites
   it, and that nothing is overwritten while the browser has no room for the shelf.
 
 **Each pitch follows where that bowl's water lies.**
@@ -142,8 +174,9 @@ last left in it.
 - Only tested: that the tray never refuses a spot that's clear, and how near the one that's found is.
 
 The proofs are about calls that return, and those about frames rely on Stet's experimental model of a
-page. Two things are checked at run time: an amount of water is never negative, and a frame is from
-0 to 1 second long. The page counts a longer gap as a quarter of a second.
+page. Three things are checked at run time: an amount of water is never negative, a layer is only put
+back where it fits, and a frame is from 0 to 1 second long. The page counts any gap of over a quarter
+of a second as a quarter.
 
 The physics is a sketch. Water weighs on the wall by the fourth power of its height, as in a wine
 glass, but the sloshing is slowed down and the constants were chosen to make it playable.
@@ -153,9 +186,11 @@ glass, but the sloshing is slowed down and the constants were chosen to make it 
 The synthesizer's tests measure its samples, and compare them with tones that are worked out by hand.
 The page tests drive the page in Chromium, and read back its figures and the pixels of both canvases.
 test/listen.mjs taps a bowl in the built site, and listens at the speakers for one tone while it's
-level, for a note that bends as it rings, and for both tones once it's tilted. No test reads the
-lettering on the canvases or looks at the jug, the siphon and the mallet. The sound has been measured,
-but not judged by ear.
+level, for a note that bends as it rings, and for both tones once it's tilted. Then it listens for the
+first of 400 blows that a loop plays in one frame. The looper is compared with a model on generated
+steps, and its blows are counted under even and uneven frames. No test reads the lettering on the
+canvases or looks at the jug, the siphon and the mallet. The sound has been measured, but not judged
+by ear.
 
 ## The code
 
@@ -165,15 +200,20 @@ It's all in site/src.
 |-|-|
 | The rules, with their claims | pitch, bowl, tray and shelf |
 | What the tray's claims are stated in | footprint and passing |
+| The loop, with its claims | layer, looper, ranks, stopwatch and playback |
+| What the loop's claims are stated in | rounds |
+| The text that's saved or linked | setup, arrangement and notation |
 | Motion and music | spring, swing, drop, flow, instrument, score, chords and phrases |
 | Sound | sound/voice and sound/synth, which sound/speaker runs on the audio thread |
 | Pictures | camera and paint/ |
-| The page's state | session, hands, performer, cupboard, keeping and commands |
+| The page's state | session, hands, performer, looping, cupboard, keeping and commands |
 | Markup | app and views/ |
 
 The page uses Stet's look, icons, menus, dialog, toasts, tooltips and shortcuts. It leaves out these:
 
 - extra/data_table, since the cards are seven controls to play, with nothing to sort or filter.
 - extra/sortable, since a bowl is dragged to a place, and not into an order.
+- extra/undo, which steps back through a whole document. Here one removal is undone, and what was
+  recorded since stays.
 - extra/gestures, which joins all fingers into one motion and reports a tap when it's lifted. Here
   each finger has its own job, and a bowl has to sound as it's touched.
