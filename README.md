@@ -23,14 +23,18 @@ allows its kind of sound only on https or localhost.
 - **Rock** and **Swirl** move the tray for you. Match a bowl's own rate to make it spill.
 - **Retune** puts every bowl back as you last left it. It doesn't still the water, so drops that are
   in the air still land, and water that's still sloshing can spill again.
+- **Keep** (C) makes the chord as it stands your tuning. It works while the tray moves, strikes
+  nothing and interrupts nothing. Drops that are in the air aren't kept, and any that a bowl catches
+  are new wandering. While every bowl is as you tuned it, Keep and Retune do nothing.
 - Tuning starts from the water that's there. So one touch of the jug makes a spill part of the
   tuning, and Retune no longer undoes it.
 - Start from a chord, or add, move and take away up to seven bowls. Your tray is kept for your next
   visit as you tuned it, without its spills, and a link passes it on.
-- When a chord, a link, Undo or another tab replaces a tuning of yours, it's put on a shelf. The menu
-  lists it under the chords, on this visit and later ones. Nothing ever leaves the shelf.
+- When a chord, a link, Keep, Undo or another tab replaces a tuning of yours, it's put on a shelf.
+  The menu lists it under the chords, on this visit and later ones. Nothing ever leaves the shelf.
 - A chord, a link, a shelved tuning or a reload starts its own count of water, with a dry tray. Undo
-  brings back the count that its tray had.
+  brings back the count that its tray had. Keep goes on with the same count, but its Undo is like any
+  other: it brings back the tray as it was at the press, with its loop paused.
 - A bowl that's taken away can be put back for ten seconds, on the same tray. It has its old number
   and place, unless another bowl has taken them.
 
@@ -101,13 +105,16 @@ brings another tray, with a count of its own. The proofs are about one tray at a
   page shows.
 
 **A spill never changes how the player tuned the tray.** A bowl's mark is the water that the player
-last left in it.
+last left in it, or kept.
 
 - Proved: pouring and siphoning set the mark, and neither time, moving a bowl nor Retune changes it.
   Retune brings each bowl to its mark, and puts any surplus on the tray. Drops that are in the air
   still land afterward. Neither time nor Retune changes the text that's saved, or put in a link.
 - Checked by the compiler: only the ledger mops, and only it and the keyboard retune.
 - Only tested: reading that text back, storing it, and putting back a bowl that was taken away.
+
+**Keeping a chord moves no water, and changes no bowl's note. Until the tuning is changed again,
+Retune, a reload and a link each give every bowl exactly the water that it held at the press.**
 
 **Each round plays every blow of every unmuted layer exactly once, within a frame of its moment, and
 never drifts.**
