@@ -35,7 +35,7 @@ pub type Bowl {
   pub readonly size: BowlSize,
   pub readonly spot: Spot,
   pub readonly water: Int = 0,  // In whole milliliters.
-  pub readonly mark: Int = 0,  // How much water the player last left in it.
+  pub readonly mark: Int = 0,  // How much water the player last left in it, or kept.
   pub readonly slosh: Spring = Spring {},  // Its position points to where the water has climbed.
   gathered: F64 = 0.0,  // How near the rim is to letting go of a drop. This isn't water yet.
 }

@@ -40,7 +40,7 @@ pub type Tray {
   // Nothing that the player does touches the water that's in the air.
   claim every pub method except [advance] { identical(@drops, old @drops) }
   // Only the player changes how the tray is arranged. A spill doesn't, and nor does retuning.
-  claim every method except [set_down, slide, take_away, pour, siphon, fill_to] {
+  claim every method except [set_down, slide, take_away, pour, siphon, fill_to, keep_chord] {
     is_arranged_alike(old self, self)
   }
   // The bowls stay on the tray, and never overlap.
@@ -215,6 +215,11 @@ spec fn surplus(tray: Tray, seat: Int) -> Int {
   } else {
     0
   }
+}
+
+// Makes the chord as it stands the tuning. Water that's in the air belongs to no bowl's mark.
+pub fn Tray.keep_chord(edit self) {
+  for _, edit bowl in @bowls { bowl.set_mark() }
 }
 
 pub fn Tray.mop(edit self) {

@@ -105,7 +105,7 @@ test "a drop whose bowl is taken from under it lands on the tray" {
   expect tray.puddle == 884 and tray.drops.is_empty()
 }
 
-type Step = pour(Seat, u8) | siphon(Seat, u8) | take_away(Seat) | mop | tilt(i8, i8)
+type Step = pour(Seat, u8) | siphon(Seat, u8) | take_away(Seat) | mop | keep | tilt(i8, i8)
 
 test "the water matches a count that's kept by hand" (steps: List<Step>) {
   var tray = pair(), count = 1700
@@ -123,6 +123,7 @@ test "the water matches a count that's kept by hand" (steps: List<Step>) {
         count -= tray.puddle
         tray.mop()
       }
+      :keep => tray.keep_chord()
       :tilt(x, y) => _ = hold(edit tray, Vector { x: F64(x), y: F64(y) } / 100.0, 1)
     }
 
@@ -154,6 +155,35 @@ test "a bowl that drops have filled to the brim is still retuned to its mark" {
   expect (tray.water_in(1), tray.bowls[1].mark, tray.puddle) == (884, 880, 5)
   tray.retune()
   expect (tray.water_in(1), tray.puddle) == (880, 9)
+}
+
+test "keeping a chord marks what each bowl holds, and a drop that lands later is new wandering" {
+  var tray = pair()
+  tray.pour(0, 900)
+  tray.pour(1, 100)
+  while tray.water_in(1) == 100 { _ = tray.advance(1.0 / 120.0, Vector { x: 1.0 }) }
+
+  before = copy tray
+  held = [tray.water_in(0), tray.water_in(1)]
+  tray.keep_chord()
+  expect tray.bowls.map((_, bowl) => bowl.mark) == held
+  expect tray.bowls.map((_, bowl) => bowl.water) == held
+  expect tray.in_air() > 0 and tray.drops == before.drops
+  expect (tray.puddle, tray.total) == (16, 1000)
+  expect tray.bowls.all((seat, bowl) => bowl.tones() == before.bowls[seat].tones())
+
+  _ = hold(edit tray, Vector {}, 8)
+  expect tray.water_in(1) > held[1]
+  tray.retune()
+  expect tray.bowls.map((_, bowl) => bowl.water) == held
+}
+
+test "keeping a chord that hasn't wandered changes nothing, even on an empty tray" {
+  var tray = each(Tray(), pair())
+  tray.fill_to(0, 300)
+  before = copy tray
+  tray.keep_chord()
+  expect tray == before
 }
 
 // The proofs would pass if there were never any room, so this measures it with a ruler.
