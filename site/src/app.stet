@@ -27,8 +27,9 @@ claim never uses speaker.play except [session.tell_speaker]
 claim never uses Tray.mop except [Ledger]
 claim never uses Tray.retune except [Ledger, commands.press]
 
-// A tray or a loop is only replaced by the functions that put the old one away.
+// A tray, a tuning or a loop is only replaced by the functions that put the old one away.
 claim never uses session.lay_out except [cupboard.swap_tray]
+claim never uses Tray.keep_chord except [cupboard.keep_chord]
 claim never uses Looper.load except [cupboard.swap_tray]
 claim never uses Looper.put_back except [cupboard.put_layer_back]
 

@@ -1,5 +1,6 @@
 // The keyboard's shortcuts, which the help lists too.
 import widgets/shortcuts { Command }
+import ./cupboard
 import ./hands { Tool }
 import ./looping
 import ./performer
@@ -14,6 +15,7 @@ pub type Act =
   | pause_or_play
   | pick_up(Tool)
   | retune
+  | keep_chord
   | help
 
 pub var shows_help = false
@@ -25,6 +27,7 @@ pub const general: List<Command<Act>> = [
   Command { id: :record, label: "Record a loop or a layer", keys: "l" },
   Command { id: :pause_or_play, label: "Pause or play the loop", keys: "k" },
   Command { id: :retune, label: "Retune", keys: "r" },
+  Command { id: :keep_chord, label: "Keep this chord", keys: "c" },
   Command { id: :pick_up(:mallet), label: "Mallet", keys: "m" },
   Command { id: :pick_up(:jug), label: "Jug", keys: "j" },
   Command { id: :pick_up(:siphon), label: "Siphon", keys: "s" },
@@ -49,6 +52,7 @@ pub fn press(event: KeyEvent) {
     :pause_or_play => session.pause_or_play()
     :pick_up(tool) => hands.pick_up(tool)
     :retune => session.retune()
+    :keep_chord => cupboard.keep_chord()
     :help => show_help(true)
   }
 }

@@ -1,4 +1,4 @@
-// Changes which bowls are on the tray, and keeps the trays that are put away.
+// Changes which bowls and which tuning are on the tray, and keeps the trays that are put away.
 import storage
 import widgets/toasts
 import ./arrangement
@@ -62,6 +62,13 @@ pub fn swap_tray(take laid: Tray, tray_loop: TrayLoop) -> Setup? {
   if put_away(text) { own } else { none }
 }
 
+// This replaces only the tuning. It's the same tray and loop afterward, so a recording stays open.
+pub fn keep_chord() {
+  (own, text) = present_setup()
+  session.keep_chord()
+  if put_away(text) { offer_back(own) }
+}
+
 // A layer whose loop has gone brings that back, and so replaces any that was begun since.
 pub fn put_layer_back(removed: Removed) {
   if session.looper.has_loop_of(removed) { return session.put_layer_back(removed) }
@@ -74,6 +81,10 @@ pub fn put_layer_back(removed: Removed) {
 // What's about to be replaced, and its text, with all that was being recorded.
 fn finish_setup() -> (Setup, Text) {
   session.close_recording()
+  present_setup()
+}
+
+fn present_setup() -> (Setup, Text) {
   (Setup { tray: session.instrument.tray, looped: session.looped }, @written)
 }
 

@@ -1,7 +1,8 @@
 import random
-import test_tabs { BrowserTab, css, role, wait }
+import test_tabs { css, wait }
 import ./page_helpers {
-  choose_chord, loop_status, note_names, open_page, record_layer, record_phrase, ringing, waters,
+  choose_chord, link, linked_loop, loop_status, note_names, open_page, record_layer, record_phrase,
+  ringing, shelf, waters,
 }
 
 with test_tabs
@@ -12,21 +13,6 @@ const no_loop = "Record a phrase, and it goes round."
 
 // Bowls 1, 3 and 4 at 0, 500 and 1000 milliseconds, in a round of 2000.
 const phrase = "p0000H0842H0G83H._2000"
-
-fn shelf(tab: BrowserTab) -> List<Text> {
-  tab.click(css("#chord"))
-  labels = tab.texts(role(:option))[7..].list()
-  tab.press("escape")
-  labels
-}
-
-// The part of the page's link that follows the site's address.
-fn link(tab: BrowserTab) -> Text {
-  tab.click("Copy a link to this tray")
-  "/?{(tab.copied() else "").cut('?').1 else ""}"
-}
-
-fn linked_loop(tab: BrowserTab) -> Text? { link(tab).cut('~').1 }
 
 test "a chord keeps the loop going, and a reload brings both back, paused" {
   set_time_limit(2m)

@@ -57,6 +57,22 @@ pub fn choose_chord(tab: BrowserTab, label: Str) {
   tab.click(role(:option, label))
 }
 
+// The trays that the menu lists under the chords.
+pub fn shelf(tab: BrowserTab) -> List<Text> {
+  tab.click(css("#chord"))
+  labels = tab.texts(role(:option))[7..].list()
+  tab.press("escape")
+  labels
+}
+
+// The part of the page's link that follows the site's address.
+pub fn link(tab: BrowserTab) -> Text {
+  tab.click("Copy a link to this tray")
+  "/?{(tab.copied() else "").cut('?').1 else ""}"
+}
+
+pub fn linked_loop(tab: BrowserTab) -> Text? { link(tab).cut('~').1 }
+
 // The milliliters that each card shows.
 pub fn waters(tab: BrowserTab) -> List<Int> {
   tab.texts(css(".water")).filter_map(text => text.replace(",", "").replace(" ml", "").to_int())

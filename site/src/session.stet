@@ -200,4 +200,5 @@ pub fn stop_swelling() {
 }
 
 pub fn retune() { @instrument.tray.retune() }
+pub fn keep_chord() { @instrument.tray.keep_chord() }
 pub fn mop() { @instrument.tray.mop() }

@@ -1,5 +1,6 @@
 // Where all the water is, and how far the chord has wandered.
 import icons { Icon }
+import ../cupboard
 import ../reading
 import ../session
 
@@ -28,6 +29,14 @@ pub view Ledger() {
           "Wandered by up to "<b>"{@drift}¢"</b>
         }
       </p>
+      <button
+        class="small"
+        aria-keyshortcuts="C"
+        disabled={@is_as_tuned}
+        on.click={cupboard.keep_chord()}
+      >
+        <Icon name={icons.pin}/>"Keep"
+      </button>
       <button
         class="small"
         class.primary={@drift >= 10}
