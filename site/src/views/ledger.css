@@ -11,3 +11,8 @@ b { font-weight: 600; color: var(--foreground) }
 
 /* This figure changes with every drop, and would otherwise jog the rest of the line. */
 .air { display: inline-block; min-width: 2ch; text-align: end }
+
+/* These words change as the water moves, and mustn't slide Retune to where Keep was. */
+#drift { width: 13em }
+
+.pair { flex-wrap: nowrap }

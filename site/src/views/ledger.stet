@@ -29,22 +29,28 @@ pub view Ledger() {
           "Wandered by up to "<b>"{@drift}¢"</b>
         }
       </p>
-      <button
-        class="small"
-        aria-keyshortcuts="C"
-        disabled={@is_as_tuned}
-        on.click={cupboard.keep_chord()}
-      >
-        <Icon name={icons.pin}/>"Keep"
-      </button>
-      <button
-        class="small"
-        class.primary={@drift >= 10}
-        disabled={@is_as_tuned}
-        on.click={session.retune()}
-      >
-        <Icon name={icons.rotate_ccw}/>"Retune"
-      </button>
+      <div class="row pair">
+        <button
+          class="small"
+          aria-keyshortcuts="C"
+          data-tip="Make this chord your tuning"
+          data-tip-keys="C"
+          disabled={@is_as_tuned}
+          on.click={cupboard.keep_chord()}
+        >
+          <Icon name={icons.pin}/>"Keep"
+        </button>
+        <button
+          class="small"
+          class.primary={@drift >= 10}
+          data-tip="Go back to your tuning"
+          data-tip-keys="R"
+          disabled={@is_as_tuned}
+          on.click={session.retune()}
+        >
+          <Icon name={icons.rotate_ccw}/>"Retune"
+        </button>
+      </div>
     </div>
   </footer>
 }

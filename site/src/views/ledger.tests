@@ -1,5 +1,5 @@
 import test_tabs { css, wait }
-import ../page_helpers { color_at, is_water, ledger, open_page, waters }
+import ../page_helpers { color_at, is_water, ledger, open_page, ringing, waters }
 
 with test_tabs
 
@@ -70,4 +70,29 @@ test "retuning and putting a bowl back use its mark, and leave what was spilled 
     tab.click("Put it back")
     expect ledger(tab) == "884 in bowls + 0 in the air + 884 on the tray = 1,768 ml"
   }
+}
+
+test "Keep and Retune stand side by side on any screen, and stay put as the words change" {
+  set_time_limit(2m)
+  tab = open_page(address: "/?tray=0.15.0.0.884")
+  width = each(320, 360, 390, 667, 1280)
+  tab.resize(width, 700)
+  tab.key_down("left")
+  wait(1s)
+  (keep, retune) = (tab.bounding_box("Keep"), tab.bounding_box("Retune"))
+  expect keep.y == retune.y and keep.x >= 0.0 and keep.x + keep.width + 8.0 <= retune.x
+  expect retune.x + retune.width <= F64(width) and not tab.overflows_horizontally(css("html"))
+
+  tab.press("c")
+  expect tab.is_visible("Every bowl is as you tuned it")
+  expect (tab.bounding_box("Keep"), tab.bounding_box("Retune")) == (keep, retune)
+}
+
+test "the keys still work once Keep has been clicked, and so disabled under the focus" {
+  tab = open_page(address: "/?tray=0.15.0.0.884")
+  tab.key_down("left")
+  wait(1s)
+  tab.click("Keep")
+  tab.press("1")
+  expect tab.is_disabled("Keep") and ringing(tab).size == 1
 }
