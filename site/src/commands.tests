@@ -96,3 +96,11 @@ test "the help explains the loop, and lists its keys" {
     expect tab.has_text(role(:dialog), words)
   }
 }
+
+test "the help says what Keep does, and lists its key" {
+  tab = open_page()
+  tab.press("?")
+  expect tab.has_text(role(:dialog), "Keep makes the chord as it stands your tuning")
+  at = tab.texts(css(".keys dt")).find("Keep this chord") else panic("it's listed")
+  expect tab.texts(css(".keys dd"))[at] == "C"
+}

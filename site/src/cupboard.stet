@@ -47,7 +47,7 @@ pub fn choose(take chosen: Tray, tray_loop: TrayLoop) {
 }
 
 pub fn replace_tray(take laid: Tray, tray_loop: TrayLoop) {
-  if swap_tray(laid, tray_loop) is some(own) { offer_back(own) }
+  if swap_tray(laid, tray_loop) is some(own) { offer_back(own, what_went(own)) }
 }
 
 // Returns what was put away, if anything was.
@@ -66,7 +66,7 @@ pub fn swap_tray(take laid: Tray, tray_loop: TrayLoop) -> Setup? {
 pub fn keep_chord() {
   (own, text) = present_setup()
   session.keep_chord()
-  if put_away(text) { offer_back(own) }
+  if put_away(text) { offer_back(own, "earlier tuning was") }
 }
 
 // A layer whose loop has gone brings that back, and so replaces any that was begun since.
@@ -75,7 +75,7 @@ pub fn put_layer_back(removed: Removed) {
 
   (own, text) = finish_setup()
   session.put_layer_back(removed)
-  if put_away(text) { offer_back(own) }
+  if put_away(text) { offer_back(own, what_went(own)) }
 }
 
 // What's about to be replaced, and its text, with all that was being recorded.
@@ -88,16 +88,18 @@ fn present_setup() -> (Setup, Text) {
   (Setup { tray: session.instrument.tray, looped: session.looped }, @written)
 }
 
-action offer_back(own: Setup) {
-  restart if running
-
-  what = if own.looped is none {
+fn what_went(own: Setup) -> Text {
+  if own.looped is none {
     "own tuning was"
   } else if setup.chord_written_as(arrangement.write(own.tray)) is none {
     "tuning and its loop were"
   } else {
     "loop was"
   }
+}
+
+action offer_back(own: Setup, what: Text) {
+  restart if running
 
   if await toasts.show_with_button("Your {what} put away, under the chords.", "Undo") {
     _ = swap_tray(own.tray, :own(own.looped))

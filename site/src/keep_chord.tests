@@ -158,7 +158,7 @@ test "a tuning of the player's own that Keep replaces is put on the shelf" {
   held = waters(tab)
   if each(true, false) { tab.click("Keep") } else { tab.press("c") }
 
-  expect tab.is_visible("Your own tuning was put away, under the chords.")
+  expect tab.is_visible("Your earlier tuning was put away, under the chords.")
   tab.reload()
   expect waters(tab) == held and held != [884] and shelf(tab) == ["Tuning 1: A♭3"]
   choose_chord(tab, "Tuning 1: A♭3")

@@ -10,7 +10,7 @@ pub view Help(on.close) {
       "Water weighs down a bowl’s wall, so the more you pour, the lower it sings. Tilt the tray, and the water climbs one side and weighs on it more. The note sags, and splits into two tones that beat against each other."
     </p>
     <p>
-      "Every bowl sloshes at its own rate. Rock in time with one and it spills, going sharp while any neighbor that catches the water goes flat. Retune puts each bowl back as you left it. A cent, ¢, is a hundredth of a semitone."
+      "Every bowl sloshes at its own rate. Rock in time with one and it spills, going sharp while any neighbor that catches the water goes flat. Retune puts each bowl back as you left it. Keep makes the chord as it stands your tuning, so that Retune goes back there instead. A cent, ¢, is a hundredth of a semitone."
     </p>
     <h3>"Loop what you play"</h3>
     <p>
