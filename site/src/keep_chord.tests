@@ -58,6 +58,36 @@ test "Keep changes no card and no count, and Retune then goes back to what was k
   expect waters(tab) == held
 }
 
+// The first chord's notes with this much water, by hand: a full bowl sags 16 semitones, and the sag
+// goes by the square of how full it is.
+fn notes_with(water: [Int]) -> List<F64> {
+  bowls = [(60, 1796), (66, 1286), (69, 1072), (72, 884), (78, 575), (81, 452)]
+  List.filled_by(6, i => F64(bowls[i].0) - 16.0 * (F64(water[i]) / F64(bowls[i].1)).powi(2))
+}
+
+// Whether the score's ink comes and goes along this note, as it does for dots, even under a line.
+// While the first bowl has under 820 ml, the score runs from note 50 to 78.
+fn is_dotted(tab: BrowserTab, note: F64) -> Bool {
+  y = tab.bounding_box(css("#score")).height * (78.0 - note) / 28.0
+  inks = List.filled_by(6, i => tab.color_at(css("#score"), 200.0 + F64(i), y).a).sorted()
+  inks[5] - inks[0] > 12
+}
+
+test "Keep moves each dotted line to its bowl's present note" {
+  set_time_limit(4m)
+  tab = open_page()
+  let_wander(tab)
+  (tuned, present) = (notes_with(major), notes_with(waters(tab)))
+  expect tuned.all(note => is_dotted(tab, note))
+
+  // The last two bowls have hardly wandered.
+  expect not present[..4].any(note => is_dotted(tab, note))
+  tab.click("Keep")
+  wait(500ms)
+  expect present.all(note => is_dotted(tab, note))
+  expect not tuned[..4].any(note => is_dotted(tab, note))
+}
+
 test "a reload and a link give each bowl what was kept, on a dry tray" {
   set_time_limit(4m)
   tab = open_page()
@@ -177,6 +207,25 @@ test "Undo brings back the tuning that Keep replaced, and shelves the one that w
   expect waters(tab) == [884]
   choose_chord(tab, shelf(tab)[0])
   expect waters(tab) == held
+}
+
+test "when two tabs keep a chord at once, both chords and the tuning before them are on offer" {
+  set_time_limit(2m)
+  tabs = [open_page(address: "/?tray=0.15.0.0.884"), open_page()]
+  spill(tabs[0])
+  wait(2s)
+  spill(tabs[1])
+  held = tabs.map(tab => waters(tab)[0])
+  for tab in tabs { tab.press("c") }
+
+  later = open_page()
+  var offered = waters(later)
+  for label in shelf(later) {
+    choose_chord(later, label)
+    offered.extend(waters(later))
+  }
+
+  expect held[0] != held[1] and offered.sorted() == (held + [884]).sorted()
 }
 
 test "a plain chord isn't put away, and a bowl can still be put back after Keep" {
