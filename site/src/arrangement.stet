@@ -20,6 +20,26 @@ pub proof fn spills_are_not_written(was: Tray, now: Tray) {
   claim write(now) == write(was)
 }
 
+// `later` is any tray that time, the mop and Retune can make of the one that was kept. Retune gives
+// each bowl the water that it held when its chord was kept.
+pub proof fn a_kept_chord_comes_back(pressed: Tray, later: Tray) {
+  require tray.is_arranged_alike(kept(pressed), later)
+  claim every seat, bowl in pressed.bowls { retuned(later).water_in(seat) == bowl.water }
+}
+
+// A claim can't make a call that edits, so these make it on a copy.
+fn kept(from: Tray) -> Tray {
+  var changed = copy from
+  changed.keep_chord()
+  changed
+}
+
+fn retuned(from: Tray) -> Tray {
+  var changed = copy from
+  changed.retune()
+  changed
+}
+
 // The text may come from anyone. It's refused unless every bowl fits on the tray, and its water in
 // it.
 pub fn read_back(text: Str) -> Tray? {

@@ -67,6 +67,8 @@ pub fn Tray.in_bowls(self) -> Int { @bowls.values().sum(bowl => bowl.water) }
 pub fn Tray.in_air(self) -> Int { @drops.sum(drop => drop.amount) }
 pub fn Tray.seats(self) -> List<Seat> { @bowls.keys().sorted() }
 
+pub fn Tray.is_as_tuned(self) -> Bool { @bowls.all((_, bowl) => bowl.water == bowl.mark) }
+
 pub fn Tray.free_seat(self) -> Seat? {
   for seat in 0..max_bowls {
     if not @bowls.has(seat) { return seat }
@@ -219,7 +221,26 @@ spec fn surplus(tray: Tray, seat: Int) -> Int {
 
 // Makes the chord as it stands the tuning. Water that's in the air belongs to no bowl's mark.
 pub fn Tray.keep_chord(edit self) {
+  claim is_kept(old self, self)
+
+  // It moves no water, and changes no note.
+  claim @puddle == old @puddle and @total == old @total
+  claim every seat, was in old @bowls {
+    now = @bowls[seat]
+    now.water == was.water and identical(now.slosh, was.slosh) and now.tones() == was.tones()
+  }
+
+  claim if (old self).is_as_tuned() { identical(self, old self) }
+
   for _, edit bowl in @bowls { bowl.set_mark() }
+}
+
+// The same bowls stand in the same places, and each one's mark is at the water that it held.
+pub spec fn is_kept(was: Tray, now: Tray) -> Bool {
+  now.bowls.keys() == was.bowls.keys() and every seat, bowl in was.bowls {
+    kept = now.bowls[seat]
+    kept.size == bowl.size and kept.spot == bowl.spot and kept.mark == bowl.water
+  }
 }
 
 pub fn Tray.mop(edit self) {

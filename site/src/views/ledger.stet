@@ -7,7 +7,7 @@ import ../session
 pub view Ledger() {
   live tray = session.instrument.tray
   live drift = reading.widest_drift(@tray)
-  live is_as_tuned = @tray.bowls.all((_, bowl) => bowl.water == bowl.mark)
+  live is_as_tuned = @tray.is_as_tuned()
 
   <footer>
     <div class="row">
