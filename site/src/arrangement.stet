@@ -30,18 +30,7 @@ fn write_entries(entries: [Entry]) -> Text {
   proved require every entry in entries { is_in_reach(entry.spot) }
   claim if read_entries(result) returns found { found == entries }
 
-  parts = entries.map(write_entry)
-  text = parts.join("_")
-  if parts.size > 0 {
-    prove not text.is_empty()
-    prove text.parts('_').size == parts.size
-      and every i, part in parts { text.parts('_')[i] == part }
-    prove every i, entry in entries {
-      if read_entry(text.parts('_')[i]) returns found { found == entry }
-    }
-  }
-
-  text
+  entries.map(write_entry).join("_")
 }
 
 fn write_entry(entry: Entry) -> Text {
