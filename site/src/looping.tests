@@ -133,17 +133,35 @@ test "a removed layer is on offer after a chord, but not in another tray's loop"
   expect not tab.is_visible("Layer 1 was removed.")
 }
 
-test "the fullest loop, on seven bowls, fits a link and comes back from it" {
-  set_time_limit(2m)
+fn fullest_link() -> Text {
   bowls = [
     "0.11.-150.-150.348", "1.11.-200.-10.348", "2.11.-150.150.348", "3.11.-10.-200.348",
     "4.11.150.-150.348", "5.11.150.150.348", "6.19.-10.-10.1796",
   ]
   layers = "p{"7nr6H".repeat(100)}.{"0u".repeat(600)}_".repeat(4)
-  fullest = "/?tray={bowls.join("_")}~{layers}30000"
+  "/?tray={bowls.join("_")}~{layers}30000"
+}
+
+test "the fullest loop, on seven bowls, fits a link and comes back from it" {
+  set_time_limit(2m)
+  fullest = fullest_link()
   tab = open_page(address: fullest)
   tab.reload()
   expect link(tab) == fullest and (tab.copied() else "").size <= 8000
+}
+
+test "Keep saves seven bowls with the fullest loop, and shelves what they were with it too" {
+  set_time_limit(2m)
+  tab = open_page(address: fullest_link())
+  tab.press("k")
+  wait(3s)
+  held = waters(tab)
+  tab.press("c")
+  expect loop_status(tab) == "Playing a loop of 30.0 seconds."
+  tab.reload()
+  expect waters(tab) == held and held[6] < 1796 and linked_loop(tab) == fullest_link().cut('~').1
+  choose_chord(tab, shelf(tab)[0])
+  expect link(tab) == fullest_link()
 }
 
 test "a link that's opened during a recording closes it, and shelves it" {
