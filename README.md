@@ -107,14 +107,23 @@ brings another tray, with a count of its own. The proofs are about one tray at a
 **A spill never changes how the player tuned the tray.** A bowl's mark is the water that the player
 last left in it, or kept.
 
-- Proved: pouring and siphoning set the mark, and neither time, moving a bowl nor Retune changes it.
-  Retune brings each bowl to its mark, and puts any surplus on the tray. Drops that are in the air
-  still land afterward. Neither time nor Retune changes the text that's saved, or put in a link.
+- Proved: pouring, siphoning and Keep set the mark, and neither time, moving a bowl nor Retune
+  changes it. Retune brings each bowl to its mark, and puts any surplus on the tray. Drops that are
+  in the air still land afterward. Neither time nor Retune changes the text that's saved, or put in a
+  link. A tray's text reads back as the same bowls in the same places, each filled to its mark.
 - Checked by the compiler: only the ledger mops, and only it and the keyboard retune.
-- Only tested: reading that text back, storing it, and putting back a bowl that was taken away.
+- Only tested: storing that text, and putting back a bowl that was taken away.
 
 **Keeping a chord moves no water, and changes no bowl's note. Until the tuning is changed again,
 Retune, a reload and a link each give every bowl exactly the water that it held at the press.**
+
+- Proved: keeping a chord sets each bowl's mark to the water that it holds. It leaves each bowl's
+  water, slosh and tones as they were, and so too the drops, the puddle and the total. If every bowl
+  is at its mark, the tray doesn't change at all. Whatever spills afterward, Retune gives each bowl
+  the water that was kept, and so does reading back the tray's text.
+- Only tested: that the button and the key do this, the text's way through storage and a link, the
+  dotted lines, and that nothing is struck or interrupted. If the browser has no room to save, the
+  page says so, and a reload brings back the last tuning that it did save.
 
 **Each round plays every blow of every unmuted layer exactly once, within a frame of its moment, and
 never drifts.**
@@ -148,7 +157,7 @@ never drifts.**
 
 - Proved: adding a tray to the shelf puts it there, and pushes no other off.
 - Checked by the compiler: only one function asks the session to replace its tray or to load a loop,
-  and only one puts back a layer, which can bring its old loop with it.
+  only one keeps a chord, and only one puts back a layer, which can bring its old loop with it.
 - Only tested: that those shelve the old one, that a tab shelves another's save before it overwrites
   it, and that nothing is overwritten while the browser has no room for the shelf.
 
@@ -209,7 +218,7 @@ It's all in site/src.
 | What the tray's claims are stated in | footprint and passing |
 | The loop, with its claims | layer, looper, ranks, stopwatch and playback |
 | What the loop's claims are stated in | rounds |
-| The text that's saved or linked | setup, arrangement and notation |
+| The text that's saved or linked, with its claims | setup, arrangement and notation |
 | Motion and music | spring, swing, drop, flow, instrument, score, chords and phrases |
 | Sound | sound/voice and sound/synth, which sound/speaker runs on the audio thread |
 | Pictures | camera and paint/ |
