@@ -65,8 +65,10 @@ spec fn is_filled_to_marks(from: Tray, laid: Tray) -> Bool {
 spec fn is_part_of(from: Tray, laid: Tray) -> Bool {
   every seat, now in laid.bowls {
     from.bowls.get(seat) is some(was)
-      and entry_for(seat, now) == entry_for(seat, was)
+      and now.size == was.size
+      and now.spot == was.spot
       and now.water == was.mark
+      and now.mark == was.mark
   }
 }
 
