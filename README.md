@@ -87,6 +87,10 @@ characters, if the site's own address has under a thousand.
 
 ## The rules
 
+Each rule is in bold, and under it is how much of it is proved. A frame is one redrawing of the page.
+A tray's or a loop's text is the form in which it's saved, linked and shelved. REVIEWS.md lists the
+known bugs.
+
 **Water is counted in whole milliliters, and whatever leaves a bowl arrives in another or on the tray.**
 Siphoning, retuning and taking a bowl away all put the water on the tray. So does a drop that doesn't
 get clear of its own bowl, as at the tray's edge. A chord, a link, a shelved tuning or Undo
@@ -109,9 +113,10 @@ last left in it, or kept.
 
 - Proved: pouring, siphoning and Keep set the mark, and neither time, moving a bowl nor Retune
   changes it. Retune brings each bowl to its mark, and puts any surplus on the tray. Drops that are
-  in the air still land afterward. Neither time nor Retune changes the text that's saved, or put in a
-  link. A tray's text reads back as the same bowls in the same places, each filled to its mark.
-- Checked by the compiler: only the ledger mops, and only it and the keyboard retune.
+  in the air still land afterward. Neither time nor Retune changes the tray's text, which reads back
+  as the same bowls in the same places, each filled to its mark.
+- Checked by the compiler: only the bar that counts the water can mop, and only it and the keyboard
+  can retune.
 - Only tested: storing that text, and putting back a bowl that was taken away.
 
 **Keeping a chord moves no water, and changes no bowl's note. Until the tuning is changed again,
@@ -122,30 +127,33 @@ Retune, a reload and a link each give every bowl exactly the water that it held 
   is at its mark, the tray doesn't change at all. Whatever spills afterward, Retune gives each bowl
   the water that was kept, and so does reading back the tray's text.
 - Only tested: that the button and the key do this, the text's way through storage and a link, the
-  dotted lines, and that nothing is struck or interrupted. If the browser has no room to save, the
-  page says so, and a reload brings back the last tuning that it did save.
+  dotted lines, and that nothing is struck or interrupted.
+- A reload brings back whatever was saved last, by any tab. So even recording or muting a layer in an
+  older tab brings back that tab's tuning, and moves the kept chord to the shelf without a notice. If
+  the browser has no room to save, the page says so.
 
 **Each round plays every blow of every unmuted layer exactly once, within a frame of its moment, and
 never drifts.**
 
 - Proved: in any frame of up to a second, a running loop moves on by just the time that it's given,
   plays each unmuted blow whose moment falls in that time once, and plays no other. That includes a
-  layer that closes itself during the frame. A loop that's started plays its first moment's blows,
-  and a paused one plays nothing.
+  layer that closes itself during the frame. A paused loop plays nothing.
 - Proved: each frame gives the loop its time once, and what's lost in rounding that to milliseconds
-  is carried to the next. Each blow that comes back is cued for the speaker, unless its bowl is
-  missing.
+  is carried to the next. Each blow that's played in a frame is queued to be sounded, unless its bowl
+  is missing.
 - Proved: a loop lasts 1 to 30 seconds, and has at most four layers of at most 100 blows. Its tilt is
   that of the newest unmuted layer that holds one, and the player's hand overrides it.
-- Only tested: what's recorded and when, catching up between frames when the player does something,
-  muting, removing and putting back, that the loop's tilt reaches the tray, the strips, and the
-  passage to the speakers. While the sound is still starting, as just after a reload, only the newest
-  24 blows and drips wait for it.
+- Only tested: sounding a loop's first blows as it starts, and any that fall due between frames as
+  the player does something.
+- Also only tested: what's recorded and when, muting, removing and putting back, that the loop's tilt
+  reaches the tray, and the layers' pictures.
+- While the sound is still starting, as just after a reload, only the newest 24 blows and drips wait
+  for it.
 
 **Playing a loop changes neither the loop, the tuning, nor the total of water.**
 
-- Proved: a frame changes none of them, unless it closes a recording and so adds a layer. Neither
-  recording, pausing nor playing changes a layer that's there, or the loop's length.
+- Proved: playing a frame changes none of them, except to add a layer whose recording has just
+  closed. Neither recording, pausing nor playing changes a layer that's there, or the loop's length.
 
 **A loop that's saved, linked or shelved comes back exactly as it was.**
 
@@ -156,28 +164,28 @@ never drifts.**
 **A tuning or a loop is never lost by being replaced.**
 
 - Proved: adding a tray to the shelf puts it there, and pushes no other off.
-- Checked by the compiler: only one function asks the session to replace its tray or to load a loop,
-  only one keeps a chord, and only one puts back a layer, which can bring its old loop with it.
-- Only tested: that those shelve the old one, that a tab shelves another's save before it overwrites
-  it, and that nothing is overwritten while the browser has no room for the shelf.
+- Checked by the compiler: only one function calls for another tray or loop, only one keeps a chord,
+  and only one puts back a layer, which can bring its old loop with it.
+- Only tested: that those three shelve what they replace, that the shelf is stored, that a tab
+  shelves another's save before it overwrites it, and that nothing is overwritten while the browser
+  has no room for the shelf.
 
 **Each pitch follows where that bowl's water lies.**
 
 - Proved: a bowl's tones are worked out from its size, its water, and how far that has sloshed in any
   direction. Level water gives one tone, and a dry bowl sings its own note. Water that leans further
   never raises either tone. In a bowl that's at least a tenth full, a lean of a hundredth of the wall
-  or more splits the note in two. The lean is proved to match the slosh up to half of the wall.
-- Proved: every bowl's tuning has its seat and both of its tones. Each frame ends by handing the
-  speaker the tunings that were just read, and the synthesizer aims each voice at the one it's given.
-- Only tested: how far the tones fall, how the water moves and that it stays under half of the wall,
-  turning pitches into hertz, the passage from the speaker to the audio thread, the samples
-  themselves, and the picture.
+  or more splits the note in two. This covers water that leans by up to half of the wall's height.
+- Proved: each frame sends off both of every bowl's present tones to be sounded, and the synthesizer
+  aims each bowl's sound at the tones that it's given.
+- Only tested: that more water lowers the note at all, how far the tones fall, how the water moves
+  and that it never leans further than that, turning pitches into hertz, and the picture.
 
 **Adding water to a still bowl never raises its note.**
 
-- Proved: at any given lean, more water never raises either tone. The same is proved of pouring,
-  and of `Bowl.fill`, which a landing drop also uses. Filling doesn't stir the water, and never raises
-  the bowl's resting pitch or the note that's nearest to it.
+- Proved: at any given lean, more water never raises either tone, whether it's poured or lands as a
+  drop. Adding it doesn't stir the water, and never raises the bowl's resting pitch or the note that's
+  nearest to it.
 - Only tested: that the jug and the cards pour when they say so, that a still bowl on a level tray
   stays still, and that a higher pitch is always more hertz, which is tried for every pitch that a
   bowl can have.
@@ -185,14 +193,16 @@ never drifts.**
 **Bowls stay on the tray and never overlap.**
 
 - Proved, even for a tray from a link: no point is inside two bowls' rims, and every point inside a
-  rim is on the tray. That's stated without the formulas that the tray uses.
+  rim is on the tray.
 - Proved: the search for a free spot only gives up when the tray would refuse every spot.
 - Only tested: that the tray never refuses a spot that's clear, and how near the one that's found is.
 
-The proofs are about calls that return, and those about frames rely on Stet's experimental model of a
-page. Three things are checked at run time: an amount of water is never negative, a layer is only put
-back where it fits, and a frame is from 0 to 1 second long. The page counts any gap of over a quarter
-of a second as a quarter.
+No proof reaches the sound itself. Getting blows and tones to the synthesizer, and the samples that it
+makes, are only tested. The proofs say nothing of code that stops with an error, and those about frames
+rely on Stet's experimental model of a page. Three things are checked at run time: an amount of water
+is never negative, a layer is only put back where it fits, and a frame is from 0 to 1 second long. The
+page counts any gap of over a quarter of a second as a quarter, so a loop falls behind the clock after
+a longer one.
 
 The physics is a sketch. Water weighs on the wall by the fourth power of its height, as in a wine
 glass, but the sloshing is slowed down and the constants were chosen to make it playable.
