@@ -56,3 +56,64 @@ I saw each of these, and each may be meant.
   five seconds later.
 - **The chord menu's button keeps the keys.** Click it open and click it shut. Then 1, C and L do
   nothing until the focus moves.
+
+## 2027-01-09, a second look, at bff6221
+
+I played the built site in Chromium, and looked where the first review didn't: the sound, touch,
+Keep's cases 5 to 7, Move, Back, a hidden tab, links opened together, and six sizes of screen. At the
+speakers, all nine sizes of bowl were within a cent of their cards at four levels of water, and 70
+quick blows didn't clip. Keep's cases held, with a shorter wander before 6 and 7. Forty random drags
+with Move left no bowl overlapping. Seven minutes of the fullest loop with Play for me showed no
+slowing. Touch was emulated, so bugs 4 and 5 should be confirmed on a real phone. I measured the sound
+but didn't hear it. The bugs are numbered on from the first review's, whose three are still open.
+
+### Bugs, worst first
+
+**4. On a phone, scrolling the page from a card's slider changes the tuning, and the old one is lost.**
+
+- Input: on a first visit with a touch screen of 390 by 800, press Swirl, then Still, and then Keep.
+  Mine kept 799 ml in bowl 1. Scroll to the cards. Put a finger near the right end of bowl 1's slider,
+  away from its knob, and swipe straight up to scroll further.
+- Right: the page scrolls, and bowl 1 still holds 799 ml. The ticket says that a reload gives the kept
+  water "until I change my tuning again", and the player only scrolled.
+- Seen: the page scrolled, and bowl 1 rang and went to 1,650 ml. That was saved at once, and a reload
+  gave 1,650. There's no Undo, Retune is disabled, and the shelf is empty, so the 799 is nowhere. The
+  same swipe from Strength starts the tray rocking, and it spills. A bare slider in Chromium jumps in
+  the same way, but here that overwrites the only copy of the player's work.
+
+**5. On a phone, Record does nothing while another finger holds the tray.**
+
+- Input: on the same screen, tap Record. Drag the tray and hold it tilted. A second later, tap Record
+  with another finger.
+- Right: the loop closes at that tap. README.md says that "a second press sets its length", and that
+  "each finger has its own job".
+- Seen: two taps were ignored, and it went on recording. It closed only after I let go of the tray
+  and tapped again, at 4.2 seconds. Nor does Record start under a held tilt, though README.md says
+  that "a tilt that you're already holding starts it at once". Swirl ignores the second finger too.
+  That finger does strike a bowl.
+
+**6. Of two links that load at the same moment, one is neither saved nor shelved.**
+
+- Input: load `?tray=0.19.0.0.201` and `?tray=0.19.0.0.202` in two tabs at once, as opening a folder
+  of bookmarks might. Reload each.
+- Right: the tray whose save was replaced is on the shelf, as README.md says of one that another tab
+  replaces.
+- Seen: five times of five, one was in neither the save nor the shelf. Its tab's address had been
+  cleared, so a reload gave the other link's tray, with no notice. With the loads 50 ms or more apart,
+  none of 15 tries lost one. The tuning that was there before the links was always shelved, and the
+  lost tray can be had from its link again, so this is slight.
+
+### For the owner to decide
+
+I saw each of these, and each may be meant.
+
+- **After a click on a card's slider, the arrows tune that bowl, and don't tilt the tray.** The
+  number keys still strike, so it seems that the keyboard is playing. Holding the left arrow for 30
+  repeats took bowl 1 from 1,109 to 1,078 ml, and saved that, with no Undo.
+- **A double click on a × removes two bowls, or two layers,** since another slides under the pointer.
+  Each can be undone for ten seconds.
+- **Stopping Play for me also stops a Swirl that the player had started before it.**
+- **Spills are silent until the sound has been woken, as by a blow.** On a first visit, Swirl spilled
+  41 ml with no drip heard.
+- **On a phone that's held sideways, four layers push Record below the screen.** At 667 by 375, the
+  score is then 70 pixels high, and its note names overlap.
