@@ -12,6 +12,17 @@ pub fn open_page(address: Str = "/", browser: Str = "tab") -> BrowserTab {
   tab
 }
 
+// A first visit on a touch screen of 390 by 800.
+pub fn open_phone() -> BrowserTab {
+  tab = open_blank_tab()
+  tab.add_touch_screen()
+  tab.resize(390, 800)
+  tab.set_frame_rate(4)
+  tab.visit("/")
+  wait(500ms)
+  tab
+}
+
 // Where a place on the level tray is in the picture, at a height above it. All are millimeters.
 pub fn pixel(tab: BrowserTab, x: F64, y: F64, height: F64) -> (F64, F64) {
   box = tab.bounding_box(canvas())
