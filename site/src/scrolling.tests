@@ -1,6 +1,10 @@
 // Scrolling the page does nothing else.
-import test_tabs { BrowserTab, css }
-import ./page_helpers { ledger, open_phone, ringing, waters }
+import random
+import test_tabs { BrowserTab, css, wait }
+import ./hands { Tool }
+import ./page_helpers {
+  canvas, ledger, linked_loop, open_page, open_phone, pixel, record_layer, ringing, waters,
+}
 
 with test_tabs
 
@@ -78,4 +82,61 @@ test "a tap sets a slider just as a click does" {
   tab.pointer_down()
   tab.pointer_up()
   expect tab.value(slider) == tapped
+}
+
+// All that the page says, and all that it has saved.
+fn everything(tab: BrowserTab) -> (Text, Text?, List<Text>) {
+  (tab.screen(), tab.stored(:local, "tray"), ringing(tab))
+}
+
+// The controls are found on the page, so one that's added later is tried too. A finger seldom goes
+// straight, so each swipe slants, and some begin with a slip sideways.
+test "a swipe that scrolls changes nothing, whichever control it starts on" {
+  set_time_limit(4m)
+  tab = open_phone()
+  record_layer(tab, "1")
+  tab.press("k")
+  tab.reload()
+  page = css("main")
+  (before, controls) = (everything(tab), tab.bounding_boxes(css("input, button")))
+  var rng = random.new(each(0..2))
+  for box in controls {
+    tab.scroll_by(page, 0.0, box.y - 400.0 - scrolled(tab))
+    (x, y) = (box.x + box.width * (0.25 + 0.5 * rng.float()), box.y + box.height / 2.0)
+    start = scrolled(tab)
+    down = if start < 200.0 or (start < 800.0 and rng.chance(0.5)) { -min(y, 120.0) } else { 120.0 }
+    tab.finger_down(page, x, y)
+    tab.finger_move(page, x + 16.0 * (rng.float() - 0.5), y)
+    tab.finger_move(page, (x + 0.8 * down * (rng.float() - 0.5)).clamp(1.0, 389.0), y + down)
+    tab.finger_up()
+    expect scrolled(tab) != start and everything(tab) == before
+  }
+}
+
+// Records a press on the tray, with a drag or without, and turns the wheel before it's let go.
+fn saved_after_wheel(tool: Tool, start: F64, drag: F64, turn: F64) -> Text? {
+  tab = open_page(browser: "turned by {turn}")
+  tab.resize(800, 600)
+  tab.click(tool.label)
+  tab.scroll_by(css("main"), 0.0, -1000.0)
+  tab.press("l")
+  (x, y) = pixel(tab, 0.0, start, 0.0)
+  tab.point_at(canvas(), x, y)
+  tab.pointer_down()
+  tab.point_at(canvas(), x + drag, y)
+  wait(500ms)
+  tab.scroll_by(canvas(), 0.0, turn)
+  expect scrolled(tab) == turn
+  tab.point_at(canvas(), x + drag, y + turn)
+  wait(500ms)
+  tab.pointer_up()
+  tab.press("l")
+  tab.stored(:local, "tray")
+}
+
+test "whatever the pointer is holding, the wheel neither tilts the tray nor changes the tuning" {
+  set_time_limit(4m)
+  tool = Tool.all[each(0..Tool.all.size)]
+  (start, drag) = each((0.0, 20.0), (220.0, 20.0), (220.0, 0.0))
+  expect saved_after_wheel(tool, start, drag, 40.0) == saved_after_wheel(tool, start, drag, 0.0)
 }
