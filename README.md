@@ -170,6 +170,12 @@ never drifts.**
   shelves another's save before it overwrites it, and that nothing is overwritten while the browser
   has no room for the shelf.
 
+**Scrolling the page never changes the water, the tuning or the tray's motion.** A finger sets a slider
+by a tap or a drag along it, but not by a swipe that scrolls, or a touch that stops the page gliding.
+Turning the wheel during a drag doesn't add to the drag.
+
+- Only tested, from every control and under every tool. Stopping a glide was only tried by hand.
+
 **Each pitch follows where that bowl's water lies.**
 
 - Proved: a bowl's tones are worked out from its size, its water, and how far that has sloshed in any

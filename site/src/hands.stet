@@ -1,6 +1,7 @@
 // What the player's pointers and arrow keys are doing to the tray.
 import browser
 import ./camera { Camera }
+import ./fingers { window_point }
 import ./flow { Flow }
 import ./session
 import ./sound/speaker
@@ -29,11 +30,12 @@ pub table Tool | label: Str | hint: Str {
   move         | "Move"     | "Drag a bowl to choose which neighbors it spills into."
 }
 
+// A grip's points are measured from the window, so that scrolling under a pointer isn't a drag.
 type Grip =
   | pressed(at: Vector)
   | tilting(from: Vector, tilt_before: Vector, tilt: Vector)
   | flowing(Flow)
-  | carrying(seat: Seat, offset: Vector)
+  | carrying(seat: Seat, offset: Vector, corner: Vector)
 
 pub var tool = Tool.mallet
 pub var is_over_bowl = false
@@ -106,21 +108,25 @@ fn seat_under(event: PointerEvent) -> Seat? {
   camera_for(event).seat_at(session.instrument.tray, point_of(event))
 }
 
-fn place_under(event: PointerEvent) -> Vector { camera_for(event).place_at(point_of(event), 0.0) }
+// `corner` is where the picture was in the window, when the pointer went down.
+fn place_under(event: PointerEvent, corner: Vector) -> Vector {
+  camera_for(event).place_at(window_point(event) - corner, 0.0)
+}
 
 // Whatever is in the hand, a press beside the bowls can take hold of the tray.
 pub fn press(event: PointerEvent) {
   if event.button != 0 { return }
 
-  @grips[event.id] = :pressed(point_of(event))
+  @grips[event.id] = :pressed(window_point(event))
   seat = seat_under(event) else return
   match @tool {
     :mallet => session.strike_by_hand(seat)
     :jug => start_flow(event, Flow { seat, way: :jug })
     :siphon => start_flow(event, Flow { seat, way: :siphon })
     :move => {
-      offset = session.instrument.tray.bowls[seat].spot.vector() - place_under(event)
-      @grips[event.id] = :carrying(seat, offset)
+      corner = window_point(event) - point_of(event)
+      offset = session.instrument.tray.bowls[seat].spot.vector() - place_under(event, corner)
+      @grips[event.id] = :carrying(seat, offset, corner)
     }
   }
 }
@@ -149,18 +155,18 @@ pub fn move(event: PointerEvent) {
 
   match grip {
     :pressed(at) => {
-      if (point_of(event) - at).length() > slack and dragged_tilt() is none {
+      if (window_point(event) - at).length() > slack and dragged_tilt() is none {
         drag_tray(event, at, session.instrument.swing.tilt())
       }
     }
     :tilting(from, tilt_before, _) => drag_tray(event, from, tilt_before)
-    :carrying(seat, offset) => session.slide(seat, place_under(event) + offset)
+    :carrying(seat, offset, corner) => session.slide(seat, place_under(event, corner) + offset)
     :flowing(_) => {}
   }
 }
 
 fn drag_tray(event: PointerEvent, from: Vector, tilt_before: Vector) {
-  dragged = (point_of(event) - from) / (full_drag * camera_for(event).scale)
+  dragged = (window_point(event) - from) / (full_drag * camera_for(event).scale)
   @grips[event.id] = :tilting(from, tilt_before, tilt_before + dragged)
 }
 

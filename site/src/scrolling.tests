@@ -104,7 +104,12 @@ test "a swipe that scrolls changes nothing, whichever control it starts on" {
     tab.scroll_by(page, 0.0, box.y - 400.0 - scrolled(tab))
     (x, y) = (box.x + box.width * (0.25 + 0.5 * rng.float()), box.y + box.height / 2.0)
     start = scrolled(tab)
-    down = if start < 200.0 or (start < 800.0 and rng.chance(0.5)) { -min(y, 120.0) } else { 120.0 }
+    down = if start < 200.0 or (start < 800.0 and rng.chance(0.5)) {
+      -min(y, 120.0)
+    } else {
+      min(start + 799.0 - y, 120.0)
+    }
+
     tab.finger_down(page, x, y)
     tab.finger_move(page, x + 16.0 * (rng.float() - 0.5), y)
     tab.finger_move(page, (x + 0.8 * down * (rng.float() - 0.5)).clamp(1.0, 389.0), y + down)
@@ -131,7 +136,9 @@ fn saved_after_wheel(tool: Tool, start: F64, drag: F64, turn: F64) -> Text? {
   wait(500ms)
   tab.pointer_up()
   tab.press("l")
-  tab.stored(:local, "tray")
+  saved = tab.stored(:local, "tray")
+  tab.close()
+  saved
 }
 
 test "whatever the pointer is holding, the wheel neither tilts the tray nor changes the tuning" {

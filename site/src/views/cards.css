@@ -44,7 +44,7 @@ li.ringing { background-color: hsl(var(--hue) 40% 14%); transition-duration: 0.0
 .cents.off { color: #ffd27a }
 
 .tuner { display: flex; align-items: center; gap: 2px }
-.tuner input { flex: 1; width: 0; min-width: 0 }
+.tuner :global(input) { flex: 1; width: 0; min-width: 0 }
 
 p {
   display: flex;

@@ -10,6 +10,7 @@ import ../reading { Reading }
 import ../session
 import ../sizes { BowlSize }
 import ../tray
+import ./slider { Slider }
 
 pub view Cards() {
   <ul id="cards" class="cards" aria-label="Bowls" tabindex="-1">
@@ -51,14 +52,13 @@ view Card(bowl: Reading) {
       >
         <Icon name={icons.minus}/>
       </button>
-      <input
-        type="range"
+      <Slider
         aria-label="Water in bowl {number}"
         aria-valuetext="{bowl.water} milliliters, {notes.name(bowl.note)}"
         min="0"
         max={bowl.size.capacity}
-        value={bowl.water}
-        on.input={session.fill_to(bowl.seat, value)}
+        level={bowl.water}
+        on.set={session.fill_to(bowl.seat, value)}
       />
       <button
         class="ghost icon small"

@@ -5,6 +5,7 @@ import ../hands { Tool }
 import ../performer
 import ../session
 import ../swing { Pattern }
+import ./slider { Slider }
 
 // The speeds on offer, in swings a minute, cover every bowl's own rate.
 const slowest = 40
@@ -71,24 +72,22 @@ view Swaying() {
     </div>
     <label>
       <span>"Strength"<output>"{@sway.strength}%"</output></span>
-      <input
-        type="range"
+      <Slider
         aria-label="Strength"
         min="10"
         max="100"
-        value={@sway.strength}
-        on.input={session.set_sway(@sway.per_minute, value)}
+        level={@sway.strength}
+        on.set={session.set_sway(@sway.per_minute, value)}
       />
     </label>
     <label>
       <span>"Speed"<output>"{@sway.per_minute}/min"</output></span>
-      <input
-        type="range"
+      <Slider
         aria-label="Speed"
         min={slowest}
         max={fastest}
-        value={@sway.per_minute}
-        on.input={session.set_sway(value, @sway.strength)}
+        level={@sway.per_minute}
+        on.set={session.set_sway(value, @sway.strength)}
       />
       <Rates/>
     </label>
