@@ -1,5 +1,5 @@
 import test_tabs { BrowserTab, css, wait }
-import ./page_helpers { canvas, linked_loop, loop_status, open_phone, pixel }
+import ./page_helpers { canvas, linked_loop, loop_status, open_phone, pixel, record_layer }
 
 with test_tabs
 
@@ -28,4 +28,67 @@ test "a second finger starts, plays and closes a loop while the first holds a ti
   tab.finger_up()
   expect tab.name_of(css(".strip")) == "Layer 1: 6 blows on bowls 1, 2, 3, 4, 5, 6, with tilts"
   expect linked_loop(tab)?.cut('.').1 == "{"cS".repeat(40)}_2000"
+}
+
+// The buttons are found on the page, so one that's added later is tried too. One tab has them
+// clicked and the other has them tapped, while a finger holds the same tilt in both.
+test "a second finger's tap does just what a click does, on every button" {
+  set_time_limit(4m)
+  (clicked, tapped) = (open_phone(browser: "mouse"), open_phone())
+  for tab in [clicked, tapped] {
+    tab.resize(1280, 800)
+    tab.type("Water in bowl 6", "452")
+    for key in ["1", "2"] { record_layer(tab, key) }
+    hold_tray(tab)
+  }
+
+  var at = 0
+  while clicked.bounding_boxes(css("button")).get(at) is some(box) {
+    (x, y) = (box.x + box.width / 2.0, box.y + box.height / 2.0)
+    clicked.point_at(css("main"), x, y)
+    clicked.pointer_down()
+    clicked.pointer_up()
+    tapped.finger_down(css("main"), x, y, finger: 2)
+    tapped.finger_up(finger: 2)
+    expect state(tapped) == state(clicked)
+    for tab in [clicked, tapped] { tab.press("escape") }
+    wait(250ms)
+    at += 1
+  }
+
+  expect at > 30
+}
+
+fn state(tab: BrowserTab) -> (List<Text>, List<Text>, Text?) {
+  (tab.texts(css("button, p")), tab.texts(css("[aria-pressed=true]")), tab.stored(:local, "tray"))
+}
+
+// Play for me would be stopped again by a second press.
+test "a tap presses a button once, in whatever order the fingers land and lift" {
+  set_time_limit(2m)
+  tab = open_phone()
+  for step in each("bB", "tbBT", "tbTB", "btBT", "btTB", "tTbB").chars {
+    match step {
+      'b' => tab.finger_down("Play for me", 12.0, 12.0, finger: 2)
+      'B' => tab.finger_up(finger: 2)
+      't' => tab.finger_down(canvas(), 20.0, 20.0)
+      else => tab.finger_up()
+    }
+  }
+
+  expect tab.is_visible("Stop")
+}
+
+test "a second finger that swipes, or is interrupted, presses nothing" {
+  tab = open_phone()
+  hold_tray(tab)
+  tab.finger_down("Record", 12.0, 12.0, finger: 2)
+  if each(true, false) {
+    tab.finger_move("Record", 60.0, 12.0, finger: 2)
+    tab.finger_up(finger: 2)
+  } else {
+    tab.cancel_touch()
+  }
+
+  expect loop_status(tab) == "Record a phrase, and it goes round."
 }

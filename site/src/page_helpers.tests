@@ -13,8 +13,8 @@ pub fn open_page(address: Str = "/", browser: Str = "tab") -> BrowserTab {
 }
 
 // A first visit on a touch screen of 390 by 800.
-pub fn open_phone() -> BrowserTab {
-  tab = open_blank_tab()
+pub fn open_phone(browser: Str = "tab") -> BrowserTab {
+  tab = open_blank_tab(browser: browser)
   tab.add_touch_screen()
   tab.resize(390, 800)
   tab.set_frame_rate(4)
