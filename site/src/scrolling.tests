@@ -147,3 +147,12 @@ test "whatever the pointer is holding, the wheel neither tilts the tray nor chan
   (start, drag) = each((0.0, 20.0), (220.0, 20.0), (220.0, 0.0))
   expect saved_after_wheel(tool, start, drag, 40.0) == saved_after_wheel(tool, start, drag, 0.0)
 }
+
+test "a finger that brushes a slider while another is scrolling doesn't set it" {
+  tab = open_phone()
+  tab.finger_down(css("main"), 5.0, 700.0)
+  tab.finger_move(css("main"), 5.0, 500.0)
+  tab.finger_down("Strength", 20.0, 12.0, finger: 2)
+  tab.finger_up(finger: 2)
+  expect scrolled(tab) > 0.0 and tab.texts(css("output")) == ["60%", "63/min"]
+}

@@ -14,6 +14,14 @@ pub view Slider(level: Int, on.set: Int, ...input) {
     @contact = if event.touch or event.pen { :undecided(window_point(event), none) } else { :free }
   }
 
+  // The page may be scrolling already. If it's under another finger, this one had no pointerdown,
+  // and if it's gliding by itself, the touch that stops it can't be canceled.
+  fn start_touch(handle: EventHandle) {
+    touch = browser.event_of(handle)?.as<TouchEvent>() else return
+    stops_glide = touch.touches.size == 1 and not touch.cancelable
+    if @contact == :free or stops_glide { @contact = :scrolling }
+  }
+
   fn ask(wanted: Int) {
     match @contact {
       :free => on.set(wanted)
@@ -42,8 +50,7 @@ pub view Slider(level: Int, on.set: Int, ...input) {
     on.pointermove={follow(event)}
     on.pointerup={allow()}
     on.pointercancel={@contact = :scrolling}
-    // A touch can't be canceled if the page is still gliding, and then it's there to stop that.
-    on.touchstart={if browser.event_of(event.handle)?.cancelable == false { @contact = :scrolling }}
+    on.touchstart={start_touch(event.handle)}
     on.touchend={@contact = :free}
     on.touchcancel={@contact = :free}
     ...
