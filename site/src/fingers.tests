@@ -1,4 +1,4 @@
-import test_tabs { BrowserTab, css, wait }
+import test_tabs { BrowserTab, css, role, wait }
 import ./page_helpers { canvas, linked_loop, loop_status, open_phone, pixel, record_layer }
 
 with test_tabs
@@ -91,4 +91,32 @@ test "a second finger that swipes, or is interrupted, presses nothing" {
   }
 
   expect loop_status(tab) == "Record a phrase, and it goes round."
+}
+
+test "what a second finger has opened can be used by either finger" {
+  set_time_limit(2m)
+  is_held = each(true, false)
+  tab = open_phone()
+  for (opener, choice) in [
+    (css("#chord"), role(:option, "A minor")),
+    ("Help", "Back to the bowls"),
+  ] {
+    hold_tray(tab)
+    tap_with_second(tab, opener)
+    if not is_held { tab.finger_up() }
+    tab.focus(choice)
+    tap_with_second(tab, choice)
+    if is_held { tab.finger_up() }
+  }
+
+  expect tab.texts(css("#chord")) == ["A minor"] and not tab.is_visible(role(:dialog))
+}
+
+test "a second finger's tap sets a slider" {
+  tab = open_phone()
+  tab.resize(390, 1000)
+  hold_tray(tab)
+  tab.finger_down("Strength", 2.0, 12.0, finger: 2)
+  tab.finger_up(finger: 2)
+  expect tab.is_visible("10%")
 }
