@@ -1,6 +1,10 @@
 // What's saved when the page is open in more than one tab.
+import random
 import test_tabs { BrowserTab, css, wait }
-import ./page_helpers { choose_chord, linked_loop, loop_status, open_page, shelf, waters }
+import ./setup
+import ./page_helpers {
+  link, record_layer, choose_chord, linked_loop, loop_status, open_page, shelf, waters,
+}
 
 with test_tabs
 
@@ -38,4 +42,79 @@ test "a loop in an older tab is saved with the kept chord, until that tab is tun
   expect waters(first) == [778, 643, 464, 383, 288, 200] and linked_loop(first) == "m0000H._2000"
   choose_chord(first, shelf(first)[0])
   expect waters(first) == kept
+}
+
+fn stored(tab: BrowserTab, key: Str) -> Text { tab.stored(:local, key) else "" }
+
+// The tuning and the loop that a tab is playing, and those that a reload would give.
+fn played(tab: BrowserTab) -> (Text, Text?) { split(link(tab).replace("/?tray=", "")) }
+fn saved(tab: BrowserTab) -> (Text, Text?) { split(stored(tab, "tray").replace("\"", "")) }
+
+fn split(text: Str) -> (Text, Text?) {
+  (tuning, looped) = text.cut('~')
+  (tuning, looped)
+}
+
+type Step = tune | keep | chord | record | mute | remove | reload
+
+// Returns false if the step had nothing to work on.
+fn take_step(tab: BrowserTab, step: Step, count: Int) -> Bool {
+  layers = tab.count(css(".strip"))
+  match step {
+    :tune => tab.type("Water in bowl 1", "{1700 + count}")
+    :keep => {
+      tab.click("Swirl")
+      wait(2s)
+      tab.click("Still")
+      if tab.is_disabled("Keep") { return false }
+      tab.press("c")
+    }
+    :chord => choose_chord(tab, "D major")
+    :record if layers < 4 => {
+      for key in ["l", "1"] { tab.press(key) }
+      wait(10ms * (count + 1))
+      for key in ["2", "l"] { tab.press(key) }
+    }
+    :mute if layers > 0 => tab.click("Mute layer 1")
+    :remove if layers > 0 => tab.click("Remove layer 1")
+    else => return false
+  }
+
+  true
+}
+
+// Each step is taken in one of two tabs. The player gives up a tuning or a loop only by changing
+// it.
+test "a reload gives the tuning that was set last, and nothing is lost, after every step" {
+  set_time_limit(4m)
+  tabs = [open_page(), open_page()]
+  for tab in tabs { tab.set_frame_rate(1) }
+
+  var rng = random.new(each(0..4)), last_set = saved(tabs[0]).0
+  var tunings = List<Text>(), loops = List<Text>()
+  for count in 0..20 {
+    (tab, step) = (tabs[rng.below(2)], Step.all[rng.below(Step.all.size)])
+    if step == :reload { tab.reload() }
+
+    before = played(tab)
+    if take_step(tab, step, count) {
+      after = played(tab)
+      if step == :tune { tunings.retain(it => it != before.0) }
+      if step is :tune | :keep | :chord {
+        last_set = after.0
+        if setup.chord_written_as(after.0) is none { tunings.push(after.0) }
+      } else {
+        loops.retain(it => it != before.1)
+        if after.1 is some(made) { loops.push(made) }
+        expect after.0 == before.0
+      }
+
+      expect saved(tab).1 == after.1
+    }
+
+    expect saved(tab).0 == last_set
+    kept = stored(tab, "tray") + stored(tab, "shelf")
+    expect tunings.all(it => kept.contains("\"{it}\"") or kept.contains("\"{it}~"))
+    expect loops.all(it => kept.contains("~{it}\""))
+  }
 }
