@@ -129,9 +129,16 @@ Retune, a reload and a link each give every bowl exactly the water that it held 
   the water that was kept, and so does reading back the tray's text.
 - Only tested: that the button and the key do this, the text's way through storage and a link, the
   dotted lines, and that nothing is struck or interrupted.
-- A reload brings back whatever was saved last, by any tab. So even recording or muting a layer in an
-  older tab brings back that tab's tuning, and moves the kept chord to the shelf without a notice. If
-  the browser has no room to save, the page says so.
+- If the browser has no room to save, the page says so.
+
+**A reload gives the tuning that the player last set or kept, whatever they've done to a loop in any
+tab.** A tab in which only the loop has changed saves that loop with the tuning that was saved last,
+and goes on playing its own bowls. A tab in which the tuning is changed saves its own tuning and loop.
+Choosing from the menu counts as that, even if the tab already had those bowls.
+
+- Proved: a tab that's told that its tuning has been set saves just what it plays. Any other saves its
+  loop with the saved tuning, if that can be read.
+- Only tested: telling whether the tuning has been set, and reading and writing the save.
 
 **Each round plays every blow of every unmuted layer exactly once, within a frame of its moment, and
 never drifts.**
@@ -164,11 +171,13 @@ never drifts.**
 
 **A tuning or a loop is never lost by being replaced.**
 
-- Proved: adding a tray to the shelf puts it there, and pushes no other off.
+- Proved: adding a tray to the shelf puts it there, and pushes no other off. A save is marked for the
+  shelf if it has a loop, or a tuning other than a plain chord, that's neither in the new save nor
+  what this tab was playing when it last saved.
 - Checked by the compiler: only one function calls for another tray or loop, only one keeps a chord,
   and only one puts back a layer, which can bring its old loop with it.
 - Only tested: that those three shelve what they replace, that the shelf is stored, that a tab
-  shelves another's save before it overwrites it, and that nothing is overwritten while the browser
+  shelves a marked save before it overwrites it, and that nothing is overwritten while the browser
   has no room for the shelf.
 
 **Scrolling the page never changes the water, the tuning or the tray's motion.** A finger sets a slider
@@ -235,7 +244,7 @@ It's all in site/src.
 | What the tray's claims are stated in | footprint and passing |
 | The loop, with its claims | layer, looper, ranks, stopwatch and playback |
 | What the loop's claims are stated in | rounds |
-| The text that's saved or linked, with its claims | setup, arrangement and notation |
+| The text that's saved or linked, with its claims | setup, arrangement, notation and saving |
 | Motion and music | spring, swing, drop, flow, instrument, score, chords and phrases |
 | Sound | sound/voice and sound/synth, which sound/speaker runs on the audio thread |
 | Pictures | camera and paint/ |

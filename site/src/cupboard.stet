@@ -18,17 +18,24 @@ live written_tray = arrangement.write(session.instrument.tray)
 live written_loop = setup.loop_suffix(session.looped)
 pub live written = @written_tray + @written_loop
 
+// This changes whenever the player sets a tuning, even by choosing the one that's there.
+pub data Setting { tuning: Text, choices: Int }
+pub live setting = Setting { tuning: @written_tray, choices: @choices }
+var choices = 0
+
 // This is none once the player has changed any bowl.
 pub live chord = setup.chord_written_as(@written_tray)
 
 live stored = storage.slot("shelf", Shelf())
 pub live shelved = @stored.value.trays
 
+pub fn shelve(text: Text) { @stored.change(shelf => shelf.add(text)) }
+
 // Shelves a tray that this one has replaced. Returns false if it has nothing that would be lost.
-pub fn put_away(text: Text) -> Bool {
+fn put_away(text: Text) -> Bool {
   if not setup.needs_keeping(text, @written) { return false }
 
-  @stored.change(shelf => shelf.add(text))
+  shelve(text)
   true
 }
 
@@ -42,6 +49,7 @@ pub fn save_shelf() -> Bool {
 }
 
 pub fn choose(take chosen: Tray, tray_loop: TrayLoop) {
+  @choices += 1
   replace_tray(chosen, tray_loop)
   performer.strike_all(:page)
 }

@@ -3,7 +3,8 @@ import browser
 import router
 import storage
 import widgets/toasts
-import ./cupboard
+import ./cupboard { Setting }
+import ./saving { Parts }
 import ./session
 import ./setup
 
@@ -11,13 +12,17 @@ live saved = storage.slot<Text?>("tray", none)
 
 var has_opened = false
 
-// The saved tray that this tab last read or wrote. Any other isn't this tab's to overwrite.
-var last_saved: Text? = none
+// What this tab was playing when it last read or wrote the save. Anything else that's there isn't
+// this tab's to overwrite.
+var last_played: Parts? = none
+
+// This is none while the tab has a tuning that it has yet to save.
+var saved_setting: Setting? = none
 
 task open_tray {
   if @saved.value is some(text) and setup.read_back(text) is some(own) {
     _ = cupboard.swap_tray(own.tray, :own(own.looped))
-    @last_saved = text
+    @last_played = Parts.of(text)
   }
 
   if router.query("tray") is some(text) { open_link(text) }
@@ -36,17 +41,24 @@ fn open_link(text: Str) {
 
 task save_tray {
   run while @has_opened
-  restart on cupboard.written
+  restart on cupboard.written, cupboard.setting
+
+  if @saved_setting != cupboard.setting { @saved_setting = none }
 
   // A tab that was asleep may not have heard of another's save.
   @saved.read_again()
-  if @saved.value is some(text) and text != @last_saved { _ = cupboard.put_away(text) }
+  (last, own) = (@saved.value.map(text => Parts.of(text)), Parts.of(cupboard.written))
+  next = saving.successor(last, own, @saved_setting is none)
+  if last is some(replaced) and saving.needs_shelving(replaced, next, @last_played) {
+    cupboard.shelve(replaced.text())
+  }
 
   // Until the shelf is saved, what's here may be the only copy of a tray that was put away.
   if not cupboard.save_shelf() { return }
 
-  if @saved.value != cupboard.written { @saved.set(cupboard.written) }
-  @last_saved = cupboard.written
+  if last != next { @saved.set(next.text()) }
+  @last_played = own
+  if not @saved.has_failed { @saved_setting = cupboard.setting }
 }
 
 // A link or a reload takes the page away, and only a layer that has closed is saved.

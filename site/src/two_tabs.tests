@@ -118,3 +118,57 @@ test "a reload gives the tuning that was set last, and nothing is lost, after ev
     expect loops.all(it => kept.contains("~{it}\""))
   }
 }
+
+test "choosing the chord that an older tab already shows saves it, and shelves the other's tuning" {
+  (first, second) = (open_page(), open_page())
+  first.type("Water in bowl 1", "5")
+  choose_chord(second, "D major")
+  first.reload()
+  expect waters(first) == major and shelf(first) == ["Tuning 1: C4 D4 F♯4 A4 D5 E5"]
+}
+
+test "in an older tab, Undo of a change to the loop leaves the saved tuning too" {
+  set_time_limit(2m)
+  (first, second) = (open_page(), open_page())
+  first.type("Water in bowl 1", "5")
+  record_layer(second, "1")
+  second.click("Remove layer 1")
+  record_layer(second, "2")
+
+  // The first brings back the removed loop, and the second the one that it replaced.
+  for looped in ["p0000H._1000", "p0001H._1000"] {
+    second.click("Undo")
+    first.reload()
+    expect waters(first)[0] == 5 and linked_loop(first) == looped
+  }
+}
+
+test "a tuning that there was no room for is saved with the next loop" {
+  tab = open_page()
+  tab.set_storage_full(true)
+  tab.type("Water in bowl 1", "1000")
+  tab.set_storage_full(false)
+  record_layer(tab, "1")
+  tab.reload()
+  expect waters(tab)[0] == 1000 and linked_loop(tab) == "p0000H._1000" and shelf(tab).is_empty()
+}
+
+test "a loop that there was no room for doesn't make an older tab save its tuning" {
+  (first, second) = (open_page(), open_page())
+  first.type("Water in bowl 1", "5")
+  second.set_storage_full(true)
+  record_layer(second, "1")
+  second.set_storage_full(false)
+  second.click("Mute layer 1")
+  first.reload()
+  expect waters(first)[0] == 5 and linked_loop(first) == "m0000H._1000"
+}
+
+test "a loop isn't saved with a tuning that can't be read, and that's shelved" {
+  tab = open_page()
+  tab.store(:local, "tray", `"0.25.0.0.9"`)
+  record_layer(tab, "1")
+  tab.reload()
+  expect waters(tab) == major and linked_loop(tab) == "p0000H._1000"
+  expect stored(tab, "shelf") == `{"trays":["0.25.0.0.9"]}`
+}
