@@ -1,5 +1,7 @@
 import test_tabs { css, role, wait }
-import ./page_helpers { is_far_wall_wet, note_names, open_page, waters }
+import ./page_helpers {
+  is_far_wall_wet, linked_loop, loop_status, note_names, open_page, ringing, waters,
+}
 
 with test_tabs
 
@@ -103,4 +105,24 @@ test "the help says what Keep does, and lists its key" {
   expect tab.has_text(role(:dialog), "Keep makes the chord as it stands your tuning")
   at = tab.texts(css(".keys dt")).find("Keep this chord") else panic("it's listed")
   expect tab.texts(css(".keys dd"))[at] == "C"
+}
+
+test "the keys play while Shift and an arrow hold a slight tilt" {
+  tab = open_page()
+  tab.key_down("shift")
+  tab.key_down("left")
+  tab.press("1")
+  expect ringing(tab) == ["A3"]
+  tab.press("l")
+  expect loop_status(tab) == "Recording. Press again to close the loop."
+  tab.press("3")
+  wait(2s)
+  tab.press("l")
+  tab.press("k")
+  expect loop_status(tab) == "Paused. The loop lasts 2.0 seconds."
+
+  // That's a blow on bowl 3, and 7 steps to the left in every slot.
+  expect linked_loop(tab) == "p0002H.{"LS".repeat(40)}_2000"
+  tab.press("/")
+  expect tab.is_visible(role(:dialog))
 }
