@@ -1,4 +1,4 @@
-import test_tabs { css, role, wait }
+import test_tabs { BrowserTab, css, role, wait }
 import ./page_helpers {
   is_far_wall_wet, linked_loop, loop_status, note_names, open_page, ringing, waters,
 }
@@ -125,4 +125,29 @@ test "the keys play while Shift and an arrow hold a slight tilt" {
   expect linked_loop(tab) == "p0002H.{"LS".repeat(40)}_2000"
   tab.press("/")
   expect tab.is_visible(role(:dialog))
+}
+
+fn state(tab: BrowserTab) -> (Text, List<Text>) { (tab.screen(), ringing(tab)) }
+
+// The keys come from the list of commands, so one that's added later is tried too. The tray swirls,
+// so that Keep and Retune have something to do.
+test "with Shift held, every key does what it does without" {
+  set_time_limit(4m)
+  (plain, shifted) = (open_page(), open_page(browser: "shifted"))
+  for tab in [plain, shifted] {
+    tab.click("Add a bowl")
+    tab.click(role(:menuitem, "11 cm, tuned to A♭5"))
+    tab.type("Water in bowl 1", "1796")
+    tab.type("Strength", "100")
+    tab.click("Swirl")
+  }
+
+  wait(10s)
+  shifted.key_down("shift")
+  for command in strikes + general {
+    wait(1s)
+    before = state(plain)
+    for tab in [plain, shifted] { tab.press(command.keys) }
+    expect state(plain) != before and state(shifted) == state(plain)
+  }
 }
