@@ -16,7 +16,8 @@ allows its kind of sound only on https or localhost.
 ## Playing
 
 - **Tap a bowl** to strike it, and **drag** to tilt the tray. Or use the keys 1 to 7 and the arrows.
-  **Play for me** does both. With Shift, an arrow tilts it just a little.
+  **Play for me** does both. With Shift, an arrow tilts it just a little, and every other key does
+  what it does without. A key that then types a digit or a question mark is taken as that.
 - On a touch screen, one finger can hold a tilt while another taps a bowl or any button.
 - With **Move**, drag a bowl, or press its number and then the arrows.
 - **Hold a bowl** with the jug to lower its note, or with the siphon to raise it. Its card does the

@@ -42,7 +42,7 @@ task keep_time {
 }
 
 view Page() {
-  <main class="dark" on.keydown={commands.press(event)} on.keyup={hands.release_key(event)}>
+  <main class="dark" on.keydown={commands.press(event)} on.keyup={commands.release(event)}>
     <Header/>
     <Controls/>
     <Stage/>

@@ -1,4 +1,5 @@
 // The keyboard's shortcuts, which the help lists too.
+import browser
 import widgets/shortcuts { Command }
 import ./cupboard
 import ./hands { Tool }
@@ -39,11 +40,29 @@ const strikes = List.filled_by(tray.max_bowls, seat => {
   Command { id: Act.strike(seat), label: "Strike bowl {seat + 1}", keys: "{seat + 1}" }
 })
 
-pub fn press(event: KeyEvent) {
+// Shift holds a slight tilt, so it mustn't change the other keys. One that types a digit or a
+// question mark is taken as typed, wherever the keyboard has it.
+fn without_shift(event: KeyEvent) -> KeyEvent {
+  if not event.shift or event.key == "?" or event.key.to_int() is not none { return event }
+
+  KeyEvent { ..event, shift: false, key: event.code.strip_prefix("Digit") else event.key }
+}
+
+// Shift turns the keypad's digits into arrows and the like, even with Num Lock on.
+fn with_keypad_digit(event: KeyEvent) -> KeyEvent {
+  digit = event.code.strip_prefix("Numpad")?.to_int() else return event
+  is_locked = browser.event_of(event.handle)?.as<KeyboardEvent>()?.get_modifier_state("NumLock")
+  if is_locked == true { KeyEvent { ..event, key: "{digit}" } } else { event }
+}
+
+pub fn release(event: KeyEvent) { hands.release_key(with_keypad_digit(event)) }
+
+pub fn press(pressed: KeyEvent) {
+  event = with_keypad_digit(pressed)
   hands.hold_key(event)
   if event.repeat { return }
 
-  act = @listener.press(event, strikes + general) else return
+  act = @listener.press(without_shift(event), strikes + general) else return
   match act {
     :strike(seat) => hands.press_number(seat)
     :strike_all => performer.strike_all(:player)

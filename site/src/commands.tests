@@ -1,4 +1,5 @@
 import test_tabs { BrowserTab, css, role, wait }
+import widgets/shortcuts
 import ./page_helpers {
   is_far_wall_wet, linked_loop, loop_status, note_names, open_page, ringing, waters,
 }
@@ -130,7 +131,7 @@ test "the keys play while Shift and an arrow hold a slight tilt" {
 fn state(tab: BrowserTab) -> (Text, List<Text>) { (tab.screen(), ringing(tab)) }
 
 // The keys come from the list of commands, so one that's added later is tried too. The tray swirls,
-// so that Keep and Retune have something to do.
+// and the jug is in hand, so that Keep, Retune and Mallet have something to do.
 test "with Shift held, every key does what it does without" {
   set_time_limit(4m)
   (plain, shifted) = (open_page(), open_page(browser: "shifted"))
@@ -140,6 +141,7 @@ test "with Shift held, every key does what it does without" {
     tab.type("Water in bowl 1", "1796")
     tab.type("Strength", "100")
     tab.click("Swirl")
+    tab.click("Jug")
   }
 
   wait(10s)
@@ -149,5 +151,34 @@ test "with Shift held, every key does what it does without" {
     before = state(plain)
     for tab in [plain, shifted] { tab.press(command.keys) }
     expect state(plain) != before and state(shifted) == state(plain)
+
+    // Each tab would go on to make up its own tune.
+    if command.id == :play {
+      for tab in [plain, shifted] {
+        tab.press(command.keys)
+        tab.click("Swirl")
+      }
+    }
   }
+}
+
+test "Shift is read rightly on other keyboards" {
+  (key, code, meant) = each(
+    ("1", "Digit1", "1"),     // French, which needs Shift for its digits.
+    ("?", "KeyM", "?"),       // French.
+    ("Q", "KeyA", "q"),       // French.
+    ("/", "Digit7", "7"),     // German.
+    ("?", "Digit7", "?"),     // Russian.
+    ("7", "Digit2", "7"),     // Programmer Dvorak.
+    ("Dead", "Digit6", "6"),  // US International.
+    ("l", "KeyL", "l"),       // Caps Lock.
+  )
+
+  expect shortcuts.keys_of(without_shift(KeyEvent { key, code, shift: true })) == meant
+}
+
+test "the browser keeps its own shortcuts that have Shift" {
+  tab = open_page()
+  tab.press(each("control+shift+j", "meta+shift+j", "alt+shift+j"))
+  expect tab.texts(css(".tools [aria-pressed=true]")) == ["Mallet"]
 }
