@@ -5,9 +5,12 @@ import widgets/tooltips
 import ./commands
 import ./cupboard
 import ./hands
+import ./instrument { Instrument }
 import ./looper { Looper }
+import ./paint/scene
 import ./session
 import ./sound/speaker
+import ./swing { Swing }
 import ./tray { Tray }
 import ./views/cards { Cards }
 import ./views/controls { Controls }
@@ -32,6 +35,9 @@ claim never uses session.lay_out except [cupboard.swap_tray]
 claim never uses Tray.keep_chord except [cupboard.keep_chord]
 claim never uses Looper.load except [cupboard.swap_tray]
 claim never uses Looper.put_back except [cupboard.put_layer_back]
+
+// The tray's own lean only moves the water and the picture, so it can't pass for the player's.
+claim never uses Swing.tilt except [Instrument.advance, scene.draw, hands.camera_for]
 
 task keep_time {
   loop {

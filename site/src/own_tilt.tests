@@ -1,4 +1,5 @@
 // A drag tilts the tray by the hand's own movement, whatever else is moving it.
+import random
 import test_tabs { BrowserTab, wait }
 import ./page_helpers { canvas, linked_loop, open_page, pixel }
 
@@ -31,4 +32,50 @@ test "a drag of 8 pixels during a full swirl records one step to the right" {
   tab.type("Strength", "100")
   wait(2s)
   expect record_drag(tab, 8.0, 0.0) == "p.{"TS".repeat(20)}"
+}
+
+type Mover = rock | swirl | play_for_me | looped | own_swing
+
+fn set_moving(tab: BrowserTab, mover: Mover) {
+  match mover {
+    :rock => tab.click("Rock")
+    :swirl => tab.click("Swirl")
+    :play_for_me => tab.click("Play for me")
+    :looped | :own_swing => {
+      if mover == :looped { tab.press("l") }
+      tab.key_down("left")
+      wait(1s)
+      if mover == :looped { tab.press("l") }
+      tab.key_up("left")
+    }
+  }
+}
+
+test "a drag records what it would on a still tray, whatever is moving this one" {
+  set_time_limit(4m)
+  at = each(0..Mover.all.size)
+  var rng = random.new(at)
+  (across, down) = (F64(8 + rng.below(60)), F64(-rng.below(60)))
+  still = open_page(browser: "still")
+  wanted = record_drag(still, across, down)
+  still.close()
+
+  tab = open_page()
+  set_moving(tab, Mover.all[at])
+  wait(250ms * (1 + rng.below(8)))
+  expect record_drag(tab, across, down) == wanted
+}
+
+// Both are the player's own. "MS" is 6 steps to the left.
+test "a drag goes on from the tilt that the arrow keys hold" {
+  tab = open_page()
+  tab.click("Swirl")
+  for key in ["shift", "left"] { tab.key_down(key) }
+  wait(1s)
+  drag(tab, 8.0, 0.0)
+  tab.press("l")
+  wait(1s)
+  tab.press("l")
+  tab.pointer_up()
+  expect linked_loop(tab) == "p.{"MS".repeat(20)}_1000"
 }
