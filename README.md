@@ -159,6 +159,14 @@ never drifts.**
 - While the sound is still starting, as just after a reload, only the newest 24 blows and drips wait
   for it.
 
+**A loop records only the tilts that the player's own hand makes.** A drag starts from level, or from
+the tilt that the arrow keys hold, however the tray is moving.
+
+- Checked by the compiler: the tray's own tilt is only read to move the water, to draw the tray, and
+  to find what's under a pointer.
+- Only tested: that a drag records the same as on a still tray, under Rock, Swirl, Play for me, the
+  loop and the tray's own swing.
+
 **Playing a loop changes neither the loop, the tuning, nor the total of water.**
 
 - Proved: playing a frame changes none of them, except to add a layer whose recording has just

@@ -156,7 +156,7 @@ pub fn move(event: PointerEvent) {
   match grip {
     :pressed(at) => {
       if (window_point(event) - at).length() > slack and dragged_tilt() is none {
-        drag_tray(event, at, session.instrument.swing.tilt())
+        drag_tray(event, at, (keyed_tilt() else Vector {}).limited_to(1.0))
       }
     }
     :tilting(from, tilt_before, _) => drag_tray(event, from, tilt_before)
@@ -165,6 +165,7 @@ pub fn move(event: PointerEvent) {
   }
 }
 
+// `tilt_before` is what the arrow keys held as the drag began.
 fn drag_tray(event: PointerEvent, from: Vector, tilt_before: Vector) {
   dragged = (window_point(event) - from) / (full_drag * camera_for(event).scale)
   @grips[event.id] = :tilting(from, tilt_before, tilt_before + dragged)
