@@ -13,13 +13,13 @@ function addRulers() {
     clearRect.apply(this, area)
   }
   CanvasRenderingContext2D.prototype.fillText = function (text, x, y) {
-    const ink = this.measureText(text), corner = this.canvas.getBoundingClientRect()
+    const ink = this.measureText(text)
     if (this.canvas.id === "score") names.push({
       text,
-      left: corner.x + x - ink.actualBoundingBoxLeft,
-      right: corner.x + x + ink.actualBoundingBoxRight,
-      top: corner.y + y - ink.actualBoundingBoxAscent,
-      bottom: corner.y + y + ink.actualBoundingBoxDescent,
+      left: x - ink.actualBoundingBoxLeft,
+      right: x + ink.actualBoundingBoxRight,
+      top: y - ink.actualBoundingBoxAscent,
+      bottom: y + ink.actualBoundingBoxDescent,
     })
     fillText.call(this, text, x, y)
   }
@@ -30,8 +30,9 @@ function addRulers() {
   const overlap = (a, b) => a.left < b.right && b.left < a.right && a.top < b.bottom && b.top < a.bottom
 
   window.faultsInNames = () => {
-    const sheet = box(document.getElementById("score"))
-    const isShown = name => isWithin(name, sheet) && name.top >= sheet.top && name.bottom <= sheet.bottom
+    const [frame, canvas] = all(".score, #score").map(box)
+    const isShown = name => name.left >= 0 && name.right <= canvas.width
+      && name.top >= 0 && name.bottom <= Math.min(canvas.height, frame.height)
     return [
       ...all(".strike strong").map(card => card.textContent)
         .filter(note => !names.some(name => name.text === note && isShown(name)))
@@ -70,6 +71,12 @@ async function look(ruler, width, height) {
 }
 
 const major = "0.19.0.0.778_1.17.-160.92.643_2.16.-156.-90.464_3.15.0.-175.383_4.13.143.-83.288_5.12.139.80.253"
+const spots = ["-150.-150", "-200.-10", "-150.150", "-10.-200", "150.-150", "150.150"]
+const smallest = water => spots.map((spot, seat) => `${seat}.11.${spot}.${water(seat)}`).join("_")
+
+// Six bowls are a semitone apart, or on one note, and the seventh is as low as a bowl can go.
+const crowded = `${smallest(seat => Math.round(87 * Math.sqrt(seat)))}_6.19.-10.-10.1796`
+const doubled = `${smallest(() => 87)}_6.19.-10.-10.1796`
 const fourLayers = `${"p0000H._".repeat(4)}1000`
 
 async function removeLayer() {
@@ -85,6 +92,15 @@ await inTab(addRulers, async () => {
   await removeLayer()
   await look("faultsInWidth", 320, 640)
   assert.ok(await inPage("document.documentElement.clientWidth < 320"), "there's a scroll bar")
+
+  // These are each side of every change of layout. Each link also brings the longest notice.
+  for (const tray of [crowded, doubled, major]) {
+    await open(`/?tray=${tray}~${fourLayers}`)
+    for (const width of [320, 335, 350, 390, 639, 640, 700, 999, 1000, 1129, 1130]) {
+      for (const height of [320, 420, 800]) await look("faultsInNames", width, height)
+      await look("faultsInWidth", width, 480)
+    }
+  }
 })
 
 assert.ok(faults.length === 0, faults.join("\n"))
