@@ -41,6 +41,7 @@ allows its kind of sound only on https or localhost.
   and place, unless another bowl has taken them.
 
 The score beside the tray draws each bowl's two tones. A dotted line marks where the bowl was tuned.
+Note names that would collide move apart, or into two columns, and bowls on one note share a name.
 
 ## Looping
 
@@ -222,12 +223,17 @@ Turning the wheel during a drag doesn't add to the drag.
 - Proved: the search for a free spot only gives up when the tray would refuse every spot.
 - Only tested: that the tray never refuses a spot that's clear, and how near the one that's found is.
 
+**The score's names can be read, and the page fits a window as narrow as 320 pixels.**
+
+- Proved: each name is given a line of its own, within the score's height.
+- Only tested: that the lettering fits that line, that a name is near its note, and the page's width.
+
 No proof reaches the sound itself. Getting blows and tones to the synthesizer, and the samples that it
 makes, are only tested. The proofs say nothing of code that stops with an error, and those about frames
-rely on Stet's experimental model of a page. Three things are checked at run time: an amount of water
-is never negative, a layer is only put back where it fits, and a frame is from 0 to 1 second long. The
-page counts any gap of over a quarter of a second as a quarter, so a loop falls behind the clock after
-a longer one.
+rely on Stet's experimental model of a page. Four things are checked at run time: an amount of water
+is never negative, a layer is only put back where it fits, the score is at least a line high, and a
+frame is from 0 to 1 second long. The page counts any gap of over a quarter of a second as a quarter,
+so a loop falls behind the clock after a longer one.
 
 The physics is a sketch. Water weighs on the wall by the fourth power of its height, as in a wine
 glass, but the sloshing is slowed down and the constants were chosen to make it playable.
@@ -239,9 +245,10 @@ The page tests drive the page in Chromium, and read back its figures and the pix
 test/listen.mjs taps a bowl in the built site, and listens at the speakers for one tone while it's
 level, for a note that bends as it rings, and for both tones once it's tilted. Then it listens for the
 first of 400 blows that a loop plays in one frame. The looper is compared with a model on generated
-steps, and its blows are counted under even and uneven frames. No test reads the lettering on the
-canvases or looks at the jug, the siphon and the mallet. The sound has been measured, but not judged
-by ear.
+steps, and its blows are counted under even and uneven frames. test/fit.mjs measures the score's names,
+the controls and the notices in windows of many sizes, with a scroll bar. No test reads the lettering
+on the tray or looks at the jug, the siphon and the mallet. The sound has been measured, but not judged
+by ear. Touch has only been emulated, and Shift with the keypad was only tried by hand.
 
 ## The code
 
@@ -256,8 +263,8 @@ It's all in site/src.
 | The text that's saved or linked, with its claims | setup, arrangement, notation and saving |
 | Motion and music | spring, swing, drop, flow, instrument, score, chords and phrases |
 | Sound | sound/voice and sound/synth, which sound/speaker runs on the audio thread |
-| Pictures | camera and paint/ |
-| The page's state | session, hands, performer, looping, cupboard, keeping and commands |
+| Pictures | camera, labels and paint/ |
+| The page's state | session, hands, fingers, performer, looping, cupboard, keeping and commands |
 | Markup | app and views/ |
 
 The page uses Stet's look, icons, menus, dialog, toasts, tooltips and shortcuts. It leaves out these:

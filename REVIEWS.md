@@ -1,5 +1,7 @@
 # Reviews
 
+Bugs 1 to 5 have since been fixed, and so have the score's overlapping names. Bug 6 is still open.
+
 ## 2027-01-09, at afc1a93
 
 I played the built site in Chromium, in real time. I tried Keep's cases 2 to 4, keys with the focus in

@@ -66,5 +66,8 @@ h1 { margin: 0 auto 0 0; font-size: 1.5rem; font-weight: 500; color: #f3e3c0 }
 /* At the foot of the window, a toast would cover the cards and the Retune button. */
 .toasts { --toasts-inset: 3.8rem 1.5rem auto auto; overflow-wrap: anywhere }
 
+/* The look measures a toast by the window's whole width, which includes any scroll bar. */
+.toasts { max-width: calc(100% - 2rem) }
+
 /* A link that has to be copied by hand can run to thousands of characters. */
 .toast { max-height: 50dvh; overflow-y: auto; align-items: safe center }

@@ -1,6 +1,7 @@
 // Draws the score. Time runs to the left, and each bowl is a pair of lines that swell as it rings.
 import browser
 import ../colors
+import ../labels { line_height }
 import ../notes { semitone }
 import ../pitch { Tones }
 import ../score { Score, span_seconds }
@@ -8,14 +9,19 @@ import ../tray { Seat, Tray }
 import ../vector { Vector }
 import ./brush { Pen }
 
-const label_width = 40.0
+// The names stand to the right of the lines, in columns of this width.
+const name_gap = 7.0
+const name_width = 33.0
 
 // The part of the canvas that the lines are drawn in.
 data Sheet { width: F64, height: F64 }
 
 pub fn draw(pen: Pen, width: F64, height: F64, score: Score, tray: Tray) {
-  sheet = Sheet { width: width - label_width, height }
+  names = names_of(tray)
+  columns = labels.columns_for(names.size, height.to_int_clamped())
+  sheet = Sheet { width: width - name_gap - name_width * F64(columns), height }
   draw_keys(pen, sheet, score)
+  draw_names(pen, sheet, score, names)
   for seat, bowl in tray.bowls {
     draw_mark(pen, sheet, score, seat, bowl.marked_pitch())
     outline_ribbon(pen, sheet, score, seat, tones => tones.lower)
@@ -48,11 +54,30 @@ fn draw_mark(pen: Pen, sheet: Sheet, score: Score, seat: Seat, pitch: Int) {
     colors.bright(seat, opacity: 0.7),
   )
   pen.set_line_dash([])
+}
+
+// The notes that the bowls are tuned to, from the highest down. Bowls on one note share its name.
+fn names_of(tray: Tray) -> List<(Int, Seat)> {
+  var seats = Map<Int, Seat>()
+  for seat, bowl in tray.bowls { seats[notes.nearest(bowl.marked_pitch())] = seat }
+
+  seats.map((note, seat) => (note, seat)).sorted_by(((note, _)) => -note)
+}
+
+fn draw_names(pen: Pen, sheet: Sheet, score: Score, names: [(Int, Seat)]) {
+  half_line = F64(line_height) / 2.0
+  tops = names.map(((note, _)) => {
+    (score.depth_of(note * semitone) * sheet.height - half_line).round().to_int_clamped()
+  })
+
   pen.font = "600 13px Georgia, serif"
   pen.text_baseline = :middle
-  pen.fill_style = colors.bright(seat)
-  note = notes.nearest(pitch)
-  pen.fill_text(notes.name(note), sheet.width + 7.0, score.depth_of(note * semitone) * sheet.height)
+  for i, place in labels.arrange(tops, sheet.height.to_int_clamped()) {
+    (note, seat) = names[i]
+    x = sheet.width + name_gap + name_width * F64(place.column)
+    pen.fill_style = colors.bright(seat)
+    pen.fill_text(notes.name(note), x, F64(place.top) + half_line)
+  }
 }
 
 fn outline_ribbon(pen: Pen, sheet: Sheet, score: Score, seat: Seat, tone_of: fn(Tones) -> Int) {

@@ -53,9 +53,10 @@ small { font-size: 0.72rem; line-height: 1.35 }
 }
 
 @media (max-width: 999px) {
-  aside { display: grid; grid-template-columns: repeat(auto-fit, minmax(290px, 1fr)); gap: 14px 24px }
+  aside { display: grid; grid-template-columns: repeat(auto-fit, minmax(min(290px, 100%), 1fr)); gap: 14px 24px }
   section { align-content: start }
-  .playing { grid-template-columns: 1fr 1fr; align-content: end }
+  .playing { display: flex; flex-wrap: wrap; align-content: end }
+  .playing button { flex: 1 }
   .swaying { grid-column: 1 / -1; grid-template-columns: 1fr 1fr; align-items: start; column-gap: 24px }
   .swaying :is(h2, .choices, small) { grid-column: 1 / -1 }
   .choices.tools { grid-template-columns: repeat(4, 1fr) }
