@@ -226,7 +226,8 @@ Turning the wheel during a drag doesn't add to the drag.
 **The score's names can be read, and the page fits a window as narrow as 320 pixels.**
 
 - Proved: each name is given a line of its own, within the score's height.
-- Only tested: that the lettering fits that line, that a name is near its note, and the page's width.
+- Only tested: that the lettering fits that line, that an uncrowded name stays put, and that the page
+  fits.
 
 No proof reaches the sound itself. Getting blows and tones to the synthesizer, and the samples that it
 makes, are only tested. The proofs say nothing of code that stops with an error, and those about frames
