@@ -1,7 +1,8 @@
-import test_tabs { BrowserTab, css, role, wait }
+import test_tabs { css, role, wait }
 import widgets/shortcuts
 import ./page_helpers {
-  is_far_wall_wet, linked_loop, loop_status, note_names, open_page, ringing, waters,
+  is_far_wall_wet, linked_loop, loop_status, note_names, open_page, paused, recording, ringing,
+  saved, state, waters,
 }
 
 with test_tabs
@@ -12,10 +13,10 @@ test "a number strikes its own bowl, even once an earlier one has been taken awa
   tab.press("1")
   tab.press("7")
   tab.press("3")
-  expect tab.texts(css(".ringing strong")) == ["F♯4"]
+  expect ringing(tab) == ["F♯4"]
   tab.press("a")
   wait(1s)
-  expect tab.texts(css(".ringing strong")) == note_names(tab)
+  expect ringing(tab) == note_names(tab)
 }
 
 test "letters pick up the tools, and a held P starts the music only once" {
@@ -63,7 +64,7 @@ test "a bowl is moved by its number and the arrow keys" {
   tab.key_up("right")
   tab.press("up")
   tab.press("shift+left")
-  expect tab.stored(:local, "tray") == `"2.15.9.-5.221"`
+  expect saved(tab) == `"2.15.9.-5.221"`
 }
 
 // A full tilt throws this bowl's water over its rim, and a quarter of one doesn't.
@@ -89,7 +90,7 @@ test "a bowl takes the arrows from a slider, and gives them to the tray when it'
   tab.press("m")
   tab.key_down("up")
   wait(4s)
-  expect is_far_wall_wet(tab) and tab.stored(:local, "tray") == `"0.19.5.0.778"`
+  expect is_far_wall_wet(tab) and saved(tab) == `"0.19.5.0.778"`
 }
 
 test "the help explains the loop, and lists its keys" {
@@ -115,20 +116,18 @@ test "the keys play while Shift and an arrow hold a slight tilt" {
   tab.press("1")
   expect ringing(tab) == ["A3"]
   tab.press("l")
-  expect loop_status(tab) == "Recording. Press again to close the loop."
+  expect loop_status(tab) == recording
   tab.press("3")
   wait(2s)
   tab.press("l")
   tab.press("k")
-  expect loop_status(tab) == "Paused. The loop lasts 2.0 seconds."
+  expect loop_status(tab) == paused("2.0")
 
   // That's a blow on bowl 3, and 7 steps to the left in every slot.
   expect linked_loop(tab) == "p0002H.{"LS".repeat(40)}_2000"
   tab.press("/")
   expect tab.is_visible(role(:dialog))
 }
-
-fn state(tab: BrowserTab) -> (Text, List<Text>) { (tab.screen(), ringing(tab)) }
 
 // The keys come from the list of commands, so one that's added later is tried too. The tray swirls,
 // and the jug is in hand, so that Keep, Retune and Mallet have something to do.
@@ -150,7 +149,9 @@ test "with Shift held, every key does what it does without" {
     wait(1s)
     before = state(plain)
     for tab in [plain, shifted] { tab.press(command.keys) }
-    expect state(plain) != before and state(shifted) == state(plain)
+    after = state(plain)
+    expect after.screen != before.screen or after.ringing != before.ringing
+    expect state(shifted) == after
 
     // Each tab would go on to make up its own tune.
     if command.id == :play {

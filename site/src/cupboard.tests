@@ -1,16 +1,18 @@
 import random
 import test_tabs { BrowserTab, css, wait }
-import ./page_helpers { choose_chord, is_far_wall_wet, ledger, note_names, open_page, waters }
+import ./page_helpers {
+  choose_chord, chord, is_far_wall_wet, ledger, major, note_names, open_page, ringing, waters,
+}
 
 with test_tabs
 
 test "choosing a chord lays it out and strikes it" {
   tab = open_page()
-  expect tab.texts(css("#chord")) == ["D major"]
+  expect chord(tab) == "D major"
   choose_chord(tab, "Pentatonic")
   wait(1s)
   expect note_names(tab) == ["C4", "D4", "E4", "G4", "A4", "C5", "E5"]
-  expect tab.texts(css("#chord")) == ["Pentatonic"] and tab.count(css(".cards .ringing")) == 7
+  expect chord(tab) == "Pentatonic" and ringing(tab).size == 7
   expect not tab.is_visible("Add a bowl") and not tab.is_visible("Undo")
 }
 
@@ -26,7 +28,7 @@ test "the arrow keys tilt the tray straight after a chord is clicked" {
 test "the player's own tuning can be brought back, even after trying two chords" {
   tab = open_page()
   tab.type("Water in bowl 2", "100")
-  expect tab.texts(css("#chord")) == ["Your own tuning"]
+  expect chord(tab) == "Your own tuning"
   choose_chord(tab, "A minor")
   choose_chord(tab, "Stacked fourths")
   tab.click("Undo")
@@ -39,7 +41,7 @@ test "a bowl that's taken away leaves its water on the tray, and can be put back
   expect note_names(tab) == ["A3", "D4", "A4", "D5", "E5"]
   expect ledger(tab) == "2,345 in bowls + 0 in the air + 464 on the tray = 2,809 ml"
   tab.click("Put it back")
-  expect waters(tab) == [778, 643, 464, 383, 288, 253] and tab.texts(css("#chord")) == ["D major"]
+  expect waters(tab) == major and chord(tab) == "D major"
 }
 
 test "an empty tray says what to do, and can be played and filled" {

@@ -1,5 +1,8 @@
 import test_tabs { BrowserTab, css, role, wait }
-import ./page_helpers { canvas, linked_loop, loop_status, open_phone, pixel, record_layer }
+import ./page_helpers {
+  canvas, chord, linked_loop, loop_status, no_loop, open_phone, pixel, record_layer, recording,
+  state,
+}
 
 with test_tabs
 
@@ -20,7 +23,7 @@ test "a second finger starts, plays and closes a loop while the first holds a ti
   tab = open_phone()
   hold_tray(tab)
   tap_with_second(tab, "Record")
-  expect loop_status(tab) == "Recording. Press again to close the loop."
+  expect loop_status(tab) == recording
   wait(500ms)
   tap_with_second(tab, "Strike them all")
   wait(1500ms)
@@ -59,10 +62,6 @@ test "a second finger's tap does just what a click does, on every button" {
   expect at > 30
 }
 
-fn state(tab: BrowserTab) -> (List<Text>, List<Text>, Text?) {
-  (tab.texts(css("button, p")), tab.texts(css("[aria-pressed=true]")), tab.stored(:local, "tray"))
-}
-
 // Play for me would be stopped again by a second press.
 test "a tap presses a button once, in whatever order the fingers land and lift" {
   set_time_limit(2m)
@@ -90,7 +89,7 @@ test "a second finger that swipes, or is interrupted, presses nothing" {
     tab.cancel_touch()
   }
 
-  expect loop_status(tab) == "Record a phrase, and it goes round."
+  expect loop_status(tab) == no_loop
 }
 
 test "what a second finger has opened can be used by either finger" {
@@ -109,7 +108,7 @@ test "what a second finger has opened can be used by either finger" {
     if is_held { tab.finger_up() }
   }
 
-  expect tab.texts(css("#chord")) == ["A minor"] and not tab.is_visible(role(:dialog))
+  expect chord(tab) == "A minor" and not tab.is_visible(role(:dialog))
 }
 
 test "a second finger's tap sets a slider" {

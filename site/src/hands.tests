@@ -1,6 +1,7 @@
-import test_tabs { BrowserTab, css, wait }
+import test_tabs { BrowserTab, wait }
 import ./page_helpers {
-  canvas, color_at, hold, is_far_wall_wet, is_water, ledger, open_page, pixel, point_at, waters,
+  canvas, color_at, hold, is_far_wall_wet, is_water, ledger, major, note_names, open_page, pixel,
+  point_at, ringing, saved, waters,
 }
 
 with test_tabs
@@ -16,7 +17,7 @@ test "the jug pours into the bowl that's held, until it's let go" {
   hold(tab, 0.0, 0.0, 95.0, 1s)
   wait(1s)
   expect waters(tab) == [938, 643, 464, 383, 288, 253]
-  expect tab.texts(css(".strike strong"))[0] == "A♭3"
+  expect note_names(tab)[0] == "A♭3"
 }
 
 test "the jug overflows a full bowl onto the tray" {
@@ -58,7 +59,7 @@ test "a bowl is moved with its water, and stops at the tray's edge" {
   tab.pointer_up()
   wait(500ms)
   expect is_water(color_at(tab, 70.0, 185.0, 50.0)) and not is_water(color_at(tab, 40.0, 0.0, 50.0))
-  expect waters(tab) == [778, 643, 464, 383, 288, 253]
+  expect waters(tab) == major
 }
 
 test "a bowl that's taken away under the jug gets no more water" {
@@ -77,7 +78,7 @@ test "a press that strikes a bowl goes on to tilt the tray" {
   tab = open_page()
   point_at(tab, 0.0, 40.0, height: 95.0)
   tab.pointer_down()
-  expect tab.texts(css(".ringing strong")) == ["A3"]
+  expect ringing(tab) == ["A3"]
   point_at(tab, 0.0, -180.0, height: 95.0)
   wait(4s)
   expect is_far_wall_wet(tab)
@@ -108,7 +109,7 @@ test "whatever a tool does under a pointer, the keyboard can do too" {
   (pointed, keyed) = (open_page(address: link), open_page(address: link, browser: "keys"))
   use_by_pointer(pointed, held)
   use_by_keys(keyed, held)
-  expect keyed.stored(:local, "tray") == pointed.stored(:local, "tray")
+  expect saved(keyed) == saved(pointed)
   expect ledger(keyed) == ledger(pointed)
-  expect keyed.count(css(".ringing")) >= pointed.count(css(".ringing"))
+  expect ringing(keyed).size >= ringing(pointed).size
 }

@@ -1,29 +1,12 @@
 // Keep, as the player meets it on the page.
 import test_tabs { BrowserTab, becomes_true, css, wait }
 import ./page_helpers {
-  choose_chord, ledger, link, linked_loop, loop_status, open_page, ringing, shelf, waters,
+  as_tuned, choose_chord, chord, is_dotted, ledger, let_wander, link, linked_loop, loop_status,
+  major, open_page, playing, record_rocking, ringing, shelf, spill, waiting, waters,
 }
 
 with test_tabs
 
-const major: List<Int> = [778, 643, 464, 383, 288, 253]
-const as_tuned = "Every bowl is as you tuned it"
-
-fn let_wander(tab: BrowserTab) {
-  tab.click("Swirl")
-  wait(30s)
-  tab.click("Still")
-  wait(20s)
-}
-
-// A quicker way to wander, which leaves the water moving.
-fn spill(tab: BrowserTab) {
-  tab.key_down("left")
-  wait(1s)
-  tab.key_up("left")
-}
-
-fn chord(tab: BrowserTab) -> Text { tab.texts(css("#chord")).join("") }
 fn cards(tab: BrowserTab) -> List<Text> { tab.texts(css("#cards li")) }
 fn has_water_in_air(tab: BrowserTab) -> Bool { tab.texts(css(".air")) != ["0"] }
 
@@ -65,14 +48,6 @@ fn notes_with(water: [Int]) -> List<F64> {
   List.filled_by(6, i => F64(bowls[i].0) - 16.0 * (F64(water[i]) / F64(bowls[i].1)).powi(2))
 }
 
-// Whether the score's ink comes and goes along this note, as it does for dots, even under a line.
-// While the first bowl has under 820 ml, the score runs from note 50 to 78.
-fn is_dotted(tab: BrowserTab, note: F64) -> Bool {
-  y = tab.bounding_box(css("#score")).height * (78.0 - note) / 28.0
-  inks = List.filled_by(6, i => tab.color_at(css("#score"), 200.0 + F64(i), y).a).sorted()
-  inks[5] - inks[0] > 12
-}
-
 test "Keep moves each dotted line to its bowl's present note" {
   set_time_limit(4m)
   tab = open_page()
@@ -106,21 +81,14 @@ test "a reload and a link give each bowl what was kept, on a dry tray" {
 test "C works with water in the air, and the loop goes on from where it was" {
   set_time_limit(4m)
   tab = open_page()
-  tab.press("l")
-  for key in ["left", "right"] {
-    tab.key_down(key)
-    wait(500ms)
-    tab.key_up(key)
-  }
-
-  tab.press("l")
+  record_rocking(tab)
   wait(10s)
   expect becomes_true(2s, () => has_water_in_air(tab))
   (held, counted, now) = (waters(tab), ledger(tab), tab.attribute(css(".now"), "d"))
   tab.press("c")
   expect ledger(tab) == counted and tab.is_visible(as_tuned)
   expect tab.attribute(css(".now"), "d") == now
-  expect loop_status(tab) == "Playing a loop of 1.0 seconds."
+  expect loop_status(tab) == playing("1.0")
 
   wait(5s)
   expect tab.has_text(css("#drift"), "Wandered by up to")
@@ -141,7 +109,7 @@ test "Record is still waiting after C" {
   let_wander(tab)
   tab.press("l")
   tab.press("c")
-  expect tab.is_visible(as_tuned) and loop_status(tab) == "Waiting for your first blow or tilt…"
+  expect tab.is_visible(as_tuned) and loop_status(tab) == waiting
   tab.press("1")
   wait(2s)
   tab.press("l")

@@ -1,7 +1,6 @@
 import random
-import test_tabs { BrowserTab, css, role, wait }
-import ./chords { Chord }
-import ./page_helpers { choose_chord, note_names, open_page, waters }
+import test_tabs { BrowserTab, wait }
+import ./page_helpers { choose_chord, chord, link, note_names, open_page, saved, shelf, waters }
 
 with test_tabs
 
@@ -19,10 +18,9 @@ test "the tray comes back after a reload, even an empty one" {
 test "a link gives a friend the same tray" {
   tab = open_page()
   tab.type("Water in bowl 2", "100")
-  tab.click("Copy a link to this tray")
+  address = link(tab)
   expect tab.is_visible("A link to this tray is on your clipboard.")
-  (_, query) = (tab.copied() else "").cut('?')
-  friend = open_page(address: "/?{query else ""}", browser: "friend")
+  friend = open_page(address: address, browser: "friend")
   expect waters(friend) == [778, 100, 464, 383, 288, 253]
 
   // What the friend does next isn't undone by a reload.
@@ -45,10 +43,10 @@ test "a link's tray can be undone, to get back one's own" {
 test "a damaged link or a damaged save leaves a tray that can be played" {
   tab = open_page(address: "/?tray=0.15.0.0.9999")
   expect tab.is_visible("That link’s tray couldn’t be read.")
-  expect tab.texts(css("#chord")) == ["D major"]
+  expect chord(tab) == "D major"
   tab.store(:local, "tray", `"0.15.0"`)
   tab.reload()
-  expect tab.texts(css("#chord")) == ["D major"]
+  expect chord(tab) == "D major"
 }
 
 test "a second tab that's only opened doesn't overwrite the first's changes" {
@@ -68,10 +66,7 @@ fn trays_on_offer(tab: BrowserTab) -> List<List<Int>> {
     found.push(waters(tab))
   }
 
-  tab.click(css("#chord"))
-  labels = tab.texts(role(:option)).filter(label => not Chord.all.any(it => it.label == label))
-  tab.press("escape")
-  for label in labels {
+  for label in shelf(tab) {
     choose_chord(tab, label)
     found.push(waters(tab))
   }
@@ -152,8 +147,7 @@ test "each tuning that's put away is listed once under the chords, newest first"
   choose_chord(tab, "Tuning 1: C4 D4 F♯4 A4 D5 E5")
   expect waters(tab) == [0, 643, 464, 383, 288, 253]
   choose_chord(tab, "D major")
-  tab.click(css("#chord"))
-  expect tab.texts(role(:option))[7..] == ["Tuning 2: B4", "Tuning 1: C4 D4 F♯4 A4 D5 E5"]
+  expect shelf(tab) == ["Tuning 2: B4", "Tuning 1: C4 D4 F♯4 A4 D5 E5"]
 }
 
 test "tuning in one tab, or opening another, puts nothing away" {
@@ -176,16 +170,16 @@ test "a tab that slept through another's save doesn't lose it" {
 test "a tuning that can't be put away isn't overwritten, until there's room for it" {
   tab = open_page()
   tab.type("Water in bowl 2", "100")
-  own = tab.stored(:local, "tray")
+  own = saved(tab)
   tab.set_storage_full(true)
   choose_chord(tab, "Empty tray")
   expect tab.is_visible("Your changes couldn't be saved on this device.")
-  expect tab.stored(:local, "tray") == own
+  expect saved(tab) == own
 
   tab.set_storage_full(false)
   choose_chord(tab, "A minor")
   tab.reload()
-  expect tab.texts(css("#chord")) == ["A minor"]
+  expect chord(tab) == "A minor"
   expect trays_on_offer(tab).has([778, 100, 464, 383, 288, 253])
 }
 

@@ -1,18 +1,11 @@
 import random
 import test_tabs { css, wait }
 import ./page_helpers {
-  choose_chord, link, linked_loop, loop_status, note_names, open_page, record_layer, record_phrase,
-  ringing, shelf, waters,
+  choose_chord, chord, link, linked_loop, loop_status, no_loop, note_names, open_page, paused,
+  phrase, playing, record_layer, record_phrase, record_rocking, ringing, saved, shelf, waters,
 }
 
 with test_tabs
-
-const playing = "Playing a loop of 2.0 seconds."
-const paused = "Paused. The loop lasts 2.0 seconds."
-const no_loop = "Record a phrase, and it goes round."
-
-// Bowls 1, 3 and 4 at 0, 500 and 1000 milliseconds, in a round of 2000.
-const phrase = "p0000H0842H0G83H._2000"
 
 test "a chord keeps the loop going, and a reload brings both back, paused" {
   set_time_limit(2m)
@@ -21,14 +14,14 @@ test "a chord keeps the loop going, and a reload brings both back, paused" {
   wait(750ms)
   now = tab.attribute(css(".now"), "d")
   choose_chord(tab, "A minor")
-  expect tab.attribute(css(".now"), "d") == now and loop_status(tab) == playing
+  expect tab.attribute(css(".now"), "d") == now and loop_status(tab) == playing("2.0")
   wait(14s)
   expect ringing(tab) == ["A3", "E4", "A4"]
-  expect tab.texts(css("#chord")) == ["A minor"] and shelf(tab).is_empty()
+  expect chord(tab) == "A minor" and shelf(tab).is_empty()
 
   tab.reload()
   wait(1s)
-  expect tab.texts(css("#chord")) == ["A minor"] and loop_status(tab) == paused
+  expect chord(tab) == "A minor" and loop_status(tab) == paused("2.0")
   expect ringing(tab).is_empty() and linked_loop(tab) == phrase
   tab.press("k")
   expect ringing(tab) == ["A3"]
@@ -49,21 +42,14 @@ test "a link shelves a chord that has a loop, and that comes back, and can be pa
   friend = open_page(address: link(tab), browser: "friend")
   for it in [tab, friend] {
     expect note_names(it) == ["A3", "C4", "E4", "A4", "B4", "E5"]
-    expect loop_status(it) == paused and linked_loop(it) == phrase
+    expect loop_status(it) == paused("2.0") and linked_loop(it) == phrase
   }
 }
 
 test "mutes and tilts are kept, and playing doesn't change the link" {
   set_time_limit(2m)
   tab = open_page()
-  tab.press("l")
-  for key in ["left", "right"] {
-    tab.key_down(key)
-    wait(500ms)
-    tab.key_up(key)
-  }
-
-  tab.press("l")
+  record_rocking(tab)
   record_layer(tab, "a")
   tab.click("Mute layer 2")
   closed = link(tab)
@@ -81,7 +67,7 @@ test "choosing a chord closes a recording, which then plays on the new bowls" {
   wait(2s)
   choose_chord(tab, "A minor")
   wait(1s)
-  expect loop_status(tab) == playing and linked_loop(tab) == "p0000H._2000"
+  expect loop_status(tab) == playing("2.0") and linked_loop(tab) == "p0000H._2000"
 }
 
 test "Undo brings its own loop or none, and shelves one that's still being recorded" {
@@ -92,7 +78,7 @@ test "Undo brings its own loop or none, and shelves one that's still being recor
   tab.press("l")
   tab.key_down("left")
   tab.click("Undo")
-  expect link(tab) == before and loop_status(tab) != playing
+  expect link(tab) == before and loop_status(tab) != playing("2.0")
   expect shelf(tab)[0] == "Tuning 2: no bowls, with a loop"
 }
 
@@ -116,7 +102,7 @@ test "undoing the removal of a whole loop shelves one that was begun since" {
   tab.press("l")
   tab.press("2")
   tab.click("Undo")
-  expect loop_status(tab) == playing and linked_loop(tab) == phrase
+  expect loop_status(tab) == playing("2.0") and linked_loop(tab) == phrase
   choose_chord(tab, "Tuning 1: A3 D4 F♯4 A4 D5 E5, with a loop")
   expect linked_loop(tab) == "p0001H._1000"
 }
@@ -157,7 +143,7 @@ test "Keep saves seven bowls with the fullest loop, and shelves what they were w
   wait(3s)
   held = waters(tab)
   tab.press("c")
-  expect loop_status(tab) == "Playing a loop of 30.0 seconds."
+  expect loop_status(tab) == playing("30.0")
   tab.reload()
   expect waters(tab) == held and held[6] < 1796 and linked_loop(tab) == fullest_link().cut('~').1
   choose_chord(tab, shelf(tab)[0])
@@ -203,7 +189,7 @@ test "whatever the player has looped is saved or shelved, after every step" {
     }
 
     wait(250ms)
-    kept = (tab.stored(:local, "tray") else "") + (tab.stored(:local, "shelf") else "")
+    kept = (saved(tab) else "") + (tab.stored(:local, "shelf") else "")
     expect loops.filter(it => not kept.contains("~{it}\"")).is_empty()
   }
 }

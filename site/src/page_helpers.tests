@@ -1,15 +1,15 @@
 // Helpers for the page tests. They find things on the tray by their own sums, and not the camera's.
 import test_tabs { BrowserTab, TestColor, css, open_blank_tab, role, wait }
 
+// The water in D major, which a first visit opens on.
+pub const major: List<Int> = [778, 643, 464, 383, 288, 253]
+
+pub const as_tuned = "Every bowl is as you tuned it"
+
 pub fn canvas() -> Text { css("#tray") }
 
-// Every frame has to be painted, so the tests ask for few of them.
 pub fn open_page(address: Str = "/", browser: Str = "tab") -> BrowserTab {
-  tab = open_blank_tab(browser: browser)
-  tab.set_frame_rate(4)
-  tab.visit(address)
-  wait(500ms)
-  tab
+  load(open_blank_tab(browser: browser), address)
 }
 
 // A first visit on a touch screen of 390 by 800.
@@ -17,8 +17,13 @@ pub fn open_phone(browser: Str = "tab") -> BrowserTab {
   tab = open_blank_tab(browser: browser)
   tab.add_touch_screen()
   tab.resize(390, 800)
+  load(tab, "/")
+}
+
+// Every frame has to be painted, so the tests ask for few of them.
+fn load(take tab: BrowserTab, address: Str) -> BrowserTab {
   tab.set_frame_rate(4)
-  tab.visit("/")
+  tab.visit(address)
   wait(500ms)
   tab
 }
@@ -59,9 +64,42 @@ pub fn is_middle_ringing(tab: BrowserTab) -> Bool {
 // In the first chord, the middle bowl's far wall is bare at this height until the water climbs it.
 pub fn is_far_wall_wet(tab: BrowserTab) -> Bool { is_water(color_at(tab, 0.0, -88.0, 66.0)) }
 
+// Six pixels in a row along this note on the score, which is enough for a dot and a gap. While the
+// first bowl has under 820 ml, the first chord's score runs from note 50 to 78.
+pub fn inks_along(tab: BrowserTab, note: F64) -> List<TestColor> {
+  y = tab.bounding_box(css("#score")).height * (78.0 - note) / 28.0
+  List.filled_by(6, i => tab.color_at(css("#score"), 200.0 + F64(i), y))
+}
+
+// Whether the ink comes and goes along this note, as it does for dots, even under a line.
+pub fn is_dotted(tab: BrowserTab, note: F64) -> Bool {
+  opacities = inks_along(tab, note).map(ink => ink.a).sorted()
+  opacities[5] - opacities[0] > 12
+}
+
+// Swirls the chord out of tune, and lets the water settle.
+pub fn let_wander(tab: BrowserTab, swirling: Duration = 30s, settling: Duration = 20s) {
+  tab.click("Swirl")
+  wait(swirling)
+  tab.click("Still")
+  wait(settling)
+}
+
+// A quicker way to wander, which leaves the water moving.
+pub fn spill(tab: BrowserTab) { hold_key(tab, "left", 1s) }
+
+pub fn hold_key(tab: BrowserTab, key: Str, time: Duration) {
+  tab.key_down(key)
+  wait(time)
+  tab.key_up(key)
+}
+
 pub fn ledger(tab: BrowserTab) -> Text { tab.texts(css("#ledger")).join("") }
 
 pub fn note_names(tab: BrowserTab) -> List<Text> { tab.texts(css(".strike strong")) }
+
+// What the chord menu's button says.
+pub fn chord(tab: BrowserTab) -> Text { tab.texts(css("#chord")).join("") }
 
 pub fn choose_chord(tab: BrowserTab, label: Str) {
   tab.click(css("#chord"))
@@ -91,9 +129,41 @@ pub fn waters(tab: BrowserTab) -> List<Int> {
 
 pub fn ringing(tab: BrowserTab) -> List<Text> { tab.texts(css(".ringing strong")) }
 
+// The tray's text, in quotes, as the browser has it saved.
+pub fn saved(tab: BrowserTab) -> Text? { tab.stored(:local, "tray") }
+
+// All that the page shows, and all that it has saved, to compare two tabs or two moments.
+pub data PageState {
+  screen: Text,
+  words: List<Text>,
+  pressed: List<Text>,
+  ringing: List<Text>,
+  saved: Text?,
+}
+
+pub fn state(tab: BrowserTab) -> PageState {
+  PageState {
+    screen: tab.screen(),
+    words: tab.texts(css("button, p")),
+    pressed: tab.texts(css("[aria-pressed=true]")),
+    ringing: ringing(tab),
+    saved: saved(tab),
+  }
+}
+
+// What the loop's status line can say.
+pub const no_loop = "Record a phrase, and it goes round."
+pub const waiting = "Waiting for your first blow or tilt…"
+pub const recording = "Recording. Press again to close the loop."
+pub fn playing(seconds: Str) -> Text { "Playing a loop of {seconds} seconds." }
+pub fn paused(seconds: Str) -> Text { "Paused. The loop lasts {seconds} seconds." }
+
 pub fn loop_status(tab: BrowserTab) -> Text { tab.texts(css("#loop [role=status]")).join("") }
 
-// Loops bowls 1, 3 and 4, half a second apart, in a round of two seconds.
+// Bowls 1, 3 and 4 at 0, 500 and 1000 milliseconds, in a round of 2000.
+pub const phrase = "p0000H0842H0G83H._2000"
+
+// Loops that phrase.
 pub fn record_phrase(tab: BrowserTab) {
   tab.press("l")
   for (key, rest) in [("1", 500ms), ("3", 500ms), ("4", 1s)] {
@@ -104,7 +174,19 @@ pub fn record_phrase(tab: BrowserTab) {
   tab.press("l")
 }
 
-// Adds a layer of one blow.
-pub fn record_layer(tab: BrowserTab, key: Str) {
-  for pressed in ["l", key, "l"] { tab.press(pressed) }
+// Adds a layer of one blow, and closes it after `rest`.
+pub fn record_layer(tab: BrowserTab, key: Str, rest: Duration? = none) {
+  tab.press("l")
+  tab.press(key)
+  if rest is some(time) { wait(time) }
+
+  tab.press("l")
+}
+
+// Loops half a second of each tilt, to the left and then to the right.
+pub fn record_rocking(tab: BrowserTab) {
+  tab.press("l")
+  for key in ["left", "right"] { hold_key(tab, key, 500ms) }
+
+  tab.press("l")
 }

@@ -3,12 +3,12 @@ import random
 import test_tabs { BrowserTab, css, wait }
 import ./hands { Tool }
 import ./page_helpers {
-  canvas, ledger, linked_loop, open_page, open_phone, pixel, record_layer, ringing, waters,
+  canvas, chord, ledger, major, open_page, open_phone, pixel, record_layer, ringing, saved, state,
+  waters,
 }
 
 with test_tabs
 
-const major: List<Int> = [778, 643, 464, 383, 288, 253]
 const first_slider = "Water in bowl 1"
 
 fn scrolled(tab: BrowserTab) -> F64 { -tab.bounding_box(css("main")).y }
@@ -37,7 +37,7 @@ test "a swipe from a bowl's slider scrolls, and leaves the tuning as it was" {
   for _ in 0..2 {
     expect waters(tab) == major and tab.value(first_slider) == "778"
     expect ledger(tab) == "2,809 in bowls + 0 in the air + 0 on the tray = 2,809 ml"
-    expect tab.texts(css("#chord")) == ["D major"]
+    expect chord(tab) == "D major"
     tab.reload()
   }
 }
@@ -84,11 +84,6 @@ test "a tap sets a slider just as a click does" {
   expect tab.value(slider) == tapped
 }
 
-// All that the page says, and all that it has saved.
-fn everything(tab: BrowserTab) -> (Text, Text?, List<Text>) {
-  (tab.screen(), tab.stored(:local, "tray"), ringing(tab))
-}
-
 // The controls are found on the page, so one that's added later is tried too. A finger seldom goes
 // straight, so each swipe slants, and some begin with a slip sideways.
 test "a swipe that scrolls changes nothing, whichever control it starts on" {
@@ -98,7 +93,7 @@ test "a swipe that scrolls changes nothing, whichever control it starts on" {
   tab.press("k")
   tab.reload()
   page = css("main")
-  (before, controls) = (everything(tab), tab.bounding_boxes(css("input, button")))
+  (before, controls) = (state(tab), tab.bounding_boxes(css("input, button")))
   var rng = random.new(each(0..2))
   for box in controls {
     tab.scroll_by(page, 0.0, box.y - 400.0 - scrolled(tab))
@@ -114,7 +109,7 @@ test "a swipe that scrolls changes nothing, whichever control it starts on" {
     tab.finger_move(page, x + 16.0 * (rng.float() - 0.5), y)
     tab.finger_move(page, (x + 0.8 * down * (rng.float() - 0.5)).clamp(1.0, 389.0), y + down)
     tab.finger_up()
-    expect scrolled(tab) != start and everything(tab) == before
+    expect scrolled(tab) != start and state(tab) == before
   }
 }
 
@@ -136,9 +131,9 @@ fn saved_after_wheel(tool: Tool, start: F64, drag: F64, turn: F64) -> Text? {
   wait(500ms)
   tab.pointer_up()
   tab.press("l")
-  saved = tab.stored(:local, "tray")
+  text = saved(tab)
   tab.close()
-  saved
+  text
 }
 
 test "whatever the pointer is holding, the wheel neither tilts the tray nor changes the tuning" {

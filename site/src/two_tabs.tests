@@ -1,37 +1,26 @@
 // What's saved when the page is open in more than one tab.
 import random
 import test_tabs { BrowserTab, css, wait }
-import ./setup
 import ./page_helpers {
-  link, record_layer, choose_chord, linked_loop, loop_status, open_page, shelf, waters,
+  choose_chord, chord, let_wander, link, linked_loop, loop_status, major, open_page, paused,
+  playing, record_layer, shelf, waters,
 }
+import ./setup
 
 with test_tabs
-
-const major: List<Int> = [778, 643, 464, 383, 288, 253]
-
-fn record_blow(tab: BrowserTab, key: Str) {
-  tab.press("l")
-  tab.press(key)
-  wait(2s)
-  tab.press("l")
-}
 
 test "a loop in an older tab is saved with the kept chord, until that tab is tuned" {
   set_time_limit(4m)
   (first, second) = (open_page(), open_page())
-  first.click("Swirl")
-  wait(30s)
-  first.click("Still")
-  wait(20s)
+  let_wander(first)
   first.click("Keep")
   kept = waters(first)
 
-  record_blow(second, "1")
-  expect kept != major and waters(second) == major and second.texts(css("#chord")) == ["D major"]
-  expect loop_status(second) == "Playing a loop of 2.0 seconds."
+  record_layer(second, "1", rest: 2s)
+  expect kept != major and waters(second) == major and chord(second) == "D major"
+  expect loop_status(second) == playing("2.0")
   first.reload()
-  expect waters(first) == kept and loop_status(first) == "Paused. The loop lasts 2.0 seconds."
+  expect waters(first) == kept and loop_status(first) == paused("2.0")
 
   second.click("Mute layer 1")
   first.reload()
@@ -48,7 +37,7 @@ fn stored(tab: BrowserTab, key: Str) -> Text { tab.stored(:local, key) else "" }
 
 // The tuning and the loop that a tab is playing, and those that a reload would give.
 fn played(tab: BrowserTab) -> (Text, Text?) { split(link(tab).replace("/?tray=", "")) }
-fn saved(tab: BrowserTab) -> (Text, Text?) { split(stored(tab, "tray").replace("\"", "")) }
+fn last_saved(tab: BrowserTab) -> (Text, Text?) { split(stored(tab, "tray").replace("\"", "")) }
 
 fn split(text: Str) -> (Text, Text?) {
   (tuning, looped) = text.cut('~')
@@ -63,9 +52,7 @@ fn take_step(tab: BrowserTab, step: Step, count: Int) -> Bool {
   match step {
     :tune => tab.type("Water in bowl 1", "{1700 + count}")
     :keep => {
-      tab.click("Swirl")
-      wait(2s)
-      tab.click("Still")
+      let_wander(tab, swirling: 2s, settling: 0s)
       if tab.is_disabled("Keep") { return false }
       tab.press("c")
     }
@@ -90,7 +77,7 @@ test "a reload gives the tuning that was set last, and nothing is lost, after ev
   tabs = [open_page(), open_page()]
   for tab in tabs { tab.set_frame_rate(1) }
 
-  var rng = random.new(each(0..4)), last_set = saved(tabs[0]).0
+  var rng = random.new(each(0..4)), last_set = last_saved(tabs[0]).0
   var tunings = List<Text>(), loops = List<Text>()
   for count in 0..20 {
     (tab, step) = (tabs[rng.below(2)], Step.all[rng.below(Step.all.size)])
@@ -109,10 +96,10 @@ test "a reload gives the tuning that was set last, and nothing is lost, after ev
         expect after.0 == before.0
       }
 
-      expect saved(tab).1 == after.1
+      expect last_saved(tab).1 == after.1
     }
 
-    expect saved(tab).0 == last_set
+    expect last_saved(tab).0 == last_set
     kept = stored(tab, "tray") + stored(tab, "shelf")
     expect tunings.all(it => kept.contains("\"{it}\"") or kept.contains("\"{it}~"))
     expect loops.all(it => kept.contains("~{it}\""))

@@ -1,5 +1,5 @@
 import test_tabs { css, wait }
-import ../page_helpers { is_middle_ringing, is_far_wall_wet, open_page }
+import ../page_helpers { is_far_wall_wet, is_middle_ringing, note_names, open_page }
 
 with test_tabs
 
@@ -7,7 +7,7 @@ with test_tabs
 // 1,796 × √(3/16) = 778 ml to fall from C4 to A3.
 test "the cards read each bowl of the first chord" {
   tab = open_page()
-  expect tab.texts(css(".strike strong")) == ["A3", "D4", "F♯4", "A4", "D5", "E5"]
+  expect note_names(tab) == ["A3", "D4", "F♯4", "A4", "D5", "E5"]
   expect tab.texts(css(".water")) == ["778 ml", "643 ml", "464 ml", "383 ml", "288 ml", "253 ml"]
   expect tab.texts(css(".rate"))[0] == "sloshes 53/min"
 }
@@ -26,9 +26,9 @@ test "a card strikes its own bowl" {
 test "adding water lowers the note, and taking it all out gives the dry note" {
   tab = open_page()
   tab.type("Water in bowl 1", "1000")
-  expect tab.texts(css(".strike strong"))[0] == "G3" and tab.texts(css(".cents"))[0] == "+4¢"
+  expect note_names(tab)[0] == "G3" and tab.texts(css(".cents"))[0] == "+4¢"
   tab.type("Water in bowl 1", "0")
-  expect tab.texts(css(".strike strong"))[0] == "C4" and tab.texts(css(".cents"))[0] == "±0¢"
+  expect note_names(tab)[0] == "C4" and tab.texts(css(".cents"))[0] == "±0¢"
   expect tab.is_disabled("Raise bowl 1 to the next note")
 }
 
@@ -36,7 +36,7 @@ test "the buttons beside the slider step by a note" {
   tab = open_page()
   tab.click("Lower bowl 2 to the next note")
   tab.click("Raise bowl 3 to the next note")
-  expect tab.texts(css(".strike strong")) == ["A3", "C♯4", "G4", "A4", "D5", "E5"]
+  expect note_names(tab) == ["A3", "C♯4", "G4", "A4", "D5", "E5"]
   expect tab.value("Water in bowl 2") == "719"
 }
 

@@ -1,5 +1,5 @@
 import test_tabs { css, wait }
-import ../page_helpers { is_middle_ringing, open_page, waters }
+import ../page_helpers { is_middle_ringing, major, open_page, ringing, waters }
 
 with test_tabs
 
@@ -7,7 +7,7 @@ test "Strike them all reaches every bowl" {
   tab = open_page()
   tab.click("Strike them all")
   wait(1s)
-  expect is_middle_ringing(tab) and tab.count(css(".cards .ringing")) == 6
+  expect is_middle_ringing(tab) and ringing(tab).size == 6
 }
 
 test "Play for me strikes the bowls and rocks the tray, and Stop ends both" {
@@ -19,7 +19,7 @@ test "Play for me strikes the bowls and rocks the tray, and Stop ends both" {
   tab.click("Stop")
   expect tab.texts(css(".swaying [aria-pressed=true]")) == ["Still"]
   wait(12s)
-  expect tab.count(css(".cards .ringing")) == 0
+  expect ringing(tab).is_empty()
 }
 
 test "rocking at a bowl's own rate makes it spill, and leaves a slower bowl its water" {
@@ -40,7 +40,7 @@ test "a weak swirl spills nothing, and a strong one does" {
   tab.click("Swirl")
   tab.type("Strength", "20")
   wait(5s)
-  expect waters(tab) == [778, 643, 464, 383, 288, 253]
+  expect waters(tab) == major
   tab.type("Strength", "100")
   wait(3s)
   expect waters(tab)[2] < 464 and tab.texts(css(".swaying [aria-pressed=true]")) == ["Swirl"]
@@ -52,8 +52,8 @@ test "the music waits while the tab is hidden" {
   tab.click("Play for me")
   tab.hide()
   wait(2s)
-  expect tab.count(css(".cards .ringing")) == 1
+  expect ringing(tab).size == 1
   tab.show()
   wait(1s)
-  expect tab.count(css(".cards .ringing")) == 6
+  expect ringing(tab).size == 6
 }

@@ -1,5 +1,5 @@
 import test_tabs { css, wait }
-import ../page_helpers { color_at, is_water, ledger, open_page, ringing, waters }
+import ../page_helpers { as_tuned, color_at, is_water, ledger, open_page, ringing, spill, waters }
 
 with test_tabs
 
@@ -24,7 +24,7 @@ test "a spill loses no water but detunes the chord, and Retune brings it back" {
   tab = open_page()
   tab.type("Water in bowl 1", "1796")
   tuned = waters(tab)
-  expect tab.is_visible("Every bowl is as you tuned it") and tab.is_disabled("Retune")
+  expect tab.is_visible(as_tuned) and tab.is_disabled("Retune")
 
   tab.click(css("h1"))
   tab.key_down("up")
@@ -49,15 +49,13 @@ test "a spill loses no water but detunes the chord, and Retune brings it back" {
   expect shown.is_near(widest, 1.0)
 
   tab.click("Retune")
-  expect waters(tab) == tuned and tab.is_visible("Every bowl is as you tuned it")
+  expect waters(tab) == tuned and tab.is_visible(as_tuned)
 }
 
 test "retuning and putting a bowl back use its mark, and leave what was spilled on the tray" {
   set_time_limit(2m)
   tab = open_page(address: "/?tray=0.15.0.0.884")
-  tab.key_down("left")
-  wait(1s)
-  tab.key_up("left")
+  spill(tab)
   wait(12s)
   spilled = 884 - waters(tab)[0]
   expect spilled > 0
@@ -84,7 +82,7 @@ test "Keep and Retune stand side by side on any screen, and stay put as the word
   expect retune.x + retune.width <= F64(width) and not tab.overflows_horizontally(css("html"))
 
   tab.press("c")
-  expect tab.is_visible("Every bowl is as you tuned it")
+  expect tab.is_visible(as_tuned)
   expect (tab.bounding_box("Keep"), tab.bounding_box("Retune")) == (keep, retune)
 }
 

@@ -1,20 +1,16 @@
 import test_tabs { css, wait }
 import ../page_helpers {
-  choose_chord, hold, is_far_wall_wet, loop_status, open_page, point_at, record_layer,
-  record_phrase, ringing,
+  choose_chord, hold, is_far_wall_wet, loop_status, no_loop, open_page, paused, playing, point_at,
+  record_layer, record_phrase, recording, ringing, waiting,
 }
 
 with test_tabs
-
-const empty = "Record a phrase, and it goes round."
-const waiting = "Waiting for your first blow or tilt…"
-const recording = "Recording. Press again to close the loop."
 
 test "Record waits, records and plays, and the loop can be paused, by keys or by buttons" {
   set_time_limit(2m)
   tab = open_page()
   is_keyed = each(true, false)
-  expect loop_status(tab) == empty and tab.is_disabled("Play loop")
+  expect loop_status(tab) == no_loop and tab.is_disabled("Play loop")
   if is_keyed { tab.press("l") } else { tab.click("Record") }
 
   wait(3s)
@@ -26,13 +22,13 @@ test "Record waits, records and plays, and the loop can be paused, by keys or by
   wait(2100ms)
   if is_keyed { tab.press("l") } else { tab.click("Record") }
 
-  expect loop_status(tab) == "Playing a loop of 2.1 seconds."
+  expect loop_status(tab) == playing("2.1")
   wait(10s)
   expect ringing(tab) == ["E5"]
   if is_keyed { tab.press("k") } else { tab.click("Pause") }
 
   wait(10s)
-  expect loop_status(tab) == "Paused. The loop lasts 2.1 seconds." and ringing(tab).is_empty()
+  expect loop_status(tab) == paused("2.1") and ringing(tab).is_empty()
   if is_keyed { tab.press("k") } else { tab.click("Play loop") }
 
   expect ringing(tab) == ["E5"]
@@ -43,7 +39,7 @@ test "a second press before anything is played leaves no loop" {
   tab.press("l")
   tab.press("l")
   tab.press("1")
-  expect loop_status(tab) == empty
+  expect loop_status(tab) == no_loop
 }
 
 test "a blow by tap, key, card or Strike them all starts a recording" {
@@ -79,7 +75,7 @@ test "nothing else starts one" {
   tab.press("2")
   wait(300ms)
   tab.press("l")
-  expect loop_status(tab) == "Playing a loop of 1.0 seconds."
+  expect loop_status(tab) == playing("1.0")
 }
 
 test "the roll that comes with a chord isn't recorded" {
@@ -99,7 +95,7 @@ test "the page says that four layers is the most" {
   expect tab.count(css(".toast")) == 0
   tab.press("l")
   expect tab.is_visible("Four layers is the most. Remove one to make room.")
-  expect loop_status(tab) == "Playing a loop of 2.0 seconds."
+  expect loop_status(tab) == playing("2.0")
 }
 
 test "the page says when a layer has its hundred blows" {
@@ -176,10 +172,10 @@ test "removing the last layer leaves no loop, and can be undone for ten seconds"
   record_phrase(tab)
   tab.press_in("Remove layer 1", "enter")
   wait(9s)
-  expect loop_status(tab) == empty
+  expect loop_status(tab) == no_loop
   tab.press("f8")
   tab.press("enter")
-  expect loop_status(tab) == "Playing a loop of 2.0 seconds."
+  expect loop_status(tab) == playing("2.0")
   tab.press_in("Remove layer 1", "enter")
   wait(11s)
   expect not tab.is_visible("Undo")

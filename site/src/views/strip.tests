@@ -1,5 +1,5 @@
-import test_tabs { BrowserTab, css, role, wait }
-import ../page_helpers { open_page, record_layer, record_phrase }
+import test_tabs { BrowserTab, css, wait }
+import ../page_helpers { hold_key, open_page, record_layer, record_phrase }
 
 with test_tabs
 
@@ -42,9 +42,7 @@ test "a layer's tilt is drawn as it's recorded, and stays where it was held" {
   record_phrase(tab)
   tab.press("l")
   wait(1200ms)
-  tab.key_down("left")
-  wait(500ms)
-  tab.key_up("left")
+  hold_key(tab, "left", 500ms)
   expect names(tab)[1] == "New layer: no blows, with tilts"
   wait(1550ms)
   expect names(tab)[1] == "Layer 2: no blows, with tilts"
