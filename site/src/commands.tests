@@ -183,3 +183,16 @@ test "the browser keeps its own shortcuts that have Shift" {
   tab.press(each("control+shift+j", "meta+shift+j", "alt+shift+j"))
   expect tab.texts(css(".tools [aria-pressed=true]")) == ["Mallet"]
 }
+
+// "00" is 28 steps to the left and 28 away, and "SS" is level.
+test "two arrows add up, and hold the tray even when they cancel out" {
+  (other, tilt) = each(("up", "00"), ("right", "SS"))
+  tab = open_page()
+  for key in ["left", other] { tab.key_down(key) }
+
+  tab.press("l")
+  expect loop_status(tab) == recording
+  wait(1s)
+  tab.press("l")
+  expect linked_loop(tab) == "p.{tilt.repeat(20)}_1000"
+}

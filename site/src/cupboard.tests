@@ -139,3 +139,15 @@ test "the arrow keys tilt the tray straight after a bowl is added with the point
   wait(4s)
   expect is_far_wall_wet(tab)
 }
+
+test "a bowl whose number has been taken comes back with the first that's free" {
+  tab = open_page()
+  for number in [3, 5] { tab.click("Take away bowl {number}") }
+
+  tab.click("Add a bowl")
+  tab.click("11 cm, tuned to A♭5")
+  for number in [3, 5] { put_back(tab, number) }
+
+  expect waters(tab) == [778, 643, 174, 383, 464, 253, 288]
+  expect ledger(tab) == "2,983 in bowls + 0 in the air + 752 on the tray = 3,735 ml"
+}

@@ -119,3 +119,15 @@ test "a second finger's tap sets a slider" {
   tab.finger_up(finger: 2)
   expect tab.is_visible("10%")
 }
+
+test "a second finger's drag doesn't take the tray from the first" {
+  tab = open_phone()
+  hold_tray(tab)
+  (x, y) = pixel(tab, 60.0, 220.0, 0.0)
+  tab.finger_down(canvas(), x, y, finger: 2)
+  tab.finger_move(canvas(), x - 60.0, y, finger: 2)
+  tab.press("l")
+  wait(1s)
+  tab.press("l")
+  expect linked_loop(tab) == "p.{"cS".repeat(20)}_1000"
+}

@@ -1,7 +1,7 @@
 import test_tabs { BrowserTab, wait }
 import ./page_helpers {
-  canvas, color_at, hold, is_far_wall_wet, is_water, ledger, major, note_names, open_page, pixel,
-  point_at, ringing, saved, waters,
+  canvas, color_at, hold, is_far_wall_wet, is_water, ledger, loop_status, major, note_names,
+  open_page, pixel, point_at, ringing, saved, waiting, waters,
 }
 
 with test_tabs
@@ -112,4 +112,13 @@ test "whatever a tool does under a pointer, the keyboard can do too" {
   expect saved(keyed) == saved(pointed)
   expect ledger(keyed) == ledger(pointed)
   expect ringing(keyed).size >= ringing(pointed).size
+}
+
+test "an arrow with Alt, and the right mouse button, play nothing" {
+  tab = open_page()
+  tab.press("l")
+  tab.press("alt+down")
+  point_at(tab, 0.0, 0.0, height: 95.0)
+  tab.right_click(canvas())
+  expect ringing(tab).is_empty() and loop_status(tab) == waiting
 }

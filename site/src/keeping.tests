@@ -1,6 +1,8 @@
 import random
-import test_tabs { BrowserTab, wait }
-import ./page_helpers { choose_chord, chord, link, note_names, open_page, saved, shelf, waters }
+import test_tabs { BrowserTab, css, wait }
+import ./page_helpers {
+  choose_chord, chord, layer_names, link, note_names, open_page, record_layer, saved, shelf, waters,
+}
 
 with test_tabs
 
@@ -189,4 +191,20 @@ test "a save that can't be read is kept, in case a later version can read it" {
   tab.reload()
   expect trays_on_offer(tab).size == 1
   expect tab.stored(:local, "shelf") == `{"trays":["0.25.0.0.9"]}`
+}
+
+test "a tab's own link changes nothing, and nor does one whose loop can't be read" {
+  set_time_limit(2m)
+  tab = open_page()
+  tab.type("Water in bowl 2", "100")
+  record_layer(tab, "1")
+  own = link(tab)
+  for (address, notices) in [(own, 0), ("/?tray=0.15.0.0.221~p0000H._999", 1)] {
+    tab.visit(address)
+    wait(500ms)
+    expect tab.count(css(".toast")) == notices and not tab.address().contains("?")
+    expect tab.is_visible("That link’s tray couldn’t be read.") == (notices == 1)
+    expect waters(tab) == [778, 100, 464, 383, 288, 253] and link(tab) == own
+    expect layer_names(tab) == ["Layer 1: 1 blow on bowl 1"] and shelf(tab).is_empty()
+  }
 }

@@ -1,8 +1,9 @@
 import random
 import test_tabs { css, wait }
 import ./page_helpers {
-  choose_chord, chord, link, linked_loop, loop_status, no_loop, note_names, open_page, paused,
-  phrase, playing, record_layer, record_phrase, record_rocking, ringing, saved, shelf, waters,
+  choose_chord, chord, layer_names, link, linked_loop, loop_status, no_loop, note_names, open_page,
+  paused, phrase, playing, record_layer, record_phrase, record_rocking, ringing, saved, shelf,
+  waiting, waters,
 }
 
 with test_tabs
@@ -192,4 +193,26 @@ test "whatever the player has looped is saved or shelved, after every step" {
     kept = (saved(tab) else "") + (tab.stored(:local, "shelf") else "")
     expect loops.filter(it => not kept.contains("~{it}\"")).is_empty()
   }
+}
+
+test "a paused loop whose only layer is removed comes back paused" {
+  set_time_limit(2m)
+  tab = open_page()
+  for key in ["l", "1"] { tab.press(key) }
+
+  wait(300ms)
+  tab.press("k")
+  expect loop_status(tab) == paused("1.0")
+  tab.press("l")
+  expect loop_status(tab) == waiting
+  tab.press("k")
+  expect loop_status(tab) == paused("1.0") and layer_names(tab).size == 1
+
+  // This lets the bowl fall silent, so that any new blow would show.
+  wait(14s)
+  tab.click("Remove layer 1")
+  tab.click("Undo")
+  wait(2s)
+  expect loop_status(tab) == paused("1.0") and ringing(tab).is_empty()
+  expect layer_names(tab) == ["Layer 1: 1 blow on bowl 1"]
 }

@@ -160,6 +160,11 @@ pub fn paused(seconds: Str) -> Text { "Paused. The loop lasts {seconds} seconds.
 
 pub fn loop_status(tab: BrowserTab) -> Text { tab.texts(css("#loop [role=status]")).join("") }
 
+// What a screen reader calls each layer's strip.
+pub fn layer_names(tab: BrowserTab) -> List<Text> {
+  List.filled_by(tab.count(css(".strip")), i => tab.name_of(css("li:nth-child({i + 1}) .strip")))
+}
+
 // Bowls 1, 3 and 4 at 0, 500 and 1000 milliseconds, in a round of 2000.
 pub const phrase = "p0000H0842H0G83H._2000"
 

@@ -2,8 +2,8 @@
 import random
 import test_tabs { BrowserTab, css, wait }
 import ./page_helpers {
-  choose_chord, chord, let_wander, link, linked_loop, loop_status, major, open_page, paused,
-  playing, record_layer, shelf, waters,
+  choose_chord, chord, layer_names, let_wander, link, linked_loop, loop_status, major, open_page,
+  paused, playing, record_layer, shelf, waters,
 }
 import ./setup
 
@@ -158,4 +158,19 @@ test "a loop isn't saved with a tuning that can't be read, and that's shelved" {
   tab.reload()
   expect waters(tab) == major and linked_loop(tab) == "p0000H._1000"
   expect stored(tab, "shelf") == `{"trays":["0.25.0.0.9"]}`
+}
+
+test "a loop in an older tab replaces the other's loop, which is shelved with its tuning" {
+  set_time_limit(2m)
+  (first, second) = (open_page(), open_page())
+  first.type("Water in bowl 1", "0")
+  record_layer(first, "1")
+  record_layer(second, "2")
+  expect chord(second) == "D major"
+  first.reload()
+  expect waters(first)[0] == 0 and layer_names(first) == ["Layer 1: 1 blow on bowl 2"]
+  expect shelf(first) == ["Tuning 1: C4 D4 F♯4 A4 D5 E5, with a loop"]
+  choose_chord(first, shelf(first)[0])
+  expect waters(first)[0] == 0 and layer_names(first) == ["Layer 1: 1 blow on bowl 1"]
+  expect shelf(first).size == 2
 }

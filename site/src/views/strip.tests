@@ -1,5 +1,5 @@
 import test_tabs { BrowserTab, css, wait }
-import ../page_helpers { hold_key, open_page, record_layer, record_phrase }
+import ../page_helpers { hold_key, layer_names, open_page, record_layer, record_phrase }
 
 with test_tabs
 
@@ -18,14 +18,10 @@ fn middles(tab: BrowserTab, number: Int, shape: Str) -> List<Int> {
   spans(tab, number, shape).map(((from, to)) => (from + to) / 2)
 }
 
-fn names(tab: BrowserTab) -> List<Text> {
-  List.filled_by(tab.count(css(".strip")), i => tab.name_of(css("li:nth-child({i + 1}) .strip")))
-}
-
 test "a strip has each blow at its moment and in its bowl's color, and a mark that moves" {
   tab = open_page()
   record_phrase(tab)
-  expect names(tab) == ["Layer 1: 3 blows on bowls 1, 3, 4"]
+  expect layer_names(tab) == ["Layer 1: 3 blows on bowls 1, 3, 4"]
   expect middles(tab, 1, ".blow") == [0, 25, 50]
   for i, hue in [12, 88, 165] {
     expect tab.attribute(css(".blow:nth-child({i + 1} of .blow)"), "style") == "--hue: {hue};"
@@ -43,9 +39,9 @@ test "a layer's tilt is drawn as it's recorded, and stays where it was held" {
   tab.press("l")
   wait(1200ms)
   hold_key(tab, "left", 500ms)
-  expect names(tab)[1] == "New layer: no blows, with tilts"
+  expect layer_names(tab)[1] == "New layer: no blows, with tilts"
   wait(1550ms)
-  expect names(tab)[1] == "Layer 2: no blows, with tilts"
+  expect layer_names(tab)[1] == "Layer 2: no blows, with tilts"
   expect tab.attribute(css("li:nth-child(2) .across"), "d")?.starts_with("M1200 4H") == true
   expect spans(tab, 2, ".across") == [(60, 85)]
 }
@@ -55,9 +51,9 @@ test "a layer whose removal is undone is back in its place" {
   record_phrase(tab)
   for key in ["2", "5", "6"] { record_layer(tab, key) }
 
-  before = names(tab)
+  before = layer_names(tab)
   tab.click("Remove layer 2")
-  expect names(tab)[1..] == ["Layer 2: 1 blow on bowl 5", "Layer 3: 1 blow on bowl 6"]
+  expect layer_names(tab)[1..] == ["Layer 2: 1 blow on bowl 5", "Layer 3: 1 blow on bowl 6"]
   tab.click("Undo")
-  expect names(tab) == before and before[1] == "Layer 2: 1 blow on bowl 2"
+  expect layer_names(tab) == before and before[1] == "Layer 2: 1 blow on bowl 2"
 }
