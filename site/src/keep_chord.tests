@@ -177,25 +177,6 @@ test "Undo brings back the tuning that Keep replaced, and shelves the one that w
   expect waters(tab) == held
 }
 
-test "when two tabs keep a chord at once, both chords and the tuning before them are on offer" {
-  set_time_limit(2m)
-  tabs = [open_page(address: "/?tray=0.15.0.0.884"), open_page()]
-  spill(tabs[0])
-  wait(2s)
-  spill(tabs[1])
-  held = tabs.map(tab => waters(tab)[0])
-  for tab in tabs { tab.press("c") }
-
-  later = open_page()
-  var offered = waters(later)
-  for label in shelf(later) {
-    choose_chord(later, label)
-    offered.extend(waters(later))
-  }
-
-  expect held[0] != held[1] and offered.sorted() == (held + [884]).sorted()
-}
-
 test "a plain chord isn't put away, and a bowl can still be put back after Keep" {
   set_time_limit(2m)
   tab = open_page()

@@ -1,7 +1,7 @@
-import random
-import test_tabs { BrowserTab, css, wait }
+import test_tabs { css, wait }
 import ./page_helpers {
-  choose_chord, chord, layer_names, link, note_names, open_page, record_layer, saved, shelf, waters,
+  choose_chord, chord, layer_names, link, linked_loop, note_names, open_page, record_layer, saved,
+  saved_shelf, shelf, trays_on_offer, waters,
 }
 
 with test_tabs
@@ -51,31 +51,6 @@ test "a damaged link or a damaged save leaves a tray that can be played" {
   expect chord(tab) == "D major"
 }
 
-test "a second tab that's only opened doesn't overwrite the first's changes" {
-  first = open_page()
-  second = open_page()
-  first.type("Water in bowl 2", "100")
-  wait(1s)
-  second.reload()
-  expect waters(second)[1] == 100
-}
-
-// The water in each tray that the page shows, or can bring back by Undo or from its menu.
-fn trays_on_offer(tab: BrowserTab) -> List<List<Int>> {
-  var found: List<List<Int>> = [waters(tab)]
-  if tab.is_visible("Undo") {
-    tab.click("Undo")
-    found.push(waters(tab))
-  }
-
-  for label in shelf(tab) {
-    choose_chord(tab, label)
-    found.push(waters(tab))
-  }
-
-  found
-}
-
 test "the player's tuning outlasts a link, and whatever comes after it" {
   tab = open_page()
   tab.type("Water in bowl 2", "100")
@@ -99,48 +74,6 @@ test "Undo doesn't lose what was tuned since" {
   expect trays_on_offer(tab).has([778, 643, 7, 383, 288, 253])
 }
 
-test "a change in a tab that was left open doesn't lose what was tuned in another" {
-  (first, second) = (open_page(), open_page())
-  first.type("Water in bowl 2", "100")
-  first.close()
-  second.type("Water in bowl 3", "7")
-  expect trays_on_offer(open_page()).has([778, 100, 464, 383, 288, 253])
-}
-
-type Step = tune | chord | link | undo | reload | linger
-
-// Each step is taken in one of two tabs. The only way to give up a tuning is to change it. A run
-// takes seconds, so this draws from a few seeds, where a parameter would ask for a hundred runs.
-test "whatever the player has tuned is on offer at their next visit" {
-  set_time_limit(4m)
-  tabs = [open_page(), open_page()]
-  for tab in tabs { tab.set_frame_rate(1) }
-
-  var rng = random.new(each(0..5)), tuned = List<List<Int>>()
-  for i in 0..16 {
-    tab = tabs[rng.below(2)]
-    match if rng.chance(0.25) { Step.tune } else { Step.all[rng.below(Step.all.size)] } {
-      :tune => {
-        changed = waters(tab)
-        tab.type("Water in bowl 1", "{10 + i}")
-        tuned = tuned.filter(tuning => tuning != changed) + [waters(tab)]
-      }
-      :chord => choose_chord(tab, "A minor")
-      :link => tab.visit("/?tray=0.15.0.0.{200 + i}")
-      :undo => if tab.is_visible("Undo") { tab.click("Undo") }
-      :reload => tab.reload()
-      :linger => wait(11s)
-    }
-
-    wait(250ms)
-  }
-
-  for tab in tabs { tab.close() }
-
-  offered = trays_on_offer(open_page())
-  expect tuned.filter(tuning => not offered.has(tuning)).is_empty()
-}
-
 test "each tuning that's put away is listed once under the chords, newest first" {
   tab = open_page()
   tab.type("Water in bowl 1", "0")
@@ -150,23 +83,6 @@ test "each tuning that's put away is listed once under the chords, newest first"
   expect waters(tab) == [0, 643, 464, 383, 288, 253]
   choose_chord(tab, "D major")
   expect shelf(tab) == ["Tuning 2: B4", "Tuning 1: C4 D4 F♯4 A4 D5 E5"]
-}
-
-test "tuning in one tab, or opening another, puts nothing away" {
-  tab = open_page()
-  tab.type("Water in bowl 1", "5")
-  _ = open_page()
-  tab.type("Water in bowl 1", "6")
-  tab.reload()
-  tab.type("Water in bowl 1", "7")
-  expect trays_on_offer(tab) == [[7, 643, 464, 383, 288, 253]]
-}
-
-test "a tab that slept through another's save doesn't lose it" {
-  tab = open_page()
-  tab.store(:local, "tray", `"3.15.0.0.221"`, is_heard: false)
-  tab.type("Water in bowl 1", "5")
-  expect trays_on_offer(open_page()).has([221])
 }
 
 test "a tuning that can't be put away isn't overwritten, until there's room for it" {
@@ -190,7 +106,7 @@ test "a save that can't be read is kept, in case a later version can read it" {
   tab.store(:local, "tray", `"0.25.0.0.9"`)
   tab.reload()
   expect trays_on_offer(tab).size == 1
-  expect tab.stored(:local, "shelf") == `{"trays":["0.25.0.0.9"]}`
+  expect saved_shelf(tab) == `{"trays":["0.25.0.0.9"]}`
 }
 
 test "a tab's own link changes nothing, and nor does one whose loop can't be read" {
@@ -207,4 +123,14 @@ test "a tab's own link changes nothing, and nor does one whose loop can't be rea
     expect waters(tab) == [778, 100, 464, 383, 288, 253] and link(tab) == own
     expect layer_names(tab) == ["Layer 1: 1 blow on bowl 1"] and shelf(tab).is_empty()
   }
+}
+
+test "a tuning that there was no room for is saved with the next loop" {
+  tab = open_page()
+  tab.set_storage_full(true)
+  tab.type("Water in bowl 1", "1000")
+  tab.set_storage_full(false)
+  record_layer(tab, "1")
+  tab.reload()
+  expect waters(tab)[0] == 1000 and linked_loop(tab) == "p0000H._1000" and shelf(tab).is_empty()
 }

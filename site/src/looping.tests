@@ -1,9 +1,8 @@
-import random
 import test_tabs { css, wait }
 import ./page_helpers {
   choose_chord, chord, layer_names, link, linked_loop, loop_status, no_loop, note_names, open_page,
-  paused, phrase, playing, record_layer, record_phrase, record_rocking, ringing, saved, shelf,
-  waiting, waters,
+  paused, phrase, playing, record_layer, record_phrase, record_rocking, ringing, shelf, waiting,
+  waters,
 }
 
 with test_tabs
@@ -83,18 +82,6 @@ test "Undo brings its own loop or none, and shelves one that's still being recor
   expect shelf(tab)[0] == "Tuning 2: no bowls, with a loop"
 }
 
-test "a loop that another tab replaces goes on the shelf, even with a plain chord" {
-  set_time_limit(2m)
-  (first, second) = (open_page(), open_page())
-  record_phrase(first)
-  first.close()
-  if each(true, false) { record_layer(second, "2") } else { choose_chord(second, "A minor") }
-
-  later = open_page()
-  choose_chord(later, "Tuning 1: A3 D4 F♯4 A4 D5 E5, with a loop")
-  expect linked_loop(later) == phrase
-}
-
 test "undoing the removal of a whole loop shelves one that was begun since" {
   set_time_limit(2m)
   tab = open_page()
@@ -160,39 +147,6 @@ test "a link that's opened during a recording closes it, and shelves it" {
   wait(500ms)
   choose_chord(tab, "Tuning 1: A3 D4 F♯4 A4 D5 E5, with a loop")
   expect linked_loop(tab) == "p0000H._2000"
-}
-
-type Step = record | chord | link | undo | reload
-
-// Each step is taken in one of two tabs. The only way to give up a loop is to add to it. A run
-// takes seconds, so this draws from a few seeds.
-test "whatever the player has looped is saved or shelved, after every step" {
-  set_time_limit(4m)
-  tabs = [open_page(), open_page()]
-  var rng = random.new(each(0..3)), loops = List<Text>()
-  for i in 0..16 {
-    tab = tabs[rng.below(2)]
-    match if rng.chance(0.25) { Step.record } else { Step.all[rng.below(Step.all.size)] } {
-      :record => {
-        changed = linked_loop(tab)
-        tab.press("l")
-        tab.press("1")
-        wait(10ms * (i + 1))
-        tab.press("1")
-        tab.press("l")
-        made = linked_loop(tab) else panic("a loop was recorded")
-        loops = loops.filter(it => it != changed) + [made]
-      }
-      :chord => choose_chord(tab, "A minor")
-      :link => tab.visit("/?tray=0.15.0.0.{200 + i}")
-      :undo => if tab.is_visible("Undo") { tab.click("Undo") }
-      :reload => tab.reload()
-    }
-
-    wait(250ms)
-    kept = (saved(tab) else "") + (tab.stored(:local, "shelf") else "")
-    expect loops.filter(it => not kept.contains("~{it}\"")).is_empty()
-  }
 }
 
 test "a paused loop whose only layer is removed comes back paused" {

@@ -114,6 +114,22 @@ pub fn shelf(tab: BrowserTab) -> List<Text> {
   labels
 }
 
+// The water in each tray that the page shows, or can bring back by Undo or from its menu.
+pub fn trays_on_offer(tab: BrowserTab) -> List<List<Int>> {
+  var found: List<List<Int>> = [waters(tab)]
+  if tab.is_visible("Undo") {
+    tab.click("Undo")
+    found.push(waters(tab))
+  }
+
+  for label in shelf(tab) {
+    choose_chord(tab, label)
+    found.push(waters(tab))
+  }
+
+  found
+}
+
 // The part of the page's link that follows the site's address.
 pub fn link(tab: BrowserTab) -> Text {
   tab.click("Copy a link to this tray")
@@ -129,8 +145,9 @@ pub fn waters(tab: BrowserTab) -> List<Int> {
 
 pub fn ringing(tab: BrowserTab) -> List<Text> { tab.texts(css(".ringing strong")) }
 
-// The tray's text, in quotes, as the browser has it saved.
+// The tray and the shelf, as the JSON that the browser has saved.
 pub fn saved(tab: BrowserTab) -> Text? { tab.stored(:local, "tray") }
+pub fn saved_shelf(tab: BrowserTab) -> Text? { tab.stored(:local, "shelf") }
 
 // All that the page shows, and all that it has saved, to compare two tabs or two moments.
 pub data PageState {
