@@ -3,6 +3,7 @@ import storage
 import widgets/toasts
 import ./arrangement
 import ./chords
+import ./current
 import ./looper { Removed }
 import ./looping
 import ./performer
@@ -14,29 +15,26 @@ import ./sizes { BowlSize }
 import ./tray { Seat, Tray }
 import ./vector { Vector }
 
-live written_tray = arrangement.write(session.instrument.tray)
-live written_loop = setup.loop_suffix(session.looped)
-pub live written = @written_tray + @written_loop
-
 // This changes whenever the player sets a tuning, even by choosing the one that's there.
 pub data Setting { tuning: Text, choices: Int }
-pub live setting = Setting { tuning: @written_tray, choices: @choices }
+pub live setting = Setting { tuning: current.written.tuning, choices: @choices }
 var choices = 0
-
-// This is none once the player has changed any bowl.
-pub live chord = setup.chord_written_as(@written_tray)
 
 live stored = storage.slot("shelf", Shelf())
 pub live shelved = @stored.value.trays
 
-pub fn shelve(text: Text) { @stored.change(shelf => shelf.add(text)) }
+pub fn shelve(text: Text) { @stored.change(it => it.add(text)) }
 
-// Shelves a tray that this one has replaced. Returns false if it has nothing that would be lost.
-fn put_away(text: Text) -> Bool {
-  if not setup.needs_keeping(text, @written) { return false }
+// Makes a change, and shelves the setup that it replaced if that would be lost. Returns what it
+// shelved.
+fn shelve_what_is_lost(change: fn()) -> Setup? {
+  own = Setup { tray: session.instrument.tray, looped: session.looped }
+  replaced = current.written
+  change()
+  if not shelf.needs_shelving(replaced, current.written) { return none }
 
-  shelve(text)
-  true
+  shelve(replaced.text())
+  own
 }
 
 // If the browser had no room for the shelf, this tries again.
@@ -60,40 +58,28 @@ pub fn replace_tray(take laid: Tray, tray_loop: TrayLoop) {
 
 // Returns what was put away, if anything was.
 pub fn swap_tray(take laid: Tray, tray_loop: TrayLoop) -> Setup? {
-  (own, text) = finish_setup()
-  session.lay_out(laid, tray_loop)
+  session.close_recording()
 
   // A bowl can only be put back on the tray that it came from, and a layer in its own loop.
   take_away.stop()
   if tray_loop is :own(_) { looping.remove.stop() }
 
-  if put_away(text) { own } else { none }
+  shelve_what_is_lost(() => session.lay_out(laid, tray_loop))
 }
 
 // This replaces only the tuning. It's the same tray and loop afterward, so a recording stays open.
 pub fn keep_chord() {
-  (own, text) = present_setup()
-  session.keep_chord()
-  if put_away(text) { offer_back(own, "earlier tuning was") }
+  own = shelve_what_is_lost(() => session.keep_chord()) else return
+  offer_back(own, "earlier tuning was")
 }
 
 // A layer whose loop has gone brings that back, and so replaces any that was begun since.
 pub fn put_layer_back(removed: Removed) {
   if session.looper.has_loop_of(removed) { return session.put_layer_back(removed) }
 
-  (own, text) = finish_setup()
-  session.put_layer_back(removed)
-  if put_away(text) { offer_back(own, what_went(own)) }
-}
-
-// What's about to be replaced, and its text, with all that was being recorded.
-fn finish_setup() -> (Setup, Text) {
   session.close_recording()
-  present_setup()
-}
-
-fn present_setup() -> (Setup, Text) {
-  (Setup { tray: session.instrument.tray, looped: session.looped }, @written)
+  own = shelve_what_is_lost(() => session.put_layer_back(removed)) else return
+  offer_back(own, what_went(own))
 }
 
 fn what_went(own: Setup) -> Text {

@@ -4,9 +4,11 @@ import router
 import storage
 import widgets/toasts
 import ./cupboard { Setting }
-import ./saving { Parts }
+import ./current
+import ./saving
 import ./session
-import ./setup
+import ./setup { Written }
+import ./shelf
 
 live saved = storage.slot<Text?>("tray", none)
 
@@ -14,7 +16,7 @@ var has_opened = false
 
 // What this tab was playing when it last read or wrote the save. Anything else that's there isn't
 // this tab's to overwrite.
-var last_played: Parts? = none
+var last_played: Written? = none
 
 // This is none while the tab has a tuning that it has yet to save.
 var saved_setting: Setting? = none
@@ -22,7 +24,7 @@ var saved_setting: Setting? = none
 task open_tray {
   if @saved.value is some(text) and setup.read_back(text) is some(own) {
     _ = cupboard.swap_tray(own.tray, :own(own.looped))
-    @last_played = Parts.of(text)
+    @last_played = Written.of(text)
   }
 
   if router.query("tray") is some(text) { open_link(text) }
@@ -41,15 +43,15 @@ fn open_link(text: Str) {
 
 task save_tray {
   run while @has_opened
-  restart on cupboard.written, cupboard.setting
+  restart on current.written, cupboard.setting
 
   if @saved_setting != cupboard.setting { @saved_setting = none }
 
   // A tab that was asleep may not have heard of another's save.
   @saved.read_again()
-  (last, own) = (@saved.value.map(text => Parts.of(text)), Parts.of(cupboard.written))
+  (last, own) = (@saved.value.map(text => Written.of(text)), current.written)
   next = saving.successor(last, own, @saved_setting is none)
-  if last is some(replaced) and saving.needs_shelving(replaced, next, @last_played) {
+  if last is some(replaced) and shelf.needs_shelving(replaced, next, @last_played) {
     cupboard.shelve(replaced.text())
   }
 
@@ -72,7 +74,7 @@ task close_recording_on_leaving {
 pub action share() {
   skip if running
 
-  link = "{window.location.origin}{window.location.pathname}?tray={cupboard.written}"
+  link = "{window.location.origin}{window.location.pathname}?tray={current.text}"
   if await Clipboard.write(link) {
     toasts.show("A link to this tray is on your clipboard.", kind: :success)
   } else {

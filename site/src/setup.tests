@@ -1,4 +1,6 @@
-fn write(from: Setup) -> Text { arrangement.write(from.tray) + loop_suffix(from.looped) }
+fn write(from: Setup) -> Text {
+  Written { tuning: arrangement.write(from.tray), looped: from.looped.map(notation.write) }.text()
+}
 
 test "a tray reads back with its loop or without, even an empty tray" {
   kept = Setup {
@@ -13,15 +15,4 @@ test "a tray whose loop is damaged is refused" {
   expect read_back(each("0.15.0.0.221~", "0.15.0.0.221~p0000H._", "0.15~p0000H._1000")) is none
 }
 
-// The empty text is the chord that has no bowls.
-test needs_keeping {
-  "", "0.15.0.0.1"                           => false
-  "0.15.0.0.1", ""                           => true
-  "0.15.0.0.1", "0.15.0.0.1~p0000H._1000"    => false
-  "0.15.0.0.1~p0000H._1000", "~p0000H._1000" => true
-  "0.15.0.0.1~p0000H._1000", "0.15.0.0.1"    => true
-  "~p0000H._1000", ""                        => true
-  "~p0000H._1000", "~m0000H._1000"           => true
-  "~p0000H._1000", "0.15.0.0.1~p0000H._1000" => false
-  "~a loop that a later version wrote", ""   => true
-}
+test "a text comes back from its parts" (text: Text) { expect Written.of(text).text() == text }

@@ -4,6 +4,7 @@ import widgets/menus
 import ../chords { Chord }
 import ../commands
 import ../cupboard
+import ../current
 import ../keeping
 import ../notes
 import ../reading
@@ -15,10 +16,10 @@ pub view Header() {
   <header>
     <h1>"A Choir of Sloshing Bowls"</h1>
     <menus.Select id="chord" aria-label="Chord">
-      view label() { {cupboard.chord?.label else "Your own tuning"} }
+      view label() { {current.chord?.label else "Your own tuning"} }
       for chord in Chord.all {
         <menus.Option
-          selected={cupboard.chord == chord and not cupboard.shelved.has(cupboard.written)}
+          selected={current.chord == chord and not cupboard.shelved.has(current.text)}
           on.click={choose(chord.tray(), :goes_on, value)}
         >
           {chord.label}
@@ -51,7 +52,7 @@ view ShelvedTrays() {
     shelved = setup.read_back(text) else continue
     names = reading.readings(shelved.tray).map(bowl => notes.name(bowl.note))
     <menus.Option
-      selected={text == cupboard.written}
+      selected={text == current.text}
       on.click={choose(shelved.tray, :own(shelved.looped), value)}
     >
       "Tuning {cupboard.shelved.size - i}: {if names.is_empty() { "no bowls" } else { names.join(" ") }}"
