@@ -6,7 +6,6 @@ import ./chords
 import ./current
 import ./looper { Removed }
 import ./looping
-import ./performer
 import ./pitch
 import ./session { TrayLoop }
 import ./setup { Setup }
@@ -14,11 +13,6 @@ import ./shelf { Shelf }
 import ./sizes { BowlSize }
 import ./tray { Seat, Tray }
 import ./vector { Vector }
-
-// This changes whenever the player sets a tuning, even by choosing the one that's there.
-pub data Setting { tuning: Text, choices: Int }
-pub live setting = Setting { tuning: current.written.tuning, choices: @choices }
-var choices = 0
 
 live stored = storage.slot("shelf", Shelf())
 pub live shelved = @stored.value.trays
@@ -44,12 +38,6 @@ pub fn save_shelf() -> Bool {
   }
 
   not @stored.has_failed
-}
-
-pub fn choose(take chosen: Tray, tray_loop: TrayLoop) {
-  @choices += 1
-  replace_tray(chosen, tray_loop)
-  performer.strike_all(:page)
 }
 
 pub fn replace_tray(take laid: Tray, tray_loop: TrayLoop) {

@@ -3,9 +3,9 @@ import browser
 import router
 import storage
 import widgets/toasts
-import ./cupboard { Setting }
+import ./cupboard
 import ./current
-import ./saving
+import ./saving { History }
 import ./session
 import ./setup { Written }
 import ./shelf
@@ -13,18 +13,12 @@ import ./shelf
 live saved = storage.slot<Text?>("tray", none)
 
 var has_opened = false
-
-// What this tab was playing when it last read or wrote the save. Anything else that's there isn't
-// this tab's to overwrite.
-var last_played: Written? = none
-
-// This is none while the tab has a tuning that it has yet to save.
-var saved_setting: Setting? = none
+var history = History()
 
 task open_tray {
   if @saved.value is some(text) and setup.read_back(text) is some(own) {
     _ = cupboard.swap_tray(own.tray, :own(own.looped))
-    @last_played = Written.of(text)
+    @history = History(restored: Written.of(text))
   }
 
   if router.query("tray") is some(text) { open_link(text) }
@@ -43,15 +37,16 @@ fn open_link(text: Str) {
 
 task save_tray {
   run while @has_opened
-  restart on current.written, cupboard.setting
+  restart on current.written
 
-  if @saved_setting != cupboard.setting { @saved_setting = none }
+  own = current.written
+  @history.note_playing(own)
 
   // A tab that was asleep may not have heard of another's save.
   @saved.read_again()
-  (last, own) = (@saved.value.map(text => Written.of(text)), current.written)
-  next = saving.successor(last, own, @saved_setting is none)
-  if last is some(replaced) and shelf.needs_shelving(replaced, next, @last_played) {
+  last = @saved.value.map(text => Written.of(text))
+  next = saving.successor(last, own, @history.is_tuned)
+  if last is some(replaced) and shelf.needs_shelving(replaced, next, @history.last_played) {
     cupboard.shelve(replaced.text())
   }
 
@@ -59,8 +54,13 @@ task save_tray {
   if not cupboard.save_shelf() { return }
 
   if last != next { @saved.set(next.text()) }
-  @last_played = own
-  if not @saved.has_failed { @saved_setting = cupboard.setting }
+  @history.note_save(own, @saved.has_failed)
+}
+
+// A choice from the menu is saved even if it changes nothing in this tab.
+pub fn save_choice() {
+  @history.note_choice()
+  save_tray.restart()
 }
 
 // A link or a reload takes the page away, and only a layer that has closed is saved.

@@ -7,6 +7,7 @@ import ../cupboard
 import ../current
 import ../keeping
 import ../notes
+import ../performer
 import ../reading
 import ../session { TrayLoop }
 import ../setup
@@ -61,8 +62,11 @@ view ShelvedTrays() {
   }
 }
 
-// The menu's button would keep the arrow keys, which only someone who chose by keys would want.
 fn choose(chosen: Tray, tray_loop: TrayLoop, how: menus.PickedWith) {
-  cupboard.choose(chosen, tray_loop)
+  cupboard.replace_tray(chosen, tray_loop)
+  keeping.save_choice()
+  performer.strike_all(:page)
+
+  // The menu's button would keep the arrow keys, which only someone who chose by keys would want.
   if how == :pointer { Window.focus("tray") }
 }
