@@ -3,13 +3,15 @@ import site
 import widgets/toasts
 import widgets/tooltips
 import ./commands
-import ./cupboard
 import ./hands
 import ./instrument { Instrument }
 import ./looper { Looper }
 import ./paint/scene
-import ./session
 import ./sound/speaker
+import ./state/autosave
+import ./state/cupboard
+import ./state/links
+import ./state/session
 import ./swing { Swing }
 import ./tray { Tray }
 import ./views/cards { Cards }
@@ -38,6 +40,13 @@ claim never uses Looper.put_back except [cupboard.put_layer_back]
 
 // The tray's own lean only moves the water and the picture, so it can't pass for the player's.
 claim never uses Swing.tilt except [Instrument.advance, scene.draw, hands.camera_for]
+
+// A link replaces the saved tray, which is restored first so that it's shelved.
+task open {
+  autosave.restore()
+  links.open_from_address()
+  autosave.start()
+}
 
 task keep_time {
   loop {

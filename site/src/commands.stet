@@ -1,11 +1,11 @@
 // The keyboard's shortcuts, which the help lists too.
 import browser
 import widgets/shortcuts { Command }
-import ./cupboard
 import ./hands { Tool }
-import ./looping
-import ./performer
-import ./session
+import ./state/cupboard
+import ./state/looping
+import ./state/performer
+import ./state/session
 import ./tray { Seat }
 
 pub type Act =

@@ -3,8 +3,8 @@ import browser
 import ./camera { Camera }
 import ./fingers { window_point }
 import ./flow { Flow }
-import ./session
 import ./sound/speaker
+import ./state/session
 import ./tray { Seat }
 import ./vector { Vector }
 

@@ -1,8 +1,8 @@
 // Keep, as the player meets it on the page.
 import test_tabs { BrowserTab, becomes_true, css, wait }
 import ./page_helpers {
-  as_tuned, choose_chord, chord, is_dotted, ledger, let_wander, link, linked_loop, loop_status,
-  major, open_page, playing, record_rocking, ringing, shelf, spill, waiting, waters,
+  as_tuned, choose_chord, chord, fullest_link, is_dotted, ledger, let_wander, link, linked_loop,
+  loop_status, major, open_page, playing, record_rocking, ringing, shelf, spill, waiting, waters,
 }
 
 with test_tabs
@@ -197,4 +197,18 @@ test "copying with the keyboard doesn't keep the chord" {
   spill(tab)
   tab.press(each("control+c", "meta+c"))
   expect chord(tab) == "D major" and not tab.is_disabled("Keep")
+}
+
+test "Keep saves seven bowls with the fullest loop, and shelves what they were with it too" {
+  set_time_limit(2m)
+  tab = open_page(address: fullest_link())
+  tab.press("k")
+  wait(3s)
+  held = waters(tab)
+  tab.press("c")
+  expect loop_status(tab) == playing("30.0")
+  tab.reload()
+  expect waters(tab) == held and held[6] < 1796 and linked_loop(tab) == fullest_link().cut('~').1
+  choose_chord(tab, shelf(tab)[0])
+  expect link(tab) == fullest_link()
 }

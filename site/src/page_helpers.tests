@@ -212,3 +212,13 @@ pub fn record_rocking(tab: BrowserTab) {
 
   tab.press("l")
 }
+
+// Seven bowls with the longest text, and four layers that are full of blows and tilts.
+pub fn fullest_link() -> Text {
+  bowls = [
+    "0.11.-150.-150.348", "1.11.-200.-10.348", "2.11.-150.150.348", "3.11.-10.-200.348",
+    "4.11.150.-150.348", "5.11.150.150.348", "6.19.-10.-10.1796",
+  ]
+  layers = "p{"7nr6H".repeat(100)}.{"0u".repeat(600)}_".repeat(4)
+  "/?tray={bowls.join("_")}~{layers}30000"
+}

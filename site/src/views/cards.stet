@@ -4,11 +4,11 @@ import widgets/floating
 import widgets/menus
 import ../chords
 import ../colors
-import ../cupboard
 import ../notes
 import ../reading { Reading }
-import ../session
 import ../sizes { BowlSize }
+import ../state/cupboard
+import ../state/session
 import ../tray
 import ./slider { Slider }
 

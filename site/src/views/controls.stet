@@ -2,8 +2,8 @@
 import icons { Icon }
 import ../colors
 import ../hands { Tool }
-import ../performer
-import ../session
+import ../state/performer
+import ../state/session
 import ../swing { Pattern }
 import ./slider { Slider }
 

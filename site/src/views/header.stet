@@ -3,14 +3,15 @@ import icons { Icon }
 import widgets/menus
 import ../chords { Chord }
 import ../commands
-import ../cupboard
-import ../current
-import ../keeping
 import ../notes
-import ../performer
 import ../reading
-import ../session { TrayLoop }
 import ../setup
+import ../state/autosave
+import ../state/cupboard
+import ../state/current
+import ../state/links
+import ../state/performer
+import ../state/session { TrayLoop }
 import ../tray { Tray }
 
 pub view Header() {
@@ -32,7 +33,7 @@ pub view Header() {
       class="ghost icon"
       aria-label="Copy a link to this tray"
       data-tip="Copy a link to this tray"
-      on.click={keeping.share()}
+      on.click={links.share()}
     >
       <Icon name={icons.link}/>
     </button>
@@ -64,7 +65,7 @@ view ShelvedTrays() {
 
 fn choose(chosen: Tray, tray_loop: TrayLoop, how: menus.PickedWith) {
   cupboard.replace_tray(chosen, tray_loop)
-  keeping.save_choice()
+  autosave.save_choice()
   performer.strike_all(:page)
 
   // The menu's button would keep the arrow keys, which only someone who chose by keys would want.

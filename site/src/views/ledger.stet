@@ -1,8 +1,8 @@
 // Where all the water is, and how far the chord has wandered.
 import icons { Icon }
-import ../cupboard
 import ../reading
-import ../session
+import ../state/cupboard
+import ../state/session
 
 pub view Ledger() {
   live tray = session.instrument.tray

@@ -1,8 +1,8 @@
 // The loop's buttons, and what it's doing.
 import icons { Icon }
 import ../layer { Layer }
-import ../looping
-import ../session
+import ../state/looping
+import ../state/session
 import ./strip { Strip }
 
 type State = empty | waiting | recording | playing | paused

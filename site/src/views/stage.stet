@@ -4,8 +4,8 @@ import ../hands
 import ../paint/easel
 import ../paint/scene
 import ../paint/score_picture
-import ../session
 import ../sound/speaker
+import ../state/session
 
 pub view Stage() {
   <section class="stage">

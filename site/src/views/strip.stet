@@ -1,7 +1,7 @@
 // One layer, drawn along its round. A unit across is a millisecond, and each bowl has its own row.
 import ../colors
 import ../layer { Layer, Length, Tilt, full_tilt, slot_length }
-import ../session
+import ../state/session
 
 // This is room for a full tilt either way from the middle, and a margin.
 const height = 2 * full_tilt + 8

@@ -1,9 +1,9 @@
 // Plays the bowls while the player listens, or joins in.
 import random
 import tab
-import ./phrases { Blow }
+import ../phrases { Blow }
+import ../sound/speaker
 import ./session
-import ./sound/speaker
 
 // Whose blows they are. Only the player's are recorded.
 pub type Striker = player | page

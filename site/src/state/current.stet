@@ -1,8 +1,8 @@
 // The text of the setup that's being played, kept up to date.
-import ./arrangement
-import ./notation
+import ../arrangement
+import ../notation
+import ../setup { Written }
 import ./session
-import ./setup { Written }
 
 // The tray changes in most frames and the loop's text is long, so each is written by itself.
 live tuning = arrangement.write(session.instrument.tray)

@@ -1,20 +1,20 @@
 // The instrument that's being played, and everything that can be done to it.
 import browser
-import ./chords { Chord }
-import ./flow
-import ./instrument { Instrument }
-import ./layer { Blow, Tilt }
-import ./looper { Loop, Looper, Removed }
-import ./placing
-import ./playback
-import ./reading
-import ./score { Score }
-import ./sizes { BowlSize }
-import ./sound/speaker
-import ./stopwatch { Stopwatch }
-import ./swing { Pattern, Sway }
-import ./tray { Seat, Tray }
-import ./vector { Vector }
+import ../chords { Chord }
+import ../flow
+import ../instrument { Instrument }
+import ../layer { Blow, Tilt }
+import ../looper { Loop, Looper, Removed }
+import ../placing
+import ../playback
+import ../reading
+import ../score { Score }
+import ../sizes { BowlSize }
+import ../sound/speaker
+import ../stopwatch { Stopwatch }
+import ../swing { Pattern, Sway }
+import ../tray { Seat, Tray }
+import ../vector { Vector }
 
 // A hidden tab gets no frames, so a longer gap than this counts as this long.
 const longest_frame = 0.25

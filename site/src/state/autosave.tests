@@ -1,7 +1,8 @@
 import test_tabs { css, wait }
-import ./page_helpers {
-  choose_chord, chord, layer_names, link, linked_loop, note_names, open_page, record_layer, saved,
-  saved_shelf, shelf, trays_on_offer, waters,
+import ../page_helpers {
+  choose_chord, chord, link, linked_loop, loop_status, open_page, paused, phrase, playing,
+  record_layer, record_phrase, record_rocking, ringing, saved, saved_shelf, shelf, trays_on_offer,
+  waters,
 }
 
 with test_tabs
@@ -17,31 +18,6 @@ test "the tray comes back after a reload, even an empty one" {
   expect waters(tab).is_empty() and tab.is_visible("Add a bowl")
 }
 
-test "a link gives a friend the same tray" {
-  tab = open_page()
-  tab.type("Water in bowl 2", "100")
-  address = link(tab)
-  expect tab.is_visible("A link to this tray is on your clipboard.")
-  friend = open_page(address: address, browser: "friend")
-  expect waters(friend) == [778, 100, 464, 383, 288, 253]
-
-  // What the friend does next isn't undone by a reload.
-  friend.type("Water in bowl 1", "5")
-  friend.reload()
-  expect waters(friend) == [5, 100, 464, 383, 288, 253]
-}
-
-test "a link's tray can be undone, to get back one's own" {
-  tab = open_page()
-  tab.type("Water in bowl 2", "100")
-  tab.visit("/?tray=3.15.0.0.221")
-  wait(500ms)
-  expect note_names(tab) == ["B4"]
-  tab.click("Undo")
-  tab.reload()
-  expect waters(tab) == [778, 100, 464, 383, 288, 253]
-}
-
 test "a damaged link or a damaged save leaves a tray that can be played" {
   tab = open_page(address: "/?tray=0.15.0.0.9999")
   expect tab.is_visible("That link’s tray couldn’t be read.")
@@ -49,20 +25,6 @@ test "a damaged link or a damaged save leaves a tray that can be played" {
   tab.store(:local, "tray", `"0.15.0"`)
   tab.reload()
   expect chord(tab) == "D major"
-}
-
-test "the player's tuning outlasts a link, and whatever comes after it" {
-  tab = open_page()
-  tab.type("Water in bowl 2", "100")
-  tab.visit("/?tray=3.15.0.0.221")
-  wait(500ms)
-  match each("wait", "reload", "chord") {
-    "wait" => wait(11s)
-    "reload" => tab.reload()
-    else => choose_chord(tab, "A minor")
-  }
-
-  expect trays_on_offer(tab).has([778, 100, 464, 383, 288, 253])
 }
 
 test "Undo doesn't lose what was tuned since" {
@@ -109,22 +71,6 @@ test "a save that can't be read is kept, in case a later version can read it" {
   expect saved_shelf(tab) == `{"trays":["0.25.0.0.9"]}`
 }
 
-test "a tab's own link changes nothing, and nor does one whose loop can't be read" {
-  set_time_limit(2m)
-  tab = open_page()
-  tab.type("Water in bowl 2", "100")
-  record_layer(tab, "1")
-  own = link(tab)
-  for (address, notices) in [(own, 0), ("/?tray=0.15.0.0.221~p0000H._999", 1)] {
-    tab.visit(address)
-    wait(500ms)
-    expect tab.count(css(".toast")) == notices and not tab.address().contains("?")
-    expect tab.is_visible("That link’s tray couldn’t be read.") == (notices == 1)
-    expect waters(tab) == [778, 100, 464, 383, 288, 253] and link(tab) == own
-    expect layer_names(tab) == ["Layer 1: 1 blow on bowl 1"] and shelf(tab).is_empty()
-  }
-}
-
 test "a tuning that there was no room for is saved with the next loop" {
   tab = open_page()
   tab.set_storage_full(true)
@@ -133,4 +79,38 @@ test "a tuning that there was no room for is saved with the next loop" {
   record_layer(tab, "1")
   tab.reload()
   expect waters(tab)[0] == 1000 and linked_loop(tab) == "p0000H._1000" and shelf(tab).is_empty()
+}
+
+test "a chord keeps the loop going, and a reload brings both back, paused" {
+  set_time_limit(2m)
+  tab = open_page()
+  record_phrase(tab)
+  wait(750ms)
+  now = tab.attribute(css(".now"), "d")
+  choose_chord(tab, "A minor")
+  expect tab.attribute(css(".now"), "d") == now and loop_status(tab) == playing("2.0")
+  wait(14s)
+  expect ringing(tab) == ["A3", "E4", "A4"]
+  expect chord(tab) == "A minor" and shelf(tab).is_empty()
+
+  tab.reload()
+  wait(1s)
+  expect chord(tab) == "A minor" and loop_status(tab) == paused("2.0")
+  expect ringing(tab).is_empty() and linked_loop(tab) == phrase
+  tab.press("k")
+  expect ringing(tab) == ["A3"]
+}
+
+test "mutes and tilts are kept, and playing doesn't change the link" {
+  set_time_limit(2m)
+  tab = open_page()
+  record_rocking(tab)
+  record_layer(tab, "a")
+  tab.click("Mute layer 2")
+  closed = link(tab)
+  expect closed.ends_with("~p.{"0S".repeat(10)}{"uS".repeat(10)}_m0000E._1000")
+  wait(20s)
+  expect waters(tab)[1] < 643 and link(tab) == closed
+  tab.reload()
+  expect link(tab) == closed and tab.attribute("Mute layer 2", "aria-pressed") == "true"
 }

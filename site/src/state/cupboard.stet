@@ -1,18 +1,18 @@
 // Changes which bowls and which tuning are on the tray, and keeps the trays that are put away.
 import storage
 import widgets/toasts
-import ./arrangement
-import ./chords
+import ../arrangement
+import ../chords
+import ../looper { Removed }
+import ../pitch
+import ../setup { Setup }
+import ../shelf { Shelf }
+import ../sizes { BowlSize }
+import ../tray { Seat, Tray }
+import ../vector { Vector }
 import ./current
-import ./looper { Removed }
 import ./looping
-import ./pitch
 import ./session { TrayLoop }
-import ./setup { Setup }
-import ./shelf { Shelf }
-import ./sizes { BowlSize }
-import ./tray { Seat, Tray }
-import ./vector { Vector }
 
 live stored = storage.slot("shelf", Shelf())
 pub live shelved = @stored.value.trays

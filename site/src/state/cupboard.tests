@@ -1,6 +1,6 @@
 import random
 import test_tabs { BrowserTab, css, wait }
-import ./page_helpers {
+import ../page_helpers {
   choose_chord, chord, is_far_wall_wet, ledger, major, note_names, open_page, ringing, waters,
 }
 
