@@ -9,8 +9,10 @@ import ./looper { Looper }
 import ./paint/scene
 import ./sound/speaker
 import ./state/autosave
-import ./state/cupboard
+import ./state/keep_chord
+import ./state/layer_removal
 import ./state/links
+import ./state/replacing
 import ./state/session
 import ./swing { Swing }
 import ./tray { Tray }
@@ -33,10 +35,10 @@ claim never uses Tray.mop except [Ledger]
 claim never uses Tray.retune except [Ledger, commands.press]
 
 // A tray, a tuning or a loop is only replaced by the functions that put the old one away.
-claim never uses session.lay_out except [cupboard.swap_tray]
-claim never uses Tray.keep_chord except [cupboard.keep_chord]
-claim never uses Looper.load except [cupboard.swap_tray]
-claim never uses Looper.put_back except [cupboard.put_layer_back]
+claim never uses session.overwrite_tray except [replacing.swap_and_shelve]
+claim never uses Tray.keep_chord except [keep_chord.keep_and_offer_undo]
+claim never uses Looper.load except [replacing.swap_and_shelve]
+claim never uses Looper.put_back except [layer_removal.put_back]
 
 // The tray's own lean only moves the water and the picture, so it can't pass for the player's.
 claim never uses Swing.tilt except [Instrument.advance, scene.draw, hands.camera_for]

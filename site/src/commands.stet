@@ -2,8 +2,8 @@
 import browser
 import widgets/shortcuts { Command }
 import ./hands { Tool }
-import ./state/cupboard
-import ./state/looping
+import ./state/keep_chord
+import ./state/loop_limits
 import ./state/performer
 import ./state/session
 import ./tray { Seat }
@@ -67,11 +67,11 @@ pub fn press(pressed: KeyEvent) {
     :strike(seat) => hands.press_number(seat)
     :strike_all => performer.strike_all(:player)
     :play => performer.toggle()
-    :record => looping.record()
+    :record => loop_limits.record_if_room()
     :pause_or_play => session.pause_or_play()
     :pick_up(tool) => hands.pick_up(tool)
     :retune => session.retune()
-    :keep_chord => cupboard.keep_chord()
+    :keep_chord => keep_chord.keep_and_offer_undo()
     :help => show_help(true)
   }
 }

@@ -4,9 +4,10 @@ import storage
 import ../saving { History }
 import ../setup { Written }
 import ../shelf
-import ./cupboard
 import ./current
+import ./replacing
 import ./session
+import ./stored_shelf
 
 live saved = storage.slot<Text?>("tray", none)
 
@@ -16,7 +17,7 @@ var history = History()
 pub fn restore() {
   text = @saved.value else return
   own = setup.read_back(text) else return
-  _ = cupboard.swap_tray(own.tray, :own(own.looped))
+  _ = replacing.swap_and_shelve(own.tray, :own(own.looped))
   @history = History(restored: Written.of(text))
 }
 
@@ -34,11 +35,11 @@ task save_tray {
   last = @saved.value.map(text => Written.of(text))
   next = saving.successor(last, own, @history.is_tuned)
   if last is some(replaced) and shelf.needs_shelving(replaced, next, @history.last_played) {
-    cupboard.shelve(replaced.text())
+    stored_shelf.add(replaced)
   }
 
   // Until the shelf is saved, what's here may be the only copy of a tray that was put away.
-  if not cupboard.save_shelf() { return }
+  if not stored_shelf.ensure_saved() { return }
 
   if last != next { @saved.set(next.text()) }
   @history.note_save(own, @saved.has_failed)

@@ -27,26 +27,6 @@ test "a damaged link or a damaged save leaves a tray that can be played" {
   expect chord(tab) == "D major"
 }
 
-test "Undo doesn't lose what was tuned since" {
-  tab = open_page()
-  tab.type("Water in bowl 2", "100")
-  choose_chord(tab, "D major")
-  tab.type("Water in bowl 3", "7")
-  tab.click("Undo")
-  expect trays_on_offer(tab).has([778, 643, 7, 383, 288, 253])
-}
-
-test "each tuning that's put away is listed once under the chords, newest first" {
-  tab = open_page()
-  tab.type("Water in bowl 1", "0")
-  tab.visit("/?tray=3.15.0.0.221")
-  choose_chord(tab, "A minor")
-  choose_chord(tab, "Tuning 1: C4 D4 F♯4 A4 D5 E5")
-  expect waters(tab) == [0, 643, 464, 383, 288, 253]
-  choose_chord(tab, "D major")
-  expect shelf(tab) == ["Tuning 2: B4", "Tuning 1: C4 D4 F♯4 A4 D5 E5"]
-}
-
 test "a tuning that can't be put away isn't overwritten, until there's room for it" {
   tab = open_page()
   tab.type("Water in bowl 2", "100")

@@ -3,8 +3,8 @@ import browser
 import router
 import widgets/toasts
 import ../setup
-import ./cupboard
 import ./current
+import ./replacing
 
 pub action share() {
   skip if running
@@ -22,7 +22,7 @@ pub fn open_from_address() {
   text = router.query("tray") else return
   router.replace("?")
   if setup.read_back(text) is some(shared) {
-    cupboard.replace_tray(shared.tray, :own(shared.looped))
+    replacing.swap_and_offer_undo(shared.tray, :own(shared.looped))
   } else {
     toasts.show("That link’s tray couldn’t be read.", kind: :warning)
   }

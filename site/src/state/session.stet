@@ -156,8 +156,9 @@ pub fn push(seat: Seat, direction: Vector, step: Int) {
 // A chord is played by the loop that's there. Any other tray brings its own, or none.
 pub type TrayLoop = goes_on | own(Loop?)
 
-// Notes that are still ringing carry on, and glide to the new bowls' pitches.
-pub fn lay_out(take laid: Tray, tray_loop: TrayLoop) {
+// This shelves nothing, so only `replacing` calls it. Notes that are still ringing carry on, and
+// glide to the new bowls' pitches.
+pub fn overwrite_tray(take laid: Tray, tray_loop: TrayLoop) {
   @instrument.tray = laid
   if tray_loop is :own(loaded) { @looper.load(loaded) }
 }

@@ -7,7 +7,7 @@ import ../colors
 import ../notes
 import ../reading { Reading }
 import ../sizes { BowlSize }
-import ../state/cupboard
+import ../state/bowl_roster
 import ../state/session
 import ../tray
 import ./slider { Slider }
@@ -38,7 +38,7 @@ view Card(bowl: Reading) {
       class="ghost icon small remove"
       aria-label="Take away bowl {number}"
       data-tip="Take it away"
-      on.click={cupboard.take_away(bowl.seat)}
+      on.click={bowl_roster.take_away(bowl.seat)}
     >
       <Icon name={icons.x}/>
     </button>
@@ -92,6 +92,6 @@ view AddBowl() {
 
 // The menu's button would keep the arrow keys, which only someone who chose by keys would want.
 fn add(size: BowlSize, how: menus.PickedWith) {
-  cupboard.add(size)
+  bowl_roster.add(size)
   if how == :pointer { Window.focus("cards") }
 }

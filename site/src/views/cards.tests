@@ -48,3 +48,13 @@ test "an arrow key in a slider moves the slider, and not the tray" {
   wait(4s)
   expect tab.value("Water in bowl 2") == "644" and not is_far_wall_wet(tab)
 }
+
+test "the arrow keys tilt the tray straight after a bowl is added with the pointer" {
+  set_time_limit(2m)
+  tab = open_page(address: "/?tray=0.19.0.0.778")
+  tab.click("Add a bowl")
+  tab.click("11 cm, tuned to A♭5")
+  tab.key_down("up")
+  wait(4s)
+  expect is_far_wall_wet(tab)
+}

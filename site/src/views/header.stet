@@ -7,11 +7,12 @@ import ../notes
 import ../reading
 import ../setup
 import ../state/autosave
-import ../state/cupboard
 import ../state/current
 import ../state/links
 import ../state/performer
+import ../state/replacing
 import ../state/session { TrayLoop }
+import ../state/stored_shelf
 import ../tray { Tray }
 
 pub view Header() {
@@ -21,7 +22,7 @@ pub view Header() {
       view label() { {current.chord?.label else "Your own tuning"} }
       for chord in Chord.all {
         <menus.Option
-          selected={current.chord == chord and not cupboard.shelved.has(current.text)}
+          selected={current.chord == chord and not stored_shelf.trays.has(current.text)}
           on.click={choose(chord.tray(), :goes_on, value)}
         >
           {chord.label}
@@ -50,21 +51,21 @@ pub view Header() {
 }
 
 view ShelvedTrays() {
-  for i, text in cupboard.shelved.reversed() key text {
+  for i, text in stored_shelf.trays.reversed() key text {
     shelved = setup.read_back(text) else continue
     names = reading.readings(shelved.tray).map(bowl => notes.name(bowl.note))
     <menus.Option
       selected={text == current.text}
       on.click={choose(shelved.tray, :own(shelved.looped), value)}
     >
-      "Tuning {cupboard.shelved.size - i}: {if names.is_empty() { "no bowls" } else { names.join(" ") }}"
+      "Tuning {stored_shelf.trays.size - i}: {if names.is_empty() { "no bowls" } else { names.join(" ") }}"
       if shelved.looped is not none { ", with a loop" }
     </menus.Option>
   }
 }
 
 fn choose(chosen: Tray, tray_loop: TrayLoop, how: menus.PickedWith) {
-  cupboard.replace_tray(chosen, tray_loop)
+  replacing.swap_and_offer_undo(chosen, tray_loop)
   autosave.save_choice()
   performer.strike_all(:page)
 

@@ -1,7 +1,7 @@
 // Where all the water is, and how far the chord has wandered.
 import icons { Icon }
 import ../reading
-import ../state/cupboard
+import ../state/keep_chord
 import ../state/session
 
 pub view Ledger() {
@@ -36,7 +36,7 @@ pub view Ledger() {
           data-tip="Make this chord your tuning"
           data-tip-keys="C"
           disabled={@is_as_tuned}
-          on.click={cupboard.keep_chord()}
+          on.click={keep_chord.keep_and_offer_undo()}
         >
           <Icon name={icons.pin}/>"Keep"
         </button>

@@ -1,7 +1,8 @@
 // The loop's buttons, and what it's doing.
 import icons { Icon }
 import ../layer { Layer }
-import ../state/looping
+import ../state/layer_removal
+import ../state/loop_limits
 import ../state/session
 import ./strip { Strip }
 
@@ -33,7 +34,7 @@ pub view LoopPanel() {
         class="record"
         aria-pressed={@state is :waiting | :recording}
         aria-keyshortcuts="L"
-        on.click={looping.record()}
+        on.click={loop_limits.record_if_room()}
       >
         <Icon name={icons.circle}/>"Record"
       </button>
@@ -90,7 +91,7 @@ view LayerRow(index: Size, layer: Layer) {
       class="ghost icon small"
       aria-label="Remove layer {number}"
       data-tip="Remove it"
-      on.click={looping.remove(index)}
+      on.click={layer_removal.remove(index)}
     >
       <Icon name={icons.x}/>
     </button>

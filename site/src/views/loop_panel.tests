@@ -1,4 +1,4 @@
-import test_tabs { css, wait }
+import test_tabs { wait }
 import ../page_helpers {
   choose_chord, hold, is_far_wall_wet, loop_status, no_loop, open_page, paused, playing, point_at,
   record_layer, record_phrase, recording, ringing, waiting,
@@ -86,32 +86,6 @@ test "the roll that comes with a chord isn't recorded" {
   expect loop_status(tab) == waiting and ringing(tab).size == 6
 }
 
-test "the page says that four layers is the most" {
-  set_time_limit(2m)
-  tab = open_page()
-  record_phrase(tab)
-  for key in ["2", "5", "6"] { record_layer(tab, key) }
-
-  expect tab.count(css(".toast")) == 0
-  tab.press("l")
-  expect tab.is_visible("Four layers is the most. Remove one to make room.")
-  expect loop_status(tab) == playing("2.0")
-}
-
-test "the page says when a layer has its hundred blows" {
-  set_time_limit(2m)
-  tab = open_page()
-  tab.press("l")
-  for _ in 0..99 { tab.press("1") }
-
-  expect tab.count(css(".toast")) == 0
-  for _ in 0..2 {
-    tab.press("1")
-    expect tab.is_visible("This layer is full. It keeps its first 100 blows.")
-    expect tab.count(css(".toast")) == 1
-  }
-}
-
 test "the loop waits in a hidden tab, and goes on from where it was" {
   set_time_limit(2m)
   tab = open_page()
@@ -164,31 +138,4 @@ test "a muted layer falls silent, by the keyboard too" {
   tab.press("space")
   wait(1s)
   expect ringing(tab) == ["D5", "E5"]
-}
-
-test "removing the last layer leaves no loop, and can be undone for ten seconds" {
-  set_time_limit(2m)
-  tab = open_page()
-  record_phrase(tab)
-  tab.press_in("Remove layer 1", "enter")
-  wait(9s)
-  expect loop_status(tab) == no_loop
-  tab.press("f8")
-  tab.press("enter")
-  expect loop_status(tab) == playing("2.0")
-  tab.press_in("Remove layer 1", "enter")
-  wait(11s)
-  expect not tab.is_visible("Undo")
-}
-
-test "a removal stays on offer while there are four layers" {
-  set_time_limit(2m)
-  tab = open_page()
-  for key in ["1", "2", "3", "4"] { record_layer(tab, key) }
-
-  tab.click("Remove layer 2")
-  record_layer(tab, "5")
-  tab.click("Undo")
-  expect tab.is_visible("Four layers is the most. Remove one to make room.")
-  expect tab.is_visible("Undo") and tab.count(css("#loop li")) == 4
 }

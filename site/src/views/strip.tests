@@ -1,5 +1,5 @@
 import test_tabs { BrowserTab, css, wait }
-import ../page_helpers { hold_key, layer_names, open_page, record_layer, record_phrase }
+import ../page_helpers { hold_key, layer_names, open_page, record_phrase }
 
 with test_tabs
 
@@ -44,16 +44,4 @@ test "a layer's tilt is drawn as it's recorded, and stays where it was held" {
   expect layer_names(tab)[1] == "Layer 2: no blows, with tilts"
   expect tab.attribute(css("li:nth-child(2) .across"), "d")?.starts_with("M1200 4H") == true
   expect spans(tab, 2, ".across") == [(60, 85)]
-}
-
-test "a layer whose removal is undone is back in its place" {
-  tab = open_page()
-  record_phrase(tab)
-  for key in ["2", "5", "6"] { record_layer(tab, key) }
-
-  before = layer_names(tab)
-  tab.click("Remove layer 2")
-  expect layer_names(tab)[1..] == ["Layer 2: 1 blow on bowl 5", "Layer 3: 1 blow on bowl 6"]
-  tab.click("Undo")
-  expect layer_names(tab) == before and before[1] == "Layer 2: 1 blow on bowl 2"
 }

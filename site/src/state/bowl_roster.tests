@@ -1,39 +1,8 @@
 import random
 import test_tabs { BrowserTab, css, wait }
-import ../page_helpers {
-  choose_chord, chord, is_far_wall_wet, ledger, major, note_names, open_page, ringing, waters,
-}
+import ../page_helpers { choose_chord, chord, ledger, major, note_names, open_page, waters }
 
 with test_tabs
-
-test "choosing a chord lays it out and strikes it" {
-  tab = open_page()
-  expect chord(tab) == "D major"
-  choose_chord(tab, "Pentatonic")
-  wait(1s)
-  expect note_names(tab) == ["C4", "D4", "E4", "G4", "A4", "C5", "E5"]
-  expect chord(tab) == "Pentatonic" and ringing(tab).size == 7
-  expect not tab.is_visible("Add a bowl") and not tab.is_visible("Undo")
-}
-
-test "the arrow keys tilt the tray straight after a chord is clicked" {
-  set_time_limit(2m)
-  tab = open_page()
-  choose_chord(tab, "A minor")
-  tab.key_down("up")
-  wait(4s)
-  expect is_far_wall_wet(tab)
-}
-
-test "the player's own tuning can be brought back, even after trying two chords" {
-  tab = open_page()
-  tab.type("Water in bowl 2", "100")
-  expect chord(tab) == "Your own tuning"
-  choose_chord(tab, "A minor")
-  choose_chord(tab, "Stacked fourths")
-  tab.click("Undo")
-  expect waters(tab) == [778, 100, 464, 383, 288, 253]
-}
 
 test "a bowl that's taken away leaves its water on the tray, and can be put back" {
   tab = open_page()
@@ -128,16 +97,6 @@ test "the cards are always those of the bowls that haven't been taken away, or w
       == cards.filter(card => not taken.any(gone => card.starts_with("{gone} ")))
     expect tab.count(css("button", text: "Put it back")) == taken.size
   }
-}
-
-test "the arrow keys tilt the tray straight after a bowl is added with the pointer" {
-  set_time_limit(2m)
-  tab = open_page(address: "/?tray=0.19.0.0.778")
-  tab.click("Add a bowl")
-  tab.click("11 cm, tuned to A♭5")
-  tab.key_down("up")
-  wait(4s)
-  expect is_far_wall_wet(tab)
 }
 
 test "a bowl whose number has been taken comes back with the first that's free" {

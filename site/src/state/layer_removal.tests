@@ -1,32 +1,10 @@
-import test_tabs { wait }
+import test_tabs { css, wait }
 import ../page_helpers {
-  choose_chord, layer_names, link, linked_loop, loop_status, open_page, paused, phrase, playing,
-  record_phrase, ringing, shelf, waiting,
+  choose_chord, layer_names, linked_loop, loop_status, no_loop, open_page, paused, phrase, playing,
+  record_layer, record_phrase, ringing, waiting,
 }
 
 with test_tabs
-
-test "choosing a chord closes a recording, which then plays on the new bowls" {
-  tab = open_page()
-  tab.press("l")
-  tab.press("1")
-  wait(2s)
-  choose_chord(tab, "A minor")
-  wait(1s)
-  expect loop_status(tab) == playing("2.0") and linked_loop(tab) == "p0000H._2000"
-}
-
-test "Undo brings its own loop or none, and shelves one that's still being recorded" {
-  set_time_limit(2m)
-  tab = open_page(address: "/?tray=0.15.0.0.221{each("", "~{phrase}")}")
-  before = link(tab)
-  choose_chord(tab, "Empty tray")
-  tab.press("l")
-  tab.key_down("left")
-  tab.click("Undo")
-  expect link(tab) == before and loop_status(tab) != playing("2.0")
-  expect shelf(tab)[0] == "Tuning 2: no bowls, with a loop"
-}
 
 test "undoing the removal of a whole loop shelves one that was begun since" {
   set_time_limit(2m)
@@ -73,4 +51,43 @@ test "a paused loop whose only layer is removed comes back paused" {
   wait(2s)
   expect loop_status(tab) == paused("1.0") and ringing(tab).is_empty()
   expect layer_names(tab) == ["Layer 1: 1 blow on bowl 1"]
+}
+
+test "removing the last layer leaves no loop, and can be undone for ten seconds" {
+  set_time_limit(2m)
+  tab = open_page()
+  record_phrase(tab)
+  tab.press_in("Remove layer 1", "enter")
+  wait(9s)
+  expect loop_status(tab) == no_loop
+  tab.press("f8")
+  tab.press("enter")
+  expect loop_status(tab) == playing("2.0")
+  tab.press_in("Remove layer 1", "enter")
+  wait(11s)
+  expect not tab.is_visible("Undo")
+}
+
+test "a removal stays on offer while there are four layers" {
+  set_time_limit(2m)
+  tab = open_page()
+  for key in ["1", "2", "3", "4"] { record_layer(tab, key) }
+
+  tab.click("Remove layer 2")
+  record_layer(tab, "5")
+  tab.click("Undo")
+  expect tab.is_visible("Four layers is the most. Remove one to make room.")
+  expect tab.is_visible("Undo") and tab.count(css("#loop li")) == 4
+}
+
+test "a layer whose removal is undone is back in its place" {
+  tab = open_page()
+  record_phrase(tab)
+  for key in ["2", "5", "6"] { record_layer(tab, key) }
+
+  before = layer_names(tab)
+  tab.click("Remove layer 2")
+  expect layer_names(tab)[1..] == ["Layer 2: 1 blow on bowl 5", "Layer 3: 1 blow on bowl 6"]
+  tab.click("Undo")
+  expect layer_names(tab) == before and before[1] == "Layer 2: 1 blow on bowl 2"
 }

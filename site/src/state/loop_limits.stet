@@ -1,9 +1,8 @@
-// What the page says about the loop as it's recorded and changed.
+// Tells the player when they meet one of a loop's limits.
 import widgets/toasts
-import ./cupboard
 import ./session
 
-pub fn record() {
+pub fn record_if_room() {
   if session.looper.recording == :off and not session.looper.has_room() {
     say_no_room()
   } else {
@@ -11,21 +10,7 @@ pub fn record() {
   }
 }
 
-pub action remove(index: Size) {
-  overlap if running
-
-  removed = session.remove_layer(index)
-  while await toasts.show_with_button("Layer {index + 1} was removed.", "Undo") {
-    if session.looper.has_room_for(removed) {
-      cupboard.put_layer_back(removed)
-      return
-    }
-
-    say_no_room()
-  }
-}
-
-fn say_no_room() {
+pub fn say_no_room() {
   toasts.show("Four layers is the most. Remove one to make room.", kind: :warning)
 }
 
