@@ -2,8 +2,9 @@
 import site
 import widgets/toasts
 import widgets/tooltips
-import ./commands
-import ./hands
+import ./input/held_tilt
+import ./input/keyboard
+import ./input/pointers
 import ./instrument { Instrument }
 import ./looper { Looper }
 import ./paint/scene
@@ -32,7 +33,7 @@ claim never uses speaker.play except [session.tell_speaker]
 
 // Nothing mops or retunes but the ledger's two buttons, and the keyboard.
 claim never uses Tray.mop except [Ledger]
-claim never uses Tray.retune except [Ledger, commands.press]
+claim never uses Tray.retune except [Ledger, keyboard.press]
 
 // A tray, a tuning or a loop is only replaced by the functions that put the old one away.
 claim never uses session.overwrite_tray except [replacing.swap_and_shelve]
@@ -41,7 +42,7 @@ claim never uses Looper.load except [replacing.swap_and_shelve]
 claim never uses Looper.put_back except [layer_removal.put_back]
 
 // The tray's own lean only moves the water and the picture, so it can't pass for the player's.
-claim never uses Swing.tilt except [Instrument.advance, scene.draw, hands.camera_for]
+claim never uses Swing.tilt except [Instrument.advance, scene.draw, pointers.camera_for]
 
 // A link replaces the saved tray, which is restored first so that it's shelved.
 task open {
@@ -53,13 +54,13 @@ task open {
 task keep_time {
   loop {
     seconds = session.begin_frame(await Window.next_frame())
-    hands.run_flows(seconds)
-    session.advance(seconds, hands.tilt)
+    pointers.run_flows(seconds)
+    session.advance(seconds, held_tilt.tilt)
   }
 }
 
 view Page() {
-  <main class="dark" on.keydown={commands.press(event)} on.keyup={commands.release(event)}>
+  <main class="dark" on.keydown={keyboard.press(event)} on.keyup={keyboard.release(event)}>
     <Header/>
     <Controls/>
     <Stage/>
@@ -67,7 +68,7 @@ view Page() {
     <ScoreSheet/>
     <Cards/>
     <Ledger/>
-    if commands.shows_help { <Help on.close={commands.show_help(false)}/> }
+    if keyboard.shows_help { <Help on.close={keyboard.show_help(false)}/> }
     <toasts.ToastList/>
     <tooltips.Tooltips/>
   </main>

@@ -1,64 +1,11 @@
 import test_tabs { BrowserTab, css, wait }
-import ./page_helpers {
-  canvas, color_at, is_far_wall_wet, is_middle_ringing, is_water, open_page, pixel, point_at,
-  record_layer,
-}
+import ./page_helpers { canvas, color_at, is_far_wall_wet, is_water, open_page, pixel, record_layer }
 
 with test_tabs
 
 test "the page opens on a tray of bowls whose water lies level" {
   tab = open_page()
   expect is_water(color_at(tab, 40.0, 0.0, 50.0)) and not is_far_wall_wet(tab)
-}
-
-test "dragging the tray away sends the water up the far wall, until it's let go" {
-  set_time_limit(2m)
-  tab = open_page()
-  point_at(tab, 0.0, 220.0)
-  tab.pointer_down()
-  point_at(tab, 0.0, 0.0)
-  wait(4s)
-  expect is_far_wall_wet(tab)
-  tab.pointer_up()
-  wait(12s)
-  expect not is_far_wall_wet(tab)
-}
-
-test "an arrow key tilts the tray for as long as it's held" {
-  set_time_limit(2m)
-  tab = open_page()
-  tab.key_down("up")
-  wait(4s)
-  expect is_far_wall_wet(tab)
-  tab.key_up("up")
-  wait(12s)
-  expect not is_far_wall_wet(tab)
-}
-
-test "a touch that's interrupted lets go of the tray" {
-  set_time_limit(2m)
-  tab = open_page()
-  (x, y) = pixel(tab, 0.0, 220.0, 0.0)
-  tab.finger_down(canvas(), x, y)
-  tab.finger_move(canvas(), x, y - 250.0)
-  wait(4s)
-  expect is_far_wall_wet(tab)
-  tab.cancel_touch()
-  wait(12s)
-  expect not is_far_wall_wet(tab)
-}
-
-test "a bowl rings when it's tapped, and not when its neighbor or the tray is" {
-  tab = open_page()
-  for (x, y, height) in [(0.0, 220.0, 0.0), (150.0, 80.0, 60.0), (0.0, 0.0, 95.0)] {
-    expect not is_middle_ringing(tab)
-    point_at(tab, x, y, height: height)
-    tab.pointer_down()
-    tab.pointer_up()
-    wait(1s)
-  }
-
-  expect is_middle_ringing(tab)
 }
 
 test "the page fits a phone, with the tray and Play for me on its first screen" {
@@ -74,26 +21,6 @@ test "the page fits a phone, with the tray and Play for me on its first screen" 
 test "random use never breaks the page" {
   set_time_limit(4m)
   open_page().run_random_steps(40)
-}
-
-test "the left arrow dips the tray's left side" {
-  tab = open_page()
-  expect color_at(tab, -200.0, 250.0).a < 200 and color_at(tab, 190.0, 200.0).a == 255
-  tab.key_down("left")
-  wait(1s)
-  expect color_at(tab, -200.0, 250.0).a == 255 and color_at(tab, 190.0, 200.0).a < 200
-}
-
-test "leaving the page lets go of a key that's held" {
-  set_time_limit(2m)
-  tab = open_page()
-  tab.key_down("up")
-  wait(4s)
-  expect is_far_wall_wet(tab)
-  tab.hide()
-  tab.show()
-  wait(12s)
-  expect not is_far_wall_wet(tab)
 }
 
 // Looks for the pale blue of a drop above the bare wood in front of the middle bowl.

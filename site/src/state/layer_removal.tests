@@ -1,8 +1,5 @@
 import test_tabs { css, wait }
-import ../page_helpers {
-  choose_chord, layer_names, linked_loop, loop_status, no_loop, open_page, paused, phrase, playing,
-  record_layer, record_phrase, ringing, waiting,
-}
+import ../page_helpers { choose_chord, layer_names, linked_loop, loop_status, no_loop, open_page, paused, phrase, playing, record_layer, record_phrase, ringing, waiting }
 
 with test_tabs
 

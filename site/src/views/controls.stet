@@ -1,7 +1,7 @@
 // The panel beside the tray, which chooses what's in the player's hand and how the tray moves.
 import icons { Icon }
 import ../colors
-import ../hands { Tool }
+import ../input/tools { Tool }
 import ../state/performer
 import ../state/session
 import ../swing { Pattern }
@@ -24,7 +24,7 @@ view Tools() {
     <h2 id="tools">"In your hand"</h2>
     <div class="choices tools" role="group" aria-labelledby="tools">
       for tool in Tool.all {
-        <button aria-pressed={hands.tool == tool} on.click={hands.pick_up(tool)}>
+        <button aria-pressed={tools.tool == tool} on.click={tools.pick_up(tool)}>
           match tool {
             :mallet => <Icon name={icons.gavel}/>
             :jug => <Icon name={icons.amphora}/>

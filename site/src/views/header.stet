@@ -2,7 +2,7 @@
 import icons { Icon }
 import widgets/menus
 import ../chords { Chord }
-import ../commands
+import ../input/keyboard
 import ../notes
 import ../reading
 import ../setup
@@ -43,7 +43,7 @@ pub view Header() {
       aria-label="Help"
       data-tip="Help"
       data-tip-keys="?"
-      on.click={commands.show_help(true)}
+      on.click={keyboard.show_help(true)}
     >
       <Icon name={icons.circle_question_mark}/>
     </button>

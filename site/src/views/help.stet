@@ -1,7 +1,7 @@
 // Explains the instrument.
 import widgets/dialog
 import widgets/shortcuts
-import ../commands
+import ../input/keyboard
 
 pub view Help(on.close) {
   <dialog.Dialog class="help" aria-labelledby="help" on.close={on.close()}>
@@ -33,7 +33,7 @@ pub view Help(on.close) {
         " Hold "<kbd>"Shift"</kbd>" to do either by just a little."
         " "<kbd>"Tab"</kbd>" reaches each layer’s buttons, and "<kbd>"F8"</kbd>" reaches Undo."
       </p>
-      <shortcuts.Sheet class="keys" commands={commands.general}/>
+      <shortcuts.Sheet class="keys" commands={keyboard.general}/>
     </div>
     <footer><button class="primary" on.click={on.close()}>"Back to the bowls"</button></footer>
   </dialog.Dialog>

@@ -1,7 +1,7 @@
 // A slider that a finger can scroll from. The browser's own jumps as soon as it's touched, so what
 // it asks for is held back until the finger has tapped, or has gone along it.
 import browser
-import ../fingers { window_point }
+import ../input/fingers { window_point }
 import ../vector { Vector }
 
 // It's free under a mouse or the keys, and once a finger is sliding it.

@@ -1,6 +1,8 @@
 // The picture of the tray, which is also where it's played, and the score beside it.
 import browser
-import ../hands
+import ../input/keyboard
+import ../input/pointers
+import ../input/tools
 import ../paint/easel
 import ../paint/scene
 import ../paint/score_picture
@@ -11,15 +13,15 @@ pub view Stage() {
   <section class="stage">
     <canvas
       id="tray"
-      class.over-bowl={hands.is_over_bowl}
+      class.over-bowl={pointers.is_over_bowl}
       role="img"
       aria-label="The tray"
       tabindex="-1"
       on.mount={await paint_tray(element)}
-      on.pointerdown={hands.press(event)}
-      on.pointermove={hands.move(event)}
-      on.pointerup={hands.lift(event)}
-      on.pointercancel={hands.lift(event)}
+      on.pointerdown={pointers.press(event)}
+      on.pointermove={pointers.move(event, keyboard.tilt)}
+      on.pointerup={pointers.lift(event)}
+      on.pointercancel={pointers.lift(event)}
       on.contextmenu={event.prevent_default()}
     ></canvas>
     <p class="hint" role="status">
@@ -27,10 +29,10 @@ pub view Stage() {
         "This browser can’t make the sound here. It needs Web Audio, and an https address."
       } else if session.readings.is_empty() {
         "The tray is empty. Add a bowl, or choose a chord."
-      } else if hands.keyed_bowl is some(seat) {
+      } else if tools.keyed_bowl is some(seat) {
         "The arrow keys move bowl {seat + 1}. Press M to put it down."
       } else {
-        {hands.tool.hint}
+        {tools.tool.hint}
       }
     </p>
   </section>
@@ -39,7 +41,7 @@ pub view Stage() {
 fn paint_tray(canvas: HTMLCanvasElement) {
   await easel.keep_painting(
     canvas,
-    () => (session.instrument, hands.flows),
+    () => (session.instrument, pointers.flows),
     (pen, width, height, (instrument, flows)) => scene.draw(pen, width, height, instrument, flows),
   )
 }

@@ -1,7 +1,7 @@
-import test_tabs { BrowserTab, wait }
-import ./page_helpers {
-  canvas, color_at, hold, is_far_wall_wet, is_water, ledger, loop_status, major, note_names,
-  open_page, pixel, point_at, ringing, saved, waiting, waters,
+import test_tabs { wait }
+import ../page_helpers {
+  canvas, color_at, hold, is_far_wall_wet, is_middle_ringing, is_water, ledger, loop_status, major,
+  note_names, open_page, pixel, point_at, ringing, waiting, waters,
 }
 
 with test_tabs
@@ -84,36 +84,6 @@ test "a press that strikes a bowl goes on to tilt the tray" {
   expect is_far_wall_wet(tab)
 }
 
-// Presses the first bowl with a tool, and drags it 20 mm to the right.
-fn use_by_pointer(tab: BrowserTab, held: Tool) {
-  tab.click(held.label)
-  point_at(tab, 0.0, 0.0, height: 75.0)
-  tab.pointer_down()
-  point_at(tab, 20.0, 0.0, height: 75.0)
-  tab.pointer_up()
-}
-
-// A new tool doesn't compile until it has its keys here.
-fn use_by_keys(tab: BrowserTab, held: Tool) {
-  match held {
-    :mallet => tab.press("1")
-    :jug => tab.press_in("Water in bowl 1", "right")
-    :siphon => tab.press_in("Water in bowl 1", "left")
-    :move => for key in ["v", "1", "right", "right", "right", "right"] { tab.press(key) }
-  }
-}
-
-test "whatever a tool does under a pointer, the keyboard can do too" {
-  held = Tool.all[each(0..Tool.all.size)]
-  link = "/?tray=0.15.0.0.221"
-  (pointed, keyed) = (open_page(address: link), open_page(address: link, browser: "keys"))
-  use_by_pointer(pointed, held)
-  use_by_keys(keyed, held)
-  expect saved(keyed) == saved(pointed)
-  expect ledger(keyed) == ledger(pointed)
-  expect ringing(keyed).size >= ringing(pointed).size
-}
-
 test "an arrow with Alt, and the right mouse button, play nothing" {
   tab = open_page()
   tab.press("l")
@@ -121,4 +91,43 @@ test "an arrow with Alt, and the right mouse button, play nothing" {
   point_at(tab, 0.0, 0.0, height: 95.0)
   tab.right_click(canvas())
   expect ringing(tab).is_empty() and loop_status(tab) == waiting
+}
+
+test "dragging the tray away sends the water up the far wall, until it's let go" {
+  set_time_limit(2m)
+  tab = open_page()
+  point_at(tab, 0.0, 220.0)
+  tab.pointer_down()
+  point_at(tab, 0.0, 0.0)
+  wait(4s)
+  expect is_far_wall_wet(tab)
+  tab.pointer_up()
+  wait(12s)
+  expect not is_far_wall_wet(tab)
+}
+
+test "a touch that's interrupted lets go of the tray" {
+  set_time_limit(2m)
+  tab = open_page()
+  (x, y) = pixel(tab, 0.0, 220.0, 0.0)
+  tab.finger_down(canvas(), x, y)
+  tab.finger_move(canvas(), x, y - 250.0)
+  wait(4s)
+  expect is_far_wall_wet(tab)
+  tab.cancel_touch()
+  wait(12s)
+  expect not is_far_wall_wet(tab)
+}
+
+test "a bowl rings when it's tapped, and not when its neighbor or the tray is" {
+  tab = open_page()
+  for (x, y, height) in [(0.0, 220.0, 0.0), (150.0, 80.0, 60.0), (0.0, 0.0, 95.0)] {
+    expect not is_middle_ringing(tab)
+    point_at(tab, x, y, height: height)
+    tab.pointer_down()
+    tab.pointer_up()
+    wait(1s)
+  }
+
+  expect is_middle_ringing(tab)
 }

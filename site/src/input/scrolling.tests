@@ -1,11 +1,8 @@
 // Scrolling the page does nothing else.
 import random
 import test_tabs { BrowserTab, css, wait }
-import ./hands { Tool }
-import ./page_helpers {
-  canvas, chord, ledger, major, open_page, open_phone, pixel, record_layer, ringing, saved, state,
-  waters,
-}
+import ../page_helpers { canvas, chord, ledger, major, open_page, open_phone, pixel, record_layer, ringing, saved, state, waters }
+import ./tools { Tool }
 
 with test_tabs
 

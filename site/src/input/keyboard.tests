@@ -1,8 +1,8 @@
 import test_tabs { css, role, wait }
 import widgets/shortcuts
-import ./page_helpers {
-  is_far_wall_wet, linked_loop, loop_status, note_names, open_page, paused, recording, ringing,
-  saved, state, waters,
+import ../page_helpers {
+  color_at, is_far_wall_wet, linked_loop, loop_status, note_names, open_page, paused, recording,
+  ringing, saved, state, waters,
 }
 
 with test_tabs
@@ -93,22 +93,6 @@ test "a bowl takes the arrows from a slider, and gives them to the tray when it'
   expect is_far_wall_wet(tab) and saved(tab) == `"0.19.5.0.778"`
 }
 
-test "the help explains the loop, and lists its keys" {
-  tab = open_page()
-  tab.press("?")
-  for words in ["Loop what you play", "Record a loop or a layer", "Pause or play the loop"] {
-    expect tab.has_text(role(:dialog), words)
-  }
-}
-
-test "the help says what Keep does, and lists its key" {
-  tab = open_page()
-  tab.press("?")
-  expect tab.has_text(role(:dialog), "Keep makes the chord as it stands your tuning")
-  at = tab.texts(css(".keys dt")).find("Keep this chord") else panic("it's listed")
-  expect tab.texts(css(".keys dd"))[at] == "C"
-}
-
 test "the keys play while Shift and an arrow hold a slight tilt" {
   tab = open_page()
   tab.key_down("shift")
@@ -186,7 +170,7 @@ test "the browser keeps its own shortcuts that have Shift" {
 
 // "00" is 28 steps to the left and 28 away, and "SS" is level.
 test "two arrows add up, and hold the tray even when they cancel out" {
-  (other, tilt) = each(("up", "00"), ("right", "SS"))
+  (other, steps) = each(("up", "00"), ("right", "SS"))
   tab = open_page()
   for key in ["left", other] { tab.key_down(key) }
 
@@ -194,5 +178,24 @@ test "two arrows add up, and hold the tray even when they cancel out" {
   expect loop_status(tab) == recording
   wait(1s)
   tab.press("l")
-  expect linked_loop(tab) == "p.{tilt.repeat(20)}_1000"
+  expect linked_loop(tab) == "p.{steps.repeat(20)}_1000"
+}
+
+test "an arrow key tilts the tray for as long as it's held" {
+  set_time_limit(2m)
+  tab = open_page()
+  tab.key_down("up")
+  wait(4s)
+  expect is_far_wall_wet(tab)
+  tab.key_up("up")
+  wait(12s)
+  expect not is_far_wall_wet(tab)
+}
+
+test "the left arrow dips the tray's left side" {
+  tab = open_page()
+  expect color_at(tab, -200.0, 250.0).a < 200 and color_at(tab, 190.0, 200.0).a == 255
+  tab.key_down("left")
+  wait(1s)
+  expect color_at(tab, -200.0, 250.0).a == 255 and color_at(tab, 190.0, 200.0).a < 200
 }

@@ -1,7 +1,7 @@
 // Tells a finger's tap from its swipe, and lets any finger press a button. A browser sends no click
 // for a tap that shares the screen with another finger, as when one is holding the tray.
 import browser
-import ./vector { Vector }
+import ../vector { Vector }
 
 // A finger that stays within this many pixels is tapping. A browser starts to scroll before that.
 pub const slack = 16.0

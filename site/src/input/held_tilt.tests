@@ -1,7 +1,7 @@
-// A drag tilts the tray by the hand's own movement, whatever else is moving it.
+// The tray is tilted by the hand's own movement, whatever else is moving it.
 import random
 import test_tabs { BrowserTab, wait }
-import ./page_helpers { canvas, linked_loop, open_page, pixel }
+import ../page_helpers { canvas, is_far_wall_wet, linked_loop, open_page, pixel }
 
 with test_tabs
 
@@ -78,4 +78,16 @@ test "a drag goes on from the tilt that the arrow keys hold" {
   tab.press("l")
   tab.pointer_up()
   expect linked_loop(tab) == "p.{"MS".repeat(20)}_1000"
+}
+
+test "leaving the page lets go of a key that's held" {
+  set_time_limit(2m)
+  tab = open_page()
+  tab.key_down("up")
+  wait(4s)
+  expect is_far_wall_wet(tab)
+  tab.hide()
+  tab.show()
+  wait(12s)
+  expect not is_far_wall_wet(tab)
 }
