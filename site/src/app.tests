@@ -1,5 +1,7 @@
 import test_tabs { BrowserTab, css, wait }
-import ./page_helpers { canvas, color_at, is_far_wall_wet, is_water, open_page, pixel, record_layer }
+import ./page_helpers {
+  canvas, color_at, is_far_wall_wet, is_water, open_page, pixel, record_layer,
+}
 
 with test_tabs
 

@@ -1,6 +1,9 @@
 // What's saved when the page is open in more than one tab.
 import test_tabs { wait }
-import ./page_helpers { choose_chord, chord, layer_names, let_wander, linked_loop, loop_status, major, open_page, paused, phrase, playing, record_layer, record_phrase, saved_shelf, shelf, spill, trays_on_offer, waters }
+import ./page_helpers {
+  choose_chord, chord, layer_names, let_wander, linked_loop, loop_status, major, open_page, paused,
+  phrase, playing, record_layer, record_phrase, saved_shelf, shelf, spill, trays_on_offer, waters,
+}
 
 with test_tabs
 

@@ -2,7 +2,9 @@
 // player gives up a tuning or a loop only by changing it.
 import random
 import test_tabs { BrowserTab, css, wait }
-import ./page_helpers { choose_chord, let_wander, link, open_page, saved, saved_shelf, trays_on_offer }
+import ./page_helpers {
+  choose_chord, let_wander, link, open_page, saved, saved_shelf, trays_on_offer,
+}
 import ./setup
 
 with test_tabs

@@ -1,5 +1,8 @@
 import test_tabs { BrowserTab, css, role, wait }
-import ../page_helpers { canvas, chord, linked_loop, loop_status, no_loop, open_phone, pixel, record_layer, recording, state }
+import ../page_helpers {
+  canvas, chord, linked_loop, loop_status, no_loop, open_phone, pixel, record_layer, recording,
+  state,
+}
 
 with test_tabs
 

@@ -1,7 +1,10 @@
 // Scrolling the page does nothing else.
 import random
 import test_tabs { BrowserTab, css, wait }
-import ../page_helpers { canvas, chord, ledger, major, open_page, open_phone, pixel, record_layer, ringing, saved, state, waters }
+import ../page_helpers {
+  canvas, chord, ledger, major, open_page, open_phone, pixel, record_layer, ringing, saved, state,
+  waters,
+}
 import ./tools { Tool }
 
 with test_tabs

@@ -1,5 +1,9 @@
 import test_tabs { css, wait }
-import ../page_helpers { choose_chord, chord, link, linked_loop, loop_status, open_page, paused, phrase, playing, record_layer, record_phrase, record_rocking, ringing, saved, saved_shelf, shelf, trays_on_offer, waters }
+import ../page_helpers {
+  choose_chord, chord, link, linked_loop, loop_status, open_page, paused, phrase, playing,
+  record_layer, record_phrase, record_rocking, ringing, saved, saved_shelf, shelf, trays_on_offer,
+  waters,
+}
 
 with test_tabs
 

@@ -1,6 +1,9 @@
 // Keep, as the player meets it on the page.
 import test_tabs { BrowserTab, becomes_true, css, wait }
-import ../page_helpers { as_tuned, choose_chord, chord, fullest_link, is_dotted, ledger, let_wander, link, linked_loop, loop_status, major, open_page, playing, record_rocking, ringing, shelf, spill, waiting, waters }
+import ../page_helpers {
+  as_tuned, choose_chord, chord, fullest_link, is_dotted, ledger, let_wander, link, linked_loop,
+  loop_status, major, open_page, playing, record_rocking, ringing, shelf, spill, waiting, waters,
+}
 
 with test_tabs
 

@@ -1,5 +1,8 @@
 import test_tabs { css, wait }
-import ../page_helpers { choose_chord, layer_names, linked_loop, loop_status, no_loop, open_page, paused, phrase, playing, record_layer, record_phrase, ringing, waiting }
+import ../page_helpers {
+  choose_chord, layer_names, linked_loop, loop_status, no_loop, open_page, paused, phrase, playing,
+  record_layer, record_phrase, ringing, waiting,
+}
 
 with test_tabs
 

@@ -1,5 +1,8 @@
 import test_tabs { css, wait }
-import ../page_helpers { choose_chord, fullest_link, layer_names, link, linked_loop, loop_status, no_loop, note_names, open_page, paused, phrase, record_layer, record_phrase, shelf, trays_on_offer, waters }
+import ../page_helpers {
+  choose_chord, fullest_link, layer_names, link, linked_loop, loop_status, no_loop, note_names,
+  open_page, paused, phrase, record_layer, record_phrase, shelf, trays_on_offer, waters,
+}
 
 with test_tabs
 

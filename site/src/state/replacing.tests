@@ -1,5 +1,8 @@
 import test_tabs { wait }
-import ../page_helpers { choose_chord, chord, link, linked_loop, loop_status, open_page, phrase, playing, shelf, trays_on_offer, waters }
+import ../page_helpers {
+  choose_chord, chord, link, linked_loop, loop_status, open_page, phrase, playing, shelf,
+  trays_on_offer, waters,
+}
 
 with test_tabs
 

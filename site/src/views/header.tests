@@ -1,5 +1,7 @@
 import test_tabs { wait }
-import ../page_helpers { choose_chord, chord, is_far_wall_wet, note_names, open_page, ringing, shelf, waters }
+import ../page_helpers {
+  choose_chord, chord, is_far_wall_wet, note_names, open_page, ringing, shelf, waters,
+}
 
 with test_tabs
 

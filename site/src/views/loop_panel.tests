@@ -1,5 +1,8 @@
 import test_tabs { wait }
-import ../page_helpers { choose_chord, hold, is_far_wall_wet, loop_status, no_loop, open_page, paused, playing, point_at, record_layer, record_phrase, recording, ringing, waiting }
+import ../page_helpers {
+  choose_chord, hold, is_far_wall_wet, loop_status, no_loop, open_page, paused, playing, point_at,
+  record_layer, record_phrase, recording, ringing, waiting,
+}
 
 with test_tabs
 
