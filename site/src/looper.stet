@@ -1,7 +1,9 @@
 // Records the player, and goes round what they played.
 import ./layer { Blow, Force, Layer, Length, Position, Tilt, longest, shortest }
 import ./ranks { Rank, Ranks }
-import ./rounds { are_blows_at, is_within_limits, times_unmuted, unmuted_tilt, wait_for }
+import ./rounds {
+  are_blows_at, has_nothing_beyond, is_within_limits, times_unmuted, unmuted_tilt, wait_for,
+}
 import ./tray { Seat }
 
 pub const max_layers = 4
@@ -54,9 +56,7 @@ pub type Looper {
   // The first layer has nothing beyond now, so it fits wherever it's cut short.
   claim if @layers.is_empty() {
     @length == longest and match @recording {
-      :running(draft) => draft.start == 0
-        and (every blow in draft.layer.blows { blow.at <= @position })
-        and 50 * draft.layer.tilts.size - 25 < max(@position, shortest)
+      :running(draft) => draft.start == 0 and has_nothing_beyond(draft.layer, @position)
       else => not @is_running
     }
   }
@@ -81,12 +81,15 @@ pub fn Looper.kept(self) -> Loop? {
 pub fn Looper.load(edit self, loaded: Loop?) {
   claim @kept() == loaded and not @is_running and @recording == :off
 
-  self = Looper { held: @held, ranks: @ranks.for_new_loop() }
+  @clear()
   looped = loaded else return
   @length = looped.length
   @layers = looped.layers
   for _ in looped.layers { @ranks.add() }
 }
+
+// Leaves no loop. What the player is holding outlasts it, and no new rank repeats an old one.
+fn Looper.clear(edit self) { self = Looper { held: @held, ranks: @ranks.for_new_loop() } }
 
 pub fn Looper.has_room(self) -> Bool { @layers.size < max_layers }
 
@@ -122,20 +125,30 @@ pub fn Looper.close(edit self) -> List<Blow> {
     are_blows_at(result, @layers, 0)
   }
 
-  :running(draft) = replace(edit @recording, :off) else return []
-  @ranks.add()
-  if not @layers.is_empty() {
-    @layers.push(draft.layer)
-    return []
-  }
+  is_first = @layers.is_empty() and @recording is :running(_)
+  @end_recording()
+  if is_first { @end_round_here() } else { [] }
+}
 
-  @length = max(@position, shortest)
+// Whatever has been recorded becomes the newest layer.
+fn Looper.end_recording(edit self) {
+  :running(draft) = replace(edit @recording, :off) else return
+  @layers.push(draft.layer)
+  @ranks.add()
+}
+
+// The first layer has just closed, and sets the loop's length.
+fn Looper.end_round_here(edit self) -> List<Blow> {
+  proved require @is_running and @recording == :off and @layers.size == 1
+  proved require has_nothing_beyond(@layers[0], @position)
+
+  length = max(@position, shortest)
 
   // A blow that came with the very press that ends the round belongs to the start of the next.
-  blows =
-    draft.layer.blows.map(blow => if blow.at < @length { blow } else { Blow { ..blow, at: 0 } })
-  @layers.push(Layer { ..draft.layer, blows })
-  if @position < @length { return [] }
+  @layers[0].blows =
+    @layers[0].blows.map(blow => if blow.at < length { blow } else { Blow { ..blow, at: 0 } })
+  @length = length
+  if @position < length { return [] }
 
   @position = 0
   @due()
@@ -170,13 +183,18 @@ pub fn Looper.remove(edit self, index: Size) -> Removed {
   if @layers.size == 1 { _ = @close() }
 
   removed = Removed {
-    layer: @layers.remove(index),
-    rank: @ranks.remove(index),
+    layer: @layers[index],
+    rank: @ranks.at(index),
     length: @length,
     was_running: @is_running,
   }
 
-  if @layers.is_empty() { self = Looper { held: @held, ranks: @ranks.for_new_loop() } }
+  if @layers.size == 1 {
+    @clear()
+  } else {
+    @layers.remove(index)
+    @ranks.remove(index)
+  }
 
   removed
 }
@@ -199,8 +217,9 @@ pub fn Looper.put_back(edit self, removed: Removed) -> List<Blow> {
     return []
   }
 
-  _ = @ranks.put_back(removed.rank)
-  self = Looper { layers: [removed.layer], length: removed.length, held: @held, ranks: @ranks }
+  @clear()
+  @length = removed.length
+  @layers.insert(@ranks.put_back(removed.rank), removed.layer)
   if removed.was_running { @play() } else { [] }
 }
 
@@ -330,13 +349,10 @@ fn Looper.tick(edit self) -> List<Blow> {
 
   if layer.is_mid_slot(@position) { @recording.write_tilt(@held, @slot()) }
 
-  @position = if @position + 1 < @length { @position + 1 } else { 0 }
-  if @recording is :running(draft) and draft.start == @position {
-    @layers.push(draft.layer)
-    @ranks.add()
-    @recording = :off
-  }
+  next = if @position + 1 < @length { @position + 1 } else { 0 }
+  if @recording is :running(draft) and draft.start == next { @end_recording() }
 
+  @position = next
   @due()
 }
 

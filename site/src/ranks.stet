@@ -17,15 +17,17 @@ pub fn Ranks.add(edit self) {
   @serials.push(@last_serial)
 }
 
-pub fn Ranks.remove(edit self, index: Size) -> Rank {
-  Rank { serial: @serials.remove(index), loop_serial: @loop_serial }
+pub fn Ranks.at(self, index: Size) -> Rank {
+  Rank { serial: @serials[index], loop_serial: @loop_serial }
 }
+
+pub fn Ranks.remove(edit self, index: Size) { @serials.remove(index) }
 
 pub fn Ranks.has_loop_of(self, rank: Rank) -> Bool { rank.loop_serial == @loop_serial }
 
-// Gives the layer's index. If it's from another loop, that takes this one's place.
+// Gives the layer's index. If it's from another loop, that takes the place of this empty one.
 pub fn Ranks.put_back(edit self, rank: Rank) -> Size {
-  if not @has_loop_of(rank) { @serials.clear() }
+  proved require @has_loop_of(rank) or @serials.is_empty()
 
   @loop_serial = rank.loop_serial
   index = @serials.count(serial => serial < rank.serial)

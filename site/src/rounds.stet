@@ -1,11 +1,21 @@
-// What the looper's claims are stated in. None of this runs.
+// What the looper's claims are stated in. None of this runs. Its numbers are written out from the
+// rules, and not taken from the code's constants, so that a slip in one of those breaks a claim.
 import ./layer { Blow, Layer, Tilt }
+
+// A layer has a tilt for each slot of 50 milliseconds, twenty a second, and takes it at the slot's
+// middle. So its last was taken at this moment, 25 milliseconds before its slots end.
+spec fn last_tilt_at(it: Layer) -> Int { 50 * it.tilts.size - 25 }
 
 // At most a hundred blows, and nothing that's past the end of the round.
 pub spec fn is_within_limits(it: Layer, length: Int) -> Bool {
   it.blows.size <= 100
     and (every blow in it.blows { blow.at < length })
-    and 50 * it.tilts.size - 25 < length
+    and last_tilt_at(it) < length
+}
+
+// The layer would fit a round that ended now, or at a second, which is the shortest.
+pub spec fn has_nothing_beyond(it: Layer, now: Int) -> Bool {
+  (every blow in it.blows { blow.at <= now }) and last_tilt_at(it) < max(now, 1000)
 }
 
 // How many times the unmuted layers have this very blow.
