@@ -9,17 +9,17 @@ pub const max_blows = 100
 pub type Length = Int where shortest <= it <= longest
 pub type Position = Int where 0 <= it < longest
 
-// A blow's force is kept in twentieths, which is exact for every blow that a player can make.
+// A force runs from 0 to 1. It's kept in twentieths, which is exact for every blow that a player
+// can make.
 pub const full_force = 20
-pub type Force = Int where 0 <= it <= full_force
+pub type Twentieths = Int where 0 <= it <= full_force
 
-pub data Blow { at: Position, seat: Seat, force: Force }
+pub data Blow { at: Position, seat: Seat, twentieths: Twentieths }
 
-pub fn Blow.strength(self) -> F64 { F64(@force) / F64(full_force) }
+pub fn Blow.force(self) -> F64 { F64(@twentieths) / F64(full_force) }
 
-// `strength` runs from 0 to 1.
-pub fn force_of(strength: F64) -> Force {
-  (strength * F64(full_force)).round().to_int_clamped(0, full_force)
+pub fn twentieths_of(force: F64) -> Twentieths {
+  (force * F64(full_force)).round().to_int_clamped(0, full_force)
 }
 
 // A tilt is kept in steps, and a round has one in each slot of this many milliseconds. That's as
@@ -77,8 +77,8 @@ pub fn Layer.fits(self, length: Length) -> Bool {
     and @tilts.size <= slots_in(length)
 }
 
-expect Blow { at: 0, seat: 0, force: force_of(0.85) }.strength() == 0.85
-expect Blow { at: 0, seat: 0, force: force_of(0.7) }.strength() == 0.7
+expect Blow { at: 0, seat: 0, twentieths: twentieths_of(0.85) }.force() == 0.85
+expect Blow { at: 0, seat: 0, twentieths: twentieths_of(0.7) }.force() == 0.7
 
 test "whatever the arrow keys hold is kept exactly" {
   held = Vector { x: each(-1.0, 0.0, 1.0), y: each(-1.0, 0.0, 1.0) } * each(1.0, 0.25)

@@ -1,5 +1,5 @@
 // Records the player, and goes round what they played.
-import ./layer { Blow, Force, Layer, Length, Position, Tilt, longest, shortest }
+import ./layer { Blow, Layer, Length, Position, Tilt, Twentieths, longest, shortest }
 import ./ranks { Rank, Ranks }
 import ./rounds {
   are_blows_at, has_nothing_beyond, is_within_limits, times_unmuted, unmuted_tilt, wait_for,
@@ -224,10 +224,10 @@ pub fn Looper.put_back(edit self, removed: Removed) -> List<Blow> {
 }
 
 // The player has struck a bowl.
-pub fn Looper.hear(edit self, seat: Seat, force: Force) {
+pub fn Looper.hear(edit self, seat: Seat, twentieths: Twentieths) {
   @begin_draft()
   if edit @recording is :running(draft) and not draft.layer.is_full() {
-    draft.layer.blows.push(Blow { at: @position, seat, force })
+    draft.layer.blows.push(Blow { at: @position, seat, twentieths })
   }
 }
 

@@ -5,7 +5,7 @@
 // A layer is "p" or "m" for playing or muted, its blows, a dot and its tilts. A blow is five digits
 // in base 62: three for its moment, and one each for its seat and its force. A tilt is one for x
 // and one for y, or "--" where none is held.
-import ./layer { Blow, Force, Layer, Length, Position, Steps, Tilt, full_tilt }
+import ./layer { Blow, Layer, Length, Position, Steps, Tilt, Twentieths, full_tilt }
 import ./looper { Loop }
 import ./tray { Seat }
 
@@ -42,17 +42,17 @@ fn write_blow(blow: Blow) -> Text {
   text.push(letter(blow.at / base % base))
   text.push(letter(blow.at % base))
   text.push(letter(blow.seat))
-  text.push(letter(blow.force))
+  text.push(letter(blow.twentieths))
   text
 }
 
 fn read_blow(text: [u8]) -> Blow? {
-  [high, middle, low, seat, force] = text else return none
+  [high, middle, low, seat, twentieths] = text else return none
   at = ((try digit_of(high)) * base + (try digit_of(middle))) * base + (try digit_of(low))
   Blow {
     at: try Position.of(at),
     seat: try Seat.of(try digit_of(seat)),
-    force: try Force.of(try digit_of(force)),
+    twentieths: try Twentieths.of(try digit_of(twentieths)),
   }
 }
 

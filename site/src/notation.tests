@@ -5,7 +5,9 @@ fn loop_of(length: Length, layers: [Layer]) -> Loop {
 // Saves and links have this text in them, so it can't change.
 test "a loop is written as the format says" {
   looped = loop_of(2000, [
-    Layer { blows: [Blow { at: 0, seat: 0, force: 17 }, Blow { at: 1999, seat: 6, force: 14 }] },
+    Layer {
+      blows: [Blow { at: 0, seat: 0, twentieths: 17 }, Blow { at: 1999, seat: 6, twentieths: 14 }],
+    },
     Layer { tilts: [none, Tilt { x: -28, y: 0 }, Tilt { x: 7, y: 28 }], is_muted: true },
   ])
 

@@ -45,8 +45,8 @@ pub fn strike_each(edit played: Instrument, blows: [Blow]) {
     played.cues,
     (old played).cues + blows
       .filter(blow => played.tray.bowls.has(blow.seat))
-      .map(blow => Cue.strike(blow.seat, blow.strength())),
+      .map(blow => Cue.strike(blow.seat, blow.force())),
   )
 
-  for blow in blows { played.strike(blow.seat, blow.strength()) }
+  for blow in blows { played.strike(blow.seat, blow.force()) }
 }

@@ -1,7 +1,7 @@
 // Plays the bowls while the player listens, or joins in.
 import random
 import tab
-import ../phrases { Blow }
+import ../phrases { Stroke }
 import ../sound/speaker
 import ./session
 
@@ -31,14 +31,14 @@ task perform {
   }
 }
 
-fn play(blows: [Blow], striker: Striker) {
-  for blow in blows {
+fn play(strokes: [Stroke], striker: Striker) {
+  for stroke in strokes {
     match striker {
-      :player => session.strike_by_hand(blow.seat, force: blow.force)
-      :page => session.strike(blow.seat, blow.force)
+      :player => session.strike_by_hand(stroke.seat, force: stroke.force)
+      :page => session.strike(stroke.seat, stroke.force)
     }
 
-    await sleep(blow.rest)
+    await sleep(stroke.rest)
   }
 }
 

@@ -72,7 +72,7 @@ pub fn strike(seat: Seat, force: F64) {
 pub fn strike_by_hand(seat: Seat, force: F64 = usual_force) {
   if @instrument.tray.bowls.has(seat) {
     catch_up()
-    @looper.hear(seat, layer.force_of(force))
+    @looper.hear(seat, layer.twentieths_of(force))
   }
 
   strike(seat, force)
