@@ -158,6 +158,8 @@ pub fn Bowl.spill(edit self, seconds: Seconds) -> Int {
   excess = @waterline().crest - rim
   if excess <= 0 { return 0 }
 
+  // These bounds let the prover limit the rounding. In sizes.stet, the smallest bowl holds 348 ml
+  // and the largest 1,796.
   prove 0.0 <= seconds <= 1.0
   prove 348 <= @size.capacity <= 1796 and 1 <= excess <= rim
   prove 4 * @water >= @size.capacity

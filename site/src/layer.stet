@@ -49,7 +49,8 @@ pub fn is_mid_slot(position: Position) -> Bool { position % slot_length == slot_
 pub fn slots_in(length: Length) -> Int { (length + slot_length / 2 - 1) / slot_length }
 
 pub fn slot_at(position: Position, length: Length) -> Size {
-  // It's the slot that has this moment in it, or else the round's last.
+  // It's the slot that has this moment in it, or else the round's last. A slot is 50 milliseconds,
+  // so its middle is 25 in, and the next one's is 75.
   claim 50 * result <= position and 50 * result + 25 < length
   claim position < 50 * result + 50 or length <= 50 * result + 75
 

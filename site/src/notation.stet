@@ -159,14 +159,19 @@ fn read_layer(text: [u8]) -> Layer? {
 pub fn write(looped: Loop) -> Text {
   claim read_back(result) == looped
 
-  // That leaves over a thousand of a link's 8,000 characters for the bowls and the address.
+  // The longest layer has its state and its dot, 100 blows of 5 characters, and 600 tilts of 2,
+  // which is 20 a second for 30 seconds.
+  spec longest_layer = 2 + 100 * 5 + 600 * 2
+
+  // That's four such layers of 1,702, their underscores and 5 digits of length. It leaves over a
+  // thousand of a link's 8,000 characters for the bowls and the address.
   claim result.size <= 6817
 
   parts = looped.layers.map(write_layer) + ["{looped.length}"]
-  prove every it in looped.layers { write_layer(it).size <= 1702 }
+  prove every it in looped.layers { write_layer(it).size <= longest_layer }
   prove parts[parts.size - 1].size <= 5
-  prove every i in 0..parts.size - 1 { parts[i].size <= 1702 }
-  proof joined_size(parts, 1702)
+  prove every i in 0..parts.size - 1 { parts[i].size <= longest_layer }
+  proof joined_size(parts, longest_layer)
   text = parts.join("_")
   prove text.parts('_').size == parts.size and every i, part in parts { text.parts('_')[i] == part }
   text

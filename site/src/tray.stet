@@ -11,6 +11,11 @@ import ./vector { Vector }
 pub const radius = 285  // In millimeters.
 pub const max_bowls = 7
 
+// The lip stops a drop this many millimeters short of the tray's edge. The figure is only a margin,
+// which leaves room to round the drop's spot, and to draw the drop on the wood and not over the
+// lip.
+const lip_margin = 8
+
 // A bowl keeps its seat, which gives it a key, a color and a voice, for as long as it's on the
 // tray.
 pub type Seat = Int where 0 <= it < max_bowls
@@ -378,7 +383,7 @@ fn Tray.slosh(edit self, seat: Seat, seconds: Seconds, tilt: Vector) {
   spilled = bowl.spill(seconds)
   if spilled == 0 { return }
 
-  @drops.push(Drop.thrown(seat, bowl, spilled, @drops_thrown, F64(radius - 8)))
+  @drops.push(Drop.thrown(seat, bowl, spilled, @drops_thrown, F64(radius - lip_margin)))
   @drops_thrown += 1
 }
 
