@@ -1,255 +1,238 @@
 # A Choir of Sloshing Bowls
 
-Steel bowls of water stand on a hanging tray. Strike them, then rock the tray, and their notes swoop,
-beat and sag. Each bowl sloshes at its own rate and spills into its neighbors, so a clean chord slowly
-wanders out of tune. Loop a phrase, and it goes round while your hands are free. The page makes its
-sound itself, sample by sample, and uses no recorded sounds.
+This web page is an instrument. Steel bowls of water stand on a hanging tray. You strike them and
+rock the tray, and their notes swoop, beat and sag. The bowls spill into each other, so a clean
+chord slowly wanders out of tune. The page synthesizes its own sound.
 
-    stet run --watch       # serves it at http://127.0.0.1:8080
-    stet prove
-    stet test --scripts    # needs Node 22.15 or later, and Chromium
-    stet release           # writes the site to site/dist
+## Run it
 
-It's written in Stet, whose pages are experimental. It has only been tried in Chromium. A browser
-allows its kind of sound only on https or localhost.
+You need Stet, and Node 22.15 or later. Run this, and open http://127.0.0.1:8080.
 
-## Playing
+    stet run --watch
 
-- **Tap a bowl** to strike it, and **drag** to tilt the tray. Or use the keys 1 to 7 and the arrows.
-  **Play for me** does both. With Shift, an arrow tilts it just a little, and every other key does
-  what it does without. A key that then types a digit or a question mark is taken as that.
-- On a touch screen, one finger can hold a tilt while another taps a bowl or any button.
-- With **Move**, drag a bowl, or press its number and then the arrows.
-- **Hold a bowl** with the jug to lower its note, or with the siphon to raise it. Its card does the
-  same by the milliliter or by the note.
-- **Rock** and **Swirl** move the tray for you. Match a bowl's own rate to make it spill.
-- **Retune** puts every bowl back as you last left it. It doesn't still the water, so drops that are
-  in the air still land, and water that's still sloshing can spill again.
-- **Keep** (C) makes the chord as it stands your tuning. It works while the tray moves, strikes
-  nothing and interrupts nothing. Drops that are in the air aren't kept, and any that a bowl catches
-  are new wandering. While every bowl is as you tuned it, Keep and Retune do nothing.
-- Tuning starts from the water that's there. So one touch of the jug makes a spill part of the
-  tuning, and Retune no longer undoes it.
-- Start from a chord, or add, move and take away up to seven bowls. Your tray is kept for your next
-  visit as you tuned it, without its spills, and a link passes it on.
-- When a chord, a link, Keep, Undo or another tab replaces a tuning of yours, it's put on a shelf.
-  The menu lists it under the chords, on this visit and later ones. Nothing ever leaves the shelf.
+`stet prove` runs the proofs, and `stet test --scripts` runs the tests in Chromium. `stet release`
+writes the site to site/dist. A browser only allows its sound on https or localhost.
+
+## Play it
+
+A first visit opens on six bowls in D major. Try this.
+
+1. Press **1**. The middle bowl sings A3, and its rim and its card light up.
+2. Hold the **left arrow** while it rings. The water climbs the wall, and the note sags and splits
+   into two tones, which the score beside the tray draws as two lines.
+3. Let go, click **Swirl**, and click **Still** ten seconds later. The foot of the page says how far
+   the chord has wandered, and that the water still adds up to 2,809 ml.
+4. Let the water settle, and press **R**. The page says "Every bowl is as you tuned it".
+5. Press **L**, then **1**, **3** and **4**, and then **L** again. Your phrase goes round, and a
+   strip shows its three blows. Press **K** to pause it.
+
+Press **?** to see all the keys.
+
+- Tap a bowl to strike it, and drag to tilt the tray. The keys 1 to 7 and the arrows do the same,
+  and **Play for me** does both for you.
+- **Rock** and **Swirl** move the tray. Match a bowl's own rate to make it spill.
+- Hold a bowl with the **Jug** to lower its note, or with the **Siphon** to raise it. Its card does
+  the same by the milliliter or by the note.
+- Choose a chord from the menu, or add and take away bowls, up to seven. With **Move**, drag a bowl,
+  or press its number and then the arrows.
+- If you like where the chord has wandered, **Keep** (C) makes that your tuning.
+- Your tray is saved for your next visit, and a link passes it on.
+
+## What is proved, and what is only tested
+
+The main rules of the water, the pitches, the loop's timing and the saved text are proved. The sound
+itself, the pictures, the keys, touch and the browser's storage are only tested. Each rule below
+says which it is. A frame is one redrawing of the page.
+
+The proofs are about one tray at a time, and say nothing of code that stops with an error. Those
+about frames rely on Stet's experimental model of a page. The page checks as it runs that no amount
+of water is negative, a layer that's put back fits, the score is at least a line high, and a frame
+lasts 0 to 1 second.
+
+### Water
+
+These rules are proved.
+
+- **Water is counted in whole milliliters, and the bowls, the air and the tray always add up to the
+  total.** Only pouring raises the total, as when Retune tops a bowl up. Only the mop lowers it or
+  takes water off the tray, and it takes just what lay there.
+- No bowl holds less than nothing or more than fits. Water that's siphoned, or in a bowl that's
+  taken away, goes on the tray. Pouring into, siphoning, moving or removing one bowl leaves the
+  others alone.
+- A bowl spills only while its water stands above the rim, at a rate that's set by how far. Its
+  drops carry just what it lost. Each comes down in another bowl that's under it, as far as it fits,
+  or else on the tray, as when it doesn't clear its own bowl. Time brings a bowl no other water, and
+  a frame moves the tray on by all its time.
+- **Bowls stay on the tray and never overlap,** even in a tray from a link. The search for a free
+  spot only fails if the tray refuses them all.
+
+These are only tested.
+
 - A chord, a link, a shelved tuning or a reload starts its own count of water, with a dry tray. Undo
-  brings back the count that its tray had. Keep goes on with the same count, but its Undo is like any
-  other: it brings back the tray as it was at the press, with its loop paused.
+  brings back the count that its tray had.
+- Tilting brings water above the rim, and the tray never refuses a clear spot.
+- No proof covers the water's height in a spill, a drop's throw, a free spot's nearness, measuring a
+  frame's time, or the figures shown.
+
+### Notes
+
+These rules are proved.
+
+- **A bowl's tones follow from its size, its water, and how far that has sloshed.** Level water
+  gives one tone, and a dry bowl sings its own note. Leaning further never raises either tone. In a
+  bowl that's at least a tenth full, a lean of a hundredth of the wall or more splits the note in
+  two. This covers leans of up to half of the wall.
+- **Adding water to a still bowl never raises its note.** At any given lean, more water never raises
+  either tone, the resting pitch or the nearest note, whether it's poured or lands as a drop. Nor
+  does it stir the water.
+- Each frame sends off both of every bowl's tones, and the synthesizer aims at the tones it's given.
+
+These are only tested.
+
+- More water does lower the note, and the jug and the cards pour when they say so. Water never leans
+  past half of the wall, and a still bowl on a level tray stays still. A higher pitch is always more
+  hertz.
+- No proof covers how far the tones fall, how the water moves, or how blows and tones become sound.
+- While the sound is starting, as after a reload, only the newest 24 blows and drips wait for it.
+
+### Tuning, Retune and Keep
+
+A bowl's mark is the water that you last left in it, or kept. These rules are proved.
+
+- **A spill never changes your tuning.** Neither time, moving a bowl nor Retune changes a mark.
+  Pouring and siphoning set it afresh, so one touch of the jug makes a spill part of the tuning.
+- Retune brings each bowl to its mark, and puts any surplus on the tray. Drops in the air still
+  land.
+- **Keep sets each mark to the water that its bowl holds.** It moves no water, changes no note, and
+  goes on with the same count. Drops in the air aren't kept, and any that a bowl catches are new
+  wandering. If every bowl is at its mark, Keep changes nothing.
+
+The compiler checks that only the page's foot mops, and only it and the keyboard retune. These rules
+are only tested.
+
+- Keep works while the tray moves, and strikes and interrupts nothing. Its button and Retune's are
+  disabled until a bowl has wandered.
+- A dotted line on the score shows each mark.
 - A bowl that's taken away can be put back for ten seconds, on the same tray. It has its old number
   and place, unless another bowl has taken them.
 
-The score beside the tray draws each bowl's two tones. A dotted line marks where the bowl was tuned.
-Note names that would collide move apart, or into two columns, and bowls on one note share a name.
+### The loop
 
-## Looping
+These rules are proved.
 
-**Record** (L) waits for your first blow or tilt, and the loop starts there. A second press sets its
-length, and it repeats at once. Pressing again before you've played anything cancels.
+- A loop lasts 1 to 30 seconds, and has at most four layers of at most 100 blows.
+- **Each round plays every blow of every unmuted layer exactly once, within a frame of its moment,
+  and never drifts.** In a frame of up to a second, the loop moves on by just that time and plays no
+  other blows, even as a layer closes itself. Rounding carries to the next frame. Each blow is
+  queued to be sounded, unless its bowl is missing. A paused loop plays nothing.
+- A tilt that you hold overrides the loop's. Otherwise the newest unmuted layer that holds one wins.
+- **Playing a loop changes neither the loop, the tuning nor the total of water,** except to add a
+  layer that has just closed. Recording and pausing don't change a layer that's there, or the loop's
+  length.
 
-- A loop lasts 1 to 30 seconds, and closes itself at 30. A press before 1 ends the recording there
-  and then, and the loop comes round when its second is up.
-- It records your blows by tap, key, card or Strike them all, by bowl number and to the millisecond.
-  It records the tilts that you hold, twenty times a second and in 28 steps each way. A tilt that
-  you're already holding starts it at once.
-- It records nothing else: not Play for me, Rock or Swirl, the taps that come with tuning or choosing
-  a tray, or a number key that has no bowl.
+The compiler checks that the tray's own tilt only moves the water, draws the tray and finds what's
+under a pointer. These rules are only tested.
 
-**With a loop there, Record adds a layer,** and starts the loop if it's paused. The layer closes one
-round after its first blow or tilt, or at your next press. Its blows first repeat a round after you
-played them.
-
-- There are four layers at most, and each keeps its first 100 blows. The page says when you meet
-  either limit.
-- Any layer can be muted or removed. Removing the last leaves no loop. If another is being recorded
-  just then, that's closed first, and stays.
+- Record (L) waits for your first blow or tilt, or starts at once under a tilt that you're holding.
+  Pressing again before you've played cancels it.
+- A second press sets the loop's length, and it repeats at once. After a press that's too early, it
+  comes round when its second is up, and at 30 seconds it closes itself.
+- With a loop there, Record adds a layer, and starts the loop if it's paused. The layer closes at
+  your next press, or one round after it began. Its blows first repeat a round after you played
+  them. It keeps its first 100, and the page says when a layer or the loop is full.
+- **A loop records only what your own hands do.** It has your blows by tap, key, card or Strike them
+  all, by bowl number and millisecond, and your tilts twenty times a second, in 28 steps each way.
+  It leaves out Play for me, Rock, Swirl, the taps that come with tuning or choosing a tray, and a
+  number that has no bowl.
+- The loop strikes the real bowls and tilts the real tray, so its notes follow the water, and it can
+  spill. The tray takes one tilt in each frame, and Rock and Swirl add to it. A blow for a missing
+  bowl is silent, but kept. Blows also sound as the loop starts, and between frames as you act.
+- K pauses the loop, or plays it from its start. Pausing, choosing another tray or leaving the page
+  first closes any recording. The loop waits in a hidden tab, and never catches up in a burst.
+- Each layer has a picture, and can be muted or removed. Removing the last leaves no loop, unless
+  another is being recorded, which is closed first and stays.
 - A removal can be undone for ten seconds, and the layer goes back in its old place. If four are
-  there or on their way, the offer stays. If you've begun a new loop since, that one is shelved. The
-  offer goes when a link, a shelved tuning or Undo brings another tray.
+  there or on their way, the offer stays. If you've begun a new loop since, the old one replaces it.
+  The offer goes when a link, a shelved tuning or Undo brings another tray.
 
-**The loop strikes the real bowls and tilts the real tray,** so its notes follow the water, and its
-tilts can spill. A blow for a missing bowl is silent, but kept.
+### Saves, links and the shelf
 
-- A tilt that you hold overrides the loop's. Otherwise the newest unmuted layer that holds a tilt at
-  that moment wins. Rock and Swirl add to it. The tray takes one tilt in each frame, as it does from
-  your hand.
-- K pauses the loop, or plays it from its start. Pausing, or choosing another tray, first closes any
-  recording.
-- The loop keeps the water's time, so it waits in a hidden tab, and never catches up in a burst.
+A tray and its loop are stored as text. These rules are proved.
 
-**The loop, with its mutes, is saved, linked and shelved with the tray,** and comes back paused. A
-layer is saved once it has closed, and leaving the page closes it. A link has at most 8,000
-characters, if the site's own address has under a thousand.
+- **A tray's text reads back as the same bowls in the same places, each filled to its mark.**
+  Neither time nor Retune changes that text, so it gives a kept chord whatever has spilled since.
+- **A loop's text reads back exactly,** with its mutes and tilts, and has at most 6,817 characters.
+  Loading gives that very loop, paused.
+- A tab that counts as tuned saves just what it plays. Any other saves its loop with the tuning that
+  was saved last, if that can be read.
+- A replaced tray is marked for the shelf if it has a loop, or a tuning other than a plain chord,
+  that its replacement lacks. A tab that overwrites the save needn't mark what it was itself playing
+  at its last save. A tray that's added to the shelf never leaves it.
 
+The compiler checks that just one function each swaps trays, keeps a chord and puts back a layer.
+Joining and storing the texts are only tested, and so are these rules.
+
+- **A reload gives the tuning that you last set or kept, in any tab.** A tab counts as tuned once
+  you change its bowls or choose from the menu, even if it already had those bowls. Every tab goes
+  on playing its own bowls. A layer is saved once it has closed.
+- **A tuning or a loop is never lost by being replaced,** whether by a chord, a link, Keep, Undo or
+  another tab. What's marked for the shelf goes there with its tray, even if that's a plain chord.
+  The menu lists the shelf under the chords on every visit, and shows which entries have a loop.
 - Choosing a chord keeps the loop going on the new bowls. A link, a shelved tuning or Undo brings
-  its own loop, or none.
-- A loop that's replaced, also by another tab, goes on the shelf with its tray, even a plain chord.
-  A loop that gives way to the very same loop hasn't been replaced. The menu shows which entries have
-  a loop.
+  its own loop, or none. So undoing Keep brings back the tray as it was at the press, with its loop
+  paused.
+- If the browser has no room, the page says so. It overwrites nothing until the shelf has been
+  saved.
+- A link has at most 8,000 characters, if the site's own address has under a thousand.
 
-## The rules
+### Keys, touch and the screen
 
-Each rule is in bold, and under it is how much of it is proved. A frame is one redrawing of the page.
-A tray's or a loop's text is the form in which it's saved, linked and shelved. REVIEWS.md lists the
-known bugs.
+It's proved that each note's name gets its own line on the score. These rules are only tested.
 
-**Water is counted in whole milliliters, and whatever leaves a bowl arrives in another or on the tray.**
-Siphoning, retuning and taking a bowl away all put the water on the tray. So does a drop that doesn't
-get clear of its own bowl, as at the tray's edge. A chord, a link, a shelved tuning or Undo
-brings another tray, with a count of its own. The proofs are about one tray at a time.
+- With Shift, an arrow tilts the tray just a little, and every other key does what it does without.
+  A key that then types a digit or a question mark is taken as that.
+- A drag starts from level, or from the tilt that the arrows hold, however the tray is moving.
+- One finger can hold a tilt while another taps a bowl or any button.
+- **Scrolling never changes the water, the tuning or the tray's motion.** A finger sets a slider by
+  a tap or a drag along it, but not by a swipe that scrolls. Turning the wheel doesn't add to a
+  drag.
+- Names that would collide on the score move apart, or into two columns, and the others stay put.
+  Bowls on one note share a name. The lettering fits its line, and the page fits a window 320 pixels
+  wide.
 
-- Proved: the water in the bowls, in the air and on the tray always adds up to the total. Only
-  pouring raises that total, as when Retune tops a bowl up. Only the mop lowers it, by just what lay
-  on the tray, and nothing else takes water off the tray. No bowl holds less than nothing or more
-  than fits. Pouring into, siphoning, moving or removing one bowl leaves the others as they were.
-- Proved, as time passes: a bowl spills only while its water stands above the rim, and then at a rate
-  that's set by how far. Its drops carry just what it lost. Each drop flies on until it comes down,
-  and goes into the other bowl that's under it, as far as it fits, or else onto the tray. No bowl
-  gains water in any other way. A frame moves the tray on by all the time that it's given.
-- Only tested: measuring that time, how high the water stands when a spill is worked out, that
-  tilting the tray is what brings it above the rim, where a drop is thrown, and the figures that the
-  page shows.
+A touch that stops the page gliding doesn't set a slider. That has no test, and was only tried with
+synthetic events.
 
-**A spill never changes how the player tuned the tray.** A bowl's mark is the water that the player
-last left in it, or kept.
+## Limits
 
-- Proved: pouring, siphoning and Keep set the mark, and neither time, moving a bowl nor Retune
-  changes it. Retune brings each bowl to its mark, and puts any surplus on the tray. Drops that are
-  in the air still land afterward. Neither time nor Retune changes the tray's text, which reads back
-  as the same bowls in the same places, each filled to its mark.
-- Checked by the compiler: only the bar that counts the water can mop, and only it and the keyboard
-  can retune.
-- Only tested: storing that text, and putting back a bowl that was taken away.
+- Stet's pages are experimental, and this one has only been tried in Chromium, with emulated touch.
+  Its sound has been measured, but not judged by ear.
+- The physics is a sketch. Water weighs on the wall by the fourth power of its height, as in a wine
+  glass, but the sloshing is slowed and the constants were chosen for play.
+- If two links load at the same moment, one may be neither saved nor shelved.
+- A link that's cut short can open with no warning, with less water in its last bowl or a shorter
+  loop.
+- The shelf can't be cleared, and its names look alike. With the fullest loop, about 750 entries
+  fill Chromium's storage.
+- Undoing Keep ends the offer to undo a layer's removal, and that layer isn't on the shelf.
+- A slider that has been clicked keeps the arrow keys, so on a card they tune that bowl. The chord
+  menu's button keeps all the keys once it has been clicked open and shut, until the focus moves.
+- Retune doesn't still the water, so a bowl that's sloshing can spill again.
+- Removing a bowl or a layer can slide another under the pointer, for a second click to remove.
+- Stopping Play for me also stops a Swirl that you had started before it.
+- Spills are silent until the sound has been woken, as by a blow.
+- On a phone that's held sideways, four layers can push Record below the screen.
+- A gap between frames counts as a quarter of a second at most, so a longer one makes the loop late.
 
-**Keeping a chord moves no water, and changes no bowl's note. Until the tuning is changed again,
-Retune, a reload and a link each give every bowl exactly the water that it held at the press.**
+## The tests
 
-- Proved: keeping a chord sets each bowl's mark to the water that it holds. It leaves each bowl's
-  water, slosh and tones as they were, and so too the drops, the puddle and the total. If every bowl
-  is at its mark, the tray doesn't change at all. Whatever spills afterward, Retune gives each bowl
-  the water that was kept, and so does reading back the tray's text.
-- Only tested: that the button and the key do this, the text's way through storage and a link, the
-  dotted lines, and that nothing is struck or interrupted.
-- If the browser has no room to save, the page says so.
+The synthesizer's samples are measured, and the looper is compared with a model. The page tests read
+back figures and pixels in Chromium. They lie beside their subjects, including two_tabs and
+two_tabs_walk, and share page_helpers. No test reads the lettering on the tray, or looks at the jug,
+siphon or mallet.
 
-**A reload gives the tuning that the player last set or kept, whatever they've done to a loop in any
-tab.** A tab in which only the loop has changed saves that loop with the tuning that was saved last,
-and goes on playing its own bowls. A tab in which the tuning is changed saves its own tuning and loop.
-Choosing from the menu counts as that, even if the tab already had those bowls.
-
-- Proved: a tab that's told that its tuning has been set saves just what it plays. Any other saves its
-  loop with the saved tuning, if that can be read.
-- Only tested: telling whether the tuning has been set, and reading and writing the save.
-
-**Each round plays every blow of every unmuted layer exactly once, within a frame of its moment, and
-never drifts.**
-
-- Proved: in any frame of up to a second, a running loop moves on by just the time that it's given,
-  plays each unmuted blow whose moment falls in that time once, and plays no other. That includes a
-  layer that closes itself during the frame. A paused loop plays nothing.
-- Proved: each frame gives the loop its time once, and what's lost in rounding that to milliseconds
-  is carried to the next. Each blow that's played in a frame is queued to be sounded, unless its bowl
-  is missing.
-- Proved: a loop lasts 1 to 30 seconds, and has at most four layers of at most 100 blows. Its tilt is
-  that of the newest unmuted layer that holds one, and the player's hand overrides it.
-- Only tested: sounding a loop's first blows as it starts, and any that fall due between frames as
-  the player does something.
-- Also only tested: what's recorded and when, muting, removing and putting back, that the loop's tilt
-  reaches the tray, and the layers' pictures.
-- While the sound is still starting, as just after a reload, only the newest 24 blows and drips wait
-  for it.
-
-**A loop records only the tilts that the player's own hand makes.** A drag starts from level, or from
-the tilt that the arrow keys hold, however the tray is moving.
-
-- Checked by the compiler: the tray's own tilt is only read to move the water, to draw the tray, and
-  to find what's under a pointer.
-- Only tested: that a drag records the same as on a still tray, under Rock, Swirl, Play for me, the
-  loop and the tray's own swing.
-
-**Playing a loop changes neither the loop, the tuning, nor the total of water.**
-
-- Proved: playing a frame changes none of them, except to add a layer whose recording has just
-  closed. Neither recording, pausing nor playing changes a layer that's there, or the loop's length.
-
-**A loop that's saved, linked or shelved comes back exactly as it was.**
-
-- Proved: every loop reads back from its text just as it was, with its mutes and tilts, and that text
-  has at most 6,817 characters. A loop that's loaded is the one that was given, and is paused.
-- Only tested: joining that text to the tray's, storing it, and the length of the whole link.
-
-**A tuning or a loop is never lost by being replaced.**
-
-- Proved: adding a tray to the shelf puts it there, and pushes no other off. A save is marked for the
-  shelf if it has a loop, or a tuning other than a plain chord, that's neither in the new save nor
-  what this tab was playing when it last saved.
-- Checked by the compiler: only one function calls for another tray or loop, only one keeps a chord,
-  and only one puts back a layer, which can bring its old loop with it.
-- Only tested: that those three shelve what they replace, that the shelf is stored, that a tab
-  shelves a marked save before it overwrites it, and that nothing is overwritten while the browser
-  has no room for the shelf.
-
-**Scrolling the page never changes the water, the tuning or the tray's motion.** A finger sets a slider
-by a tap or a drag along it, but not by a swipe that scrolls, or a touch that stops the page gliding.
-Turning the wheel during a drag doesn't add to the drag.
-
-- Only tested, from every control and under every tool. Stopping a glide was only tried by hand.
-
-**Each pitch follows where that bowl's water lies.**
-
-- Proved: a bowl's tones are worked out from its size, its water, and how far that has sloshed in any
-  direction. Level water gives one tone, and a dry bowl sings its own note. Water that leans further
-  never raises either tone. In a bowl that's at least a tenth full, a lean of a hundredth of the wall
-  or more splits the note in two. This covers water that leans by up to half of the wall's height.
-- Proved: each frame sends off both of every bowl's present tones to be sounded, and the synthesizer
-  aims each bowl's sound at the tones that it's given.
-- Only tested: that more water lowers the note at all, how far the tones fall, how the water moves
-  and that it never leans further than that, turning pitches into hertz, and the picture.
-
-**Adding water to a still bowl never raises its note.**
-
-- Proved: at any given lean, more water never raises either tone, whether it's poured or lands as a
-  drop. Adding it doesn't stir the water, and never raises the bowl's resting pitch or the note that's
-  nearest to it.
-- Only tested: that the jug and the cards pour when they say so, that a still bowl on a level tray
-  stays still, and that a higher pitch is always more hertz, which is tried for every pitch that a
-  bowl can have.
-
-**Bowls stay on the tray and never overlap.**
-
-- Proved, even for a tray from a link: no point is inside two bowls' rims, and every point inside a
-  rim is on the tray.
-- Proved: the search for a free spot only gives up when the tray would refuse every spot.
-- Only tested: that the tray never refuses a spot that's clear, and how near the one that's found is.
-
-**The score's names can be read, and the page fits a window as narrow as 320 pixels.**
-
-- Proved: each name is given a line of its own, within the score's height.
-- Only tested: that the lettering fits that line, that an uncrowded name stays put, and that the page
-  fits.
-
-No proof reaches the sound itself. Getting blows and tones to the synthesizer, and the samples that it
-makes, are only tested. The proofs say nothing of code that stops with an error, and those about frames
-rely on Stet's experimental model of a page. Four things are checked at run time: an amount of water
-is never negative, a layer is only put back where it fits, the score is at least a line high, and a
-frame is from 0 to 1 second long. The page counts any gap of over a quarter of a second as a quarter,
-so a loop falls behind the clock after a longer one.
-
-The physics is a sketch. Water weighs on the wall by the fourth power of its height, as in a wine
-glass, but the sloshing is slowed down and the constants were chosen to make it playable.
-
-## What the tests do
-
-The synthesizer's tests measure its samples, and compare them with tones that are worked out by hand.
-The page tests drive the page in Chromium, and read back its figures and the pixels of both canvases.
-test/listen.mjs taps a bowl in the built site, and listens at the speakers for one tone while it's
-level, for a note that bends as it rings, and for both tones once it's tilted. Then it listens for the
-first of 400 blows that a loop plays in one frame. The looper is compared with a model on generated
-steps, and its blows are counted under even and uneven frames. test/fit.mjs measures the score's names,
-the controls and the notices in windows of many sizes, with a scroll bar. No test reads the lettering
-on the tray or looks at the jug, the siphon and the mallet. The sound has been measured, but not judged
-by ear. Touch has only been emulated, and Shift with the keypad was only tried by hand.
+The scripts in test/ listen to the built site, measure it in many windows, send it the keypad's
+events, and take away Web Audio and the clipboard.
 
 ## The code
 
@@ -257,18 +240,22 @@ It's all in site/src.
 
 | For | See |
 |-|-|
-| The rules, with their claims | pitch, bowl, tray and shelf |
-| What the tray's claims are stated in | footprint and passing |
+| Water and notes, with their claims | pitch, bowl, tray and placing |
 | The loop, with its claims | layer, looper, ranks, stopwatch and playback |
-| What the loop's claims are stated in | rounds |
-| The text that's saved or linked, with its claims | setup, arrangement, notation and saving |
+| What those claims are stated in | footprint, passing and rounds |
+| The text that's saved or linked | setup, arrangement and notation |
+| What's saved, and what's shelved | saving and shelf |
 | Motion and music | spring, swing, drop, flow, instrument, score, chords and phrases |
-| Sound | sound/voice and sound/synth, which sound/speaker runs on the audio thread |
+| Sound | sound/ |
 | Pictures | camera, labels and paint/ |
-| The page's state | session, hands, fingers, performer, looping, cupboard, keeping and commands |
+| What's being played | state/session, current, performer and loop_limits |
+| Storage and links | state/autosave, stored_shelf and links |
+| Changes with an Undo | state/replacing, keep_chord, bowl_roster and layer_removal |
+| Input | input/keyboard, pointers, fingers, tools and held_tilt |
 | Markup | app and views/ |
 
-The page uses Stet's look, icons, menus, dialog, toasts, tooltips and shortcuts. It leaves out these:
+The page uses Stet's look, icons, menus, dialog, toasts, tooltips and shortcuts. It leaves out
+these:
 
 - extra/data_table, since the cards are seven controls to play, with nothing to sort or filter.
 - extra/sortable, since a bowl is dragged to a place, and not into an order.

@@ -1,6 +1,8 @@
 import test_tabs { BrowserTab, css, wait }
 import ./page_helpers {
-  canvas, color_at, is_far_wall_wet, is_water, open_page, pixel, record_layer,
+  as_tuned, canvas, color_at, hold_key, is_far_wall_wet, is_middle_ringing, is_water, layer_names,
+  ledger, let_wander, loop_status, major, open_page, paused, pixel, playing, record_layer,
+  record_phrase, ringing, waters,
 }
 
 with test_tabs
@@ -78,4 +80,22 @@ test "adding layers moves neither Record nor the tray, and a notice doesn't cove
   expect [tab.bounding_box("Record"), tab.bounding_box(canvas())] == before
   expect not tab.bounding_boxes(css(".toast")).any(box => box.overlaps(before[0]))
   expect not tab.overflows_horizontally(css("html"))
+}
+
+test "the README's example runs as it's shown" {
+  set_time_limit(2m)
+  tab = open_page()
+  tab.press("1")
+  wait(250ms)
+  expect ringing(tab) == ["A3"] and is_middle_ringing(tab)
+  hold_key(tab, "left", 2s)
+  let_wander(tab, swirling: 10s, settling: 10s)
+  expect tab.has_text(css("#drift"), "Wandered by up to") and ledger(tab).ends_with("= 2,809 ml")
+  tab.press("r")
+  expect tab.is_visible(as_tuned) and waters(tab) == major
+  record_phrase(tab)
+  expect loop_status(tab) == playing("2.0")
+  expect layer_names(tab) == ["Layer 1: 3 blows on bowls 1, 3, 4"]
+  tab.press("k")
+  expect loop_status(tab) == paused("2.0")
 }
