@@ -1,6 +1,6 @@
 // A loop in a line of text that's short enough for a link. Each layer is written, and an
 // underscore, and then the loop's length. That's last so that a link which was cut short isn't
-// taken for less.
+// taken for one with fewer layers.
 //
 // A layer is "p" or "m" for playing or muted, its blows, a dot and its tilts. A blow is five digits
 // in base 62: three for its moment, and one each for its seat and its force. A tilt is one for x
